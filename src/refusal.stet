@@ -1,0 +1,12 @@
+// Why a request was refused. The client is sent the case's name.
+pub type Refusal =
+  | unknown_command
+  | bad_syntax
+  | bad_name
+  | out_of_range
+  | too_few_points
+  | too_many_points
+  | open_ring
+  | map_full
+  | not_saved    // The edit had no effect, and can be sent again.
+  | maybe_saved  // The disk failed partway. Sending the edit again is safe.
