@@ -19,8 +19,8 @@ pub Atlas is saved_state.Stored {
 
 pub const database = saved_state.Database<Atlas>.new()
 
-pub type Edit = put(name: Name, shape: Geometry)
-pub type Outcome = added | replaced | refused(Refusal)
+pub type Edit = put(name: Name, shape: Geometry) | delete(name: Name)
+pub type Outcome = added | replaced | deleted | refused(Refusal)
 
 // An edit that is refused changes nothing.
 pub fn Atlas.apply(edit self, change: Edit) -> Outcome {
@@ -30,6 +30,11 @@ pub fn Atlas.apply(edit self, change: Edit) -> Outcome {
       if is_new and @shapes.size() >= @shapes.max_rows { return :refused(:map_full) }
       @shapes.put(name, shape)
       if is_new { :added } else { :replaced }
+    }
+    :delete(name) => {
+      if not @shapes.has(name) { return :refused(:no_such_shape) }
+      @shapes.remove(name)
+      :deleted
     }
   }
 }

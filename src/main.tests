@@ -35,6 +35,14 @@ test "of the clients that put one name at once, only one adds it" {
   })
 }
 
+test "of the clients that delete one shape at once, only one finds it" {
+  with_server(() => {
+    expect send("owner", "PUT well POINT (1 2)\n") == "OK added\n"
+    replies = simulate(only: [], () => tasks.map_index(2, i => send("client-{i}", "DELETE well\n")))
+    expect replies.sorted() == ["ERR no_such_shape\n", "OK deleted\n"]
+  })
+}
+
 test "whatever fails, a confirmed shape is kept" {
   with_server(() => {
     reply = simulate(() => send("before", "PUT well POINT (1 2)\n"))

@@ -16,6 +16,7 @@ pub fn parse(line: [u8]) -> Request fails Refusal {
       (name, text) = arguments.cut(' ')
       :change(:put(parse_name(name), wkt.parse(text else "")))
     }
+    "DELETE" => :change(:delete(parse_name(arguments)))
     else => fail Refusal.unknown_command
   }
 }
@@ -26,6 +27,7 @@ pub fn outcome_line(outcome: Outcome) -> Text {
   match outcome {
     :added => "OK added\n"
     :replaced => "OK replaced\n"
+    :deleted => "OK deleted\n"
     :refused(reason) => refusal_line(reason)
   }
 }

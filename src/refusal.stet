@@ -7,6 +7,7 @@ pub type Refusal =
   | too_few_points
   | too_many_points
   | open_ring
+  | no_such_shape
   | map_full
   | not_saved    // The edit had no effect, and can be sent again.
   | maybe_saved  // The disk failed partway. Sending the edit again is safe.
