@@ -11,3 +11,18 @@ pub type Geometry =
   | line(List<Point>)
   // The first ring is the outline, and the others are holes. Each ends at its own first point.
   | polygon(List<List<Point>>)
+
+// A rectangle, which includes its edges.
+pub data Bounds { left: Coordinate, top: Coordinate, right: Coordinate, bottom: Coordinate }
+  where left <= right and top <= bottom
+
+pub fn Bounds.has(self, point: Point) -> Bool {
+  @left <= point.x <= @right and @top <= point.y <= @bottom
+}
+
+// These swap x and y, so that code for the left and right sides also serves the top and bottom.
+pub fn Point.flipped(self) -> Point { Point { x: @y, y: @x } }
+
+pub fn Bounds.flipped(self) -> Bounds {
+  Bounds { left: @top, top: @left, right: @bottom, bottom: @right }
+}
