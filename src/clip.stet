@@ -63,3 +63,90 @@ pub fn line(points: [Point], square: Bounds) -> List<List<Point>> {
 
   paths
 }
+
+// ## Polygons
+
+// Returns the rings that enclose the polygon's part of the square, or no rings if it has no part.
+// Where the square cuts a ring in two, the halves stay joined along the square's edge.
+pub fn polygon(rings: [List<Point>], square: Bounds) -> List<List<Point>> {
+  var kept = List<List<Point>>()
+  for i, points in rings {
+    is_hole = i > 0
+    match take ring(points, square) {
+      some(part) => {
+        if is_hole and is_whole_square(part, square) { return [] }
+        kept.push(part)
+      }
+      none => if not is_hole { return [] }
+    }
+  }
+
+  kept
+}
+
+// Moves each point of the ring to the nearest point of the square. That flattens what's outside
+// onto the edges, and doesn't change which points inside the square the ring encloses.
+fn ring(points: [Point], square: Bounds) -> List<Point>? {
+  var outline = List<Point>()
+  for i in 1..points.size {
+    for bend in bends(points[i - 1], points[i], square) { add_corner(edit outline, bend, square) }
+    add_corner(edit outline, square.nearest_to(points[i]), square)
+  }
+
+  close(outline, square)
+}
+
+// A flattened segment bends wherever it crosses the line through one of the square's sides.
+fn bends(a: Point, b: Point, square: Bounds) -> List<Point> {
+  var found = List<Point>()
+  for x in [square.left, square.right] {
+    if crossing(a, b, x) is some(point) { found.push(square.nearest_to(point)) }
+  }
+
+  for y in [square.top, square.bottom] {
+    if crossing(a.flipped(), b.flipped(), y) is some(point) {
+      found.push(square.nearest_to(point.flipped()))
+    }
+  }
+
+  found.sort_by(point => (point.x - a.x).abs() + (point.y - a.y).abs())
+  found
+}
+
+fn crossing(a: Point, b: Point, x: Coordinate) -> Point? {
+  if min(a.x, b.x) < x < max(a.x, b.x) { Point { x, y: y_at(a, b, x).rounded() } } else { none }
+}
+
+// A run along one side needs only its ends, however often it goes back and forth.
+fn are_on_one_side(a: Point, b: Point, c: Point, square: Bounds) -> Bool {
+  (a.x == b.x == c.x and (a.x == square.left or a.x == square.right))
+    or (a.y == b.y == c.y and (a.y == square.top or a.y == square.bottom))
+}
+
+fn add_corner(edit outline: List<Point>, point: Point, square: Bounds) {
+  if outline is [.., a, b] and are_on_one_side(a, b, point, square) { _ = outline.pop() }
+  if outline.last() != point { outline.push(point) }
+}
+
+// Tidies the place where the outline's ends meet, and repeats its first point at the end.
+fn close(outline: [Point], square: Bounds) -> List<Point>? {
+  var rest = outline
+  while rest.size >= 3 {
+    (first, last) = (rest[0], rest[rest.size - 1])
+    if last == first or are_on_one_side(rest[rest.size - 2], last, first, square) {
+      rest = rest[..rest.size - 1]
+    } else if are_on_one_side(last, first, rest[1], square) {
+      rest = rest[1..]
+    } else {
+      return rest + [first]
+    }
+  }
+
+  none
+}
+
+// A tidied ring that never leaves the square's sides has to go right around it.
+fn is_whole_square(points: [Point], square: Bounds) -> Bool {
+  points.size == 5
+    and every i in 1..5 { are_on_one_side(points[i - 1], points[i], points[i], square) }
+}

@@ -1,4 +1,5 @@
-import ./drawing { path, square_at }
+import random
+import ./drawing { distance_to_path, outline_of, path, square_at, winding }
 
 fn middle() -> Bounds { square_at(10, 10, 10) }
 
@@ -63,4 +64,64 @@ test "neighbors have the same points on their shared edge" (pairs: List<(Small, 
   // The same goes for north and south, since swapping x and y only swaps them in the result.
   flipped = line(points.map(point => point.flipped()), middle())
   expect flipped == west.map(visit => visit.map(point => point.flipped()))
+}
+
+// ## Polygons
+
+test "a polygon that covers a corner gains that corner" {
+  expect polygon([outline_of(square_at(15, 15, 30))], middle())
+    == [path([(20, 15), (20, 20), (15, 20), (15, 15), (20, 15)])]
+}
+
+test "a polygon that wraps around the square without covering it leaves nothing" {
+  horseshoe = path([(0, 0), (30, 0), (30, 30), (25, 30), (25, 5), (5, 5), (5, 30), (0, 30), (0, 0)])
+  expect polygon([horseshoe], middle()) == []
+}
+
+test "a square is full inside a polygon, and empty inside its hole" {
+  land = outline_of(square_at(0, 0, 100))
+  [full] = polygon([land, outline_of(square_at(50, 50, 5))], middle()) else panic("not one ring")
+  expect full.size == 5 and Set.of(full) == Set.of(outline_of(middle()))
+  expect polygon([land, outline_of(square_at(5, 5, 20))], middle()) == []
+  expect polygon([land, outline_of(square_at(12, 12, 2))], middle()).size == 2
+}
+
+// Half of the coordinates are multiples of 10, so that many points land on sides and corners.
+fn random_ring(edit rng: random.Rng) -> List<Point> {
+  numbers = List.filled_by(6 + 2 * rng.below(8), _ => {
+    if rng.below(2) == 0 { 10 * rng.below(4) } else { rng.below(31) }
+  })
+
+  corners = numbers.chunks(2).map(pair => Point { x: pair[0], y: pair[1] })
+  corners + [corners[0]]
+}
+
+test "a cut ring encloses the same spots of the square as the whole ring" (seed: u64) {
+  var rng = random.new(seed)
+  whole = random_ring(edit rng)
+  parts = polygon([whole], middle())
+  expect parts.all(part => part.first() == part.last() and part.all(point => middle().has(point)))
+  for x in 11..20 {
+    for y in 11..20 {
+      spot = Point { x, y }
+
+      // Rounding moves a cut by up to a half.
+      if distance_to_path(spot, whole) > 0.51 {
+        expect winding(spot, parts) == winding(spot, [whole])
+      }
+    }
+  }
+}
+
+test "a ring is cut at the same points as a line that follows it" (seed: u64) {
+  var rng = random.new(seed)
+  whole = random_ring(edit rng)
+  corners = polygon([whole], middle()).flatten()
+  for i in 1..whole.size {
+    [[start, end]] = line(whole[i - 1..i + 1], middle()) else continue
+
+    // What only runs along a side encloses nothing, and nor does a ring that's only this segment.
+    if start == end or are_on_one_side(start, end, end, middle()) or corners.is_empty() { continue }
+    expect corners.has(start) and corners.has(end)
+  }
 }

@@ -26,3 +26,7 @@ pub fn Point.flipped(self) -> Point { Point { x: @y, y: @x } }
 pub fn Bounds.flipped(self) -> Bounds {
   Bounds { left: @top, top: @left, right: @bottom, bottom: @right }
 }
+
+pub fn Bounds.nearest_to(self, point: Point) -> Point {
+  Point { x: point.x.clamp(@left, @right), y: point.y.clamp(@top, @bottom) }
+}
