@@ -30,3 +30,15 @@ pub fn Bounds.flipped(self) -> Bounds {
 pub fn Bounds.nearest_to(self, point: Point) -> Point {
   Point { x: point.x.clamp(@left, @right), y: point.y.clamp(@top, @bottom) }
 }
+
+pub fn Bounds.around(points: [Point]) -> Bounds {
+  require not points.is_empty()
+
+  var left = points[0].x, top = points[0].y, right = left, bottom = top
+  for point in points {
+    (left, right) = (min(left, point.x), max(right, point.x))
+    (top, bottom) = (min(top, point.y), max(bottom, point.y))
+  }
+
+  Bounds { left, top, right, bottom }
+}

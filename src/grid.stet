@@ -1,0 +1,36 @@
+// How each zoom divides the world into tiles, and each tile into units.
+import ./geometry { Bounds, Coordinate, Point }
+
+// At the deepest zoom, a tile's unit is the world's.
+pub const max_zoom = 20
+pub const units_per_tile = 4096
+pub const units_per_pixel = 8  // A tile is meant to be drawn 512 pixels wide.
+
+pub type Zoom = Int where 0 <= it <= max_zoom
+
+pub data Tile { zoom: Zoom, column: Coordinate, row: Coordinate }
+  where column < 1 << zoom and row < 1 << zoom
+
+// The size of one of this zoom's units, in the world's.
+pub fn unit_size(zoom: Zoom) -> Int { 1 << (max_zoom - zoom) }
+
+// Converts a point of the world to this zoom's units, counted from the world's corner.
+pub fn snap(point: Point, zoom: Zoom) -> Point {
+  unit = unit_size(zoom)
+  Point { x: (point.x + unit / 2) / unit, y: (point.y + unit / 2) / unit }
+}
+
+// The tile's square in its zoom's units.
+pub fn Tile.square(self) -> Bounds { @square_of_size(units_per_tile) }
+
+pub fn Tile.square_in_world(self) -> Bounds { @square_of_size(units_per_tile * unit_size(@zoom)) }
+
+fn Tile.square_of_size(self, size: Int) -> Bounds {
+  (left, top) = (@column * size, @row * size)
+  Bounds { left, top, right: left + size, bottom: top + size }
+}
+
+expect snap(Point { x: 5, y: 6 }, 18) == Point { x: 1, y: 2 }
+
+expect Tile { zoom: 1, column: 1, row: 0 }.square_in_world()
+  == Bounds { left: 1 << 31, top: 0, right: 1 << 32, bottom: 1 << 31 }

@@ -1,0 +1,89 @@
+// Removes detail that is too small to see, by the Douglas-Peucker method.
+//
+// A path is ranked once, as a whole, which gives each point the first zoom that needs it. No tile
+// simplifies anything by itself, so all the tiles of a zoom cut the same path.
+import ./geometry { Bounds, Point }
+import ./grid { max_zoom, Zoom }
+
+// The first zoom at which something can be seen.
+type Rank = Int where 0 <= it <= never_seen
+const never_seen = max_zoom + 1
+
+// On a spiral or a zigzag, each split takes off only one point, which would take quadratic time.
+// So spans that are deeper than this are split in the middle.
+const max_uneven_depth = 64
+
+data Vertex { point: Point, rank: Rank }
+pub data RankedPath { vertices: List<Vertex> }
+
+// The points strictly between `first` and `last`, which can't be seen before zoom `rank`.
+data Span { first: Int, last: Int, rank: Rank, depth: Int }
+
+pub fn RankedPath.new(points: [Point]) -> RankedPath {
+  require points.size >= 2
+
+  bounds = Bounds.around(points)
+  size = max(bounds.right - bounds.left, bounds.bottom - bounds.top)
+  path_rank = first_zoom_where(pixel => size >= pixel)
+
+  var ranks = List<Rank>.filled(points.size, never_seen)
+  (ranks[0], ranks[points.size - 1]) = (path_rank, path_rank)
+  var spans: List<Span> = [Span { first: 0, last: points.size - 1, rank: path_rank, depth: 0 }]
+  while spans.pop() is some(Span { first, last, rank: outer_rank, depth }) {
+    (offset, distance) = farthest_from_chord(points[first..last + 1])
+    rank = max(outer_rank, first_zoom_where(pixel => distance >= F64(pixel / 2)))
+    if rank == never_seen { continue }
+
+    split = if depth < max_uneven_depth { first + offset } else { (first + last) / 2 }
+    ranks[split] = rank
+    spans.push(Span { first, last: split, rank, depth: depth + 1 })
+    spans.push(Span { first: split, last, rank, depth: depth + 1 })
+  }
+
+  RankedPath {
+    vertices: List.filled_by(points.size, i => Vertex { point: points[i], rank: ranks[i] }),
+  }
+}
+
+// The path in this zoom's units. It's empty if the whole path is smaller than a pixel.
+pub fn RankedPath.at_zoom(self, zoom: Zoom) -> List<Point> {
+  var points = List<Point>()
+  for vertex in @vertices {
+    if vertex.rank <= zoom { points.push(grid.snap(vertex.point, zoom)) }
+  }
+
+  points.dedup()
+  points
+}
+
+// `is_visible` is given the size of a pixel in the world's units.
+fn first_zoom_where(is_visible: fn(Int) -> Bool) -> Rank {
+  for zoom in 0..=max_zoom {
+    if is_visible(grid.units_per_pixel * grid.unit_size(zoom)) { return zoom }
+  }
+
+  never_seen
+}
+
+// Returns the position of the point that is farthest from the segment between the first and the
+// last, and its distance.
+fn farthest_from_chord(points: [Point]) -> (Int, F64) {
+  (a, b) = (points[0], points[points.size - 1])
+  var farthest = 0, greatest = 0.0
+  for i in 1..points.size - 1 {
+    squared = squared_distance(points[i], a, b)
+    if squared > greatest { (farthest, greatest) = (i, squared) }
+  }
+
+  (farthest, greatest.sqrt())
+}
+
+// From a point to the segment between a and b.
+fn squared_distance(point: Point, a: Point, b: Point) -> F64 {
+  (dx, dy) = (F64(b.x - a.x), F64(b.y - a.y))
+  (x, y) = (F64(point.x - a.x), F64(point.y - a.y))
+  (along, squared_length) = (x * dx + y * dy, dx * dx + dy * dy)
+  if along <= 0.0 { return x * x + y * y }
+  if along >= squared_length { return (x - dx).powi(2) + (y - dy).powi(2) }
+  (x * dy - y * dx).powi(2) / squared_length
+}

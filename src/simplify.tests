@@ -1,0 +1,65 @@
+import random
+import ./drawing { distance_to_path, path }
+
+test "a bend is kept once it's half a pixel deep" {
+  bent = RankedPath(path([(0, 0), (400, 4), (800, 0)]))
+  expect bent.at_zoom(20) == path([(0, 0), (400, 4), (800, 0)])
+  expect bent.at_zoom(19) == path([(0, 0), (400, 0)])
+}
+
+test "a path is kept once it's a pixel wide or high" {
+  short = RankedPath(path([(0, 0), (0, 16)]))
+  expect short.at_zoom(19) == path([(0, 0), (0, 8)])
+  expect short.at_zoom(18) == []
+
+  round_trip = path([(4, 0), (0, 0), (8, 0), (4, 0)])
+  expect RankedPath(round_trip).at_zoom(20) == round_trip
+}
+
+test "a line that doubles back keeps its turning point" {
+  points = path([(0, 0), (900, 0), (100, 0)])
+  expect RankedPath(points).at_zoom(20) == points
+}
+
+test "a straight line keeps only its ends" {
+  straight = List.filled_by(1000, i => Point { x: 3 * i, y: 7 * i })
+  expect RankedPath(straight).at_zoom(20) == [straight[0], straight[999]]
+}
+
+// Half a pixel is 4 units. Rounding moves the point and the path by up to 0.71 each.
+fn expect_close_at_every_zoom(points: [Point]) {
+  ranked = RankedPath(points)
+  for zoom in 0..=max_zoom {
+    shown = ranked.at_zoom(zoom)
+    snapped = points.map(point => grid.snap(point, zoom))
+    if shown.is_empty() {
+      expect snapped.all(a => (a.x - snapped[0].x).abs() <= 8 and (a.y - snapped[0].y).abs() <= 8)
+    } else {
+      expect shown.first() == snapped.first() and shown.last() == snapped.last()
+      expect snapped.all(point => distance_to_path(point, shown) <= 5.42)
+    }
+  }
+}
+
+test "a simplified path stays within half a pixel of every point" (seed: u64) {
+  var rng = random.new(seed), at = Point { x: 1 << 31, y: 1 << 31 }, points = List<Point>()
+  for _ in 0..2 + rng.below(30) {
+    step = 1 << rng.below(26)
+    at = Point { x: at.x + rng.below(2 * step) - step, y: at.y + rng.below(2 * step) - step }
+    points.push(at)
+  }
+
+  expect_close_at_every_zoom(points)
+}
+
+fn zigzag(size: Int) -> List<Point> {
+  List.filled_by(size, i => Point { x: 100 * i, y: i % 2 * 100 * (size - i) })
+}
+
+test "so does one that is too uneven to split at its farthest points" {
+  expect_close_at_every_zoom(zigzag(300))
+}
+
+test "a long zigzag doesn't take quadratic time" {
+  expect RankedPath(zigzag(100_000)).at_zoom(20).size > 99_000
+}
