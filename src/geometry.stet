@@ -12,12 +12,19 @@ pub type Geometry =
   // The first ring is the outline, and the others are holes. Each ends at its own first point.
   | polygon(List<List<Point>>)
 
+// What one tile shows of a shape. Cutting a line can leave several.
+pub type Drawing = point(Point) | lines(List<List<Point>>) | polygon(List<List<Point>>)
+
 // A rectangle, which includes its edges.
 pub data Bounds { left: Coordinate, top: Coordinate, right: Coordinate, bottom: Coordinate }
   where left <= right and top <= bottom
 
 pub fn Bounds.has(self, point: Point) -> Bool {
   @left <= point.x <= @right and @top <= point.y <= @bottom
+}
+
+pub fn Bounds.touches(self, other: Bounds) -> Bool {
+  @left <= other.right and other.left <= @right and @top <= other.bottom and other.top <= @bottom
 }
 
 // These swap x and y, so that code for the left and right sides also serves the top and bottom.

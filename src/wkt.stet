@@ -1,12 +1,14 @@
 // Well-known text (WKT), with whole-number coordinates.
 import scan { Scanner }
-import ./geometry { Coordinate, Geometry, Point }
+import ./geometry { Coordinate, Drawing, Geometry, Point }
 import ./refusal { Refusal }
 
 pub const max_points = 100_000  // in one shape
 
 const letters = ascii_set_where(c => c.is_letter())
 const number_characters = ascii_set("-0123456789")
+
+// ## Reading
 
 pub fn parse(text: Str) -> Geometry fails Refusal {
   var input = scan.new(text), room = max_points
@@ -65,4 +67,44 @@ fn parse_list(edit input: Scanner, parse_item: fn(edit Scanner) fails Refusal) {
 fn parse_coordinate(edit input: Scanner) -> Coordinate {
   number = input.eat_word(number_characters).to_int() else fail Refusal.bad_syntax
   Coordinate.of(number) else fail Refusal.out_of_range
+}
+
+// ## Writing
+
+// Coordinates are written relative to `origin`.
+pub fn write(edit out: Text, drawing: Drawing, origin: Point) {
+  match drawing {
+    :point(point) => {
+      out.add("POINT ")
+      write_points(edit out, [point], origin)
+    }
+    :lines(paths) => {
+      out.add("MULTILINESTRING ")
+      write_paths(edit out, paths, origin)
+    }
+    :polygon(rings) => {
+      out.add("POLYGON ")
+      write_paths(edit out, rings, origin)
+    }
+  }
+}
+
+fn write_paths(edit out: Text, paths: [List<Point>], origin: Point) {
+  out.push('(')
+  for i, points in paths {
+    if i > 0 { out.push(',') }
+    write_points(edit out, points, origin)
+  }
+
+  out.push(')')
+}
+
+fn write_points(edit out: Text, points: [Point], origin: Point) {
+  out.push('(')
+  for i, point in points {
+    if i > 0 { out.push(',') }
+    out.add("{point.x - origin.x} {point.y - origin.y}")
+  }
+
+  out.push(')')
 }

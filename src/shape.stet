@@ -1,0 +1,44 @@
+// A shape as it's kept, ready to be drawn in any tile.
+import ./clip
+import ./geometry { Bounds, Drawing, Geometry, Point }
+import ./grid { Tile }
+import ./simplify { RankedPath }
+import ./wkt
+
+type Form = point(Point) | line(RankedPath) | polygon(List<RankedPath>)
+pub data Shape { bounds: Bounds, form: Form }
+
+pub fn Shape.new(given: Geometry) -> Shape {
+  match given {
+    :point(point) => Shape { bounds: Bounds.around([point]), form: :point(point) }
+    :line(points) => Shape { bounds: Bounds.around(points), form: :line(RankedPath(points)) }
+    :polygon(rings) => Shape {
+      bounds: Bounds.around(rings[0]),
+      form: :polygon(rings.map(ring => RankedPath(ring))),
+    }
+  }
+}
+
+// Adds the shape's line to a tile's text, if the tile shows any of it.
+pub fn Shape.write(self, edit out: Text, name: Str, tile: Tile) {
+  drawing = @drawing_in(tile) else return
+  square = tile.square()
+  out.add("{name} ")
+  wkt.write(edit out, drawing, Point { x: square.left, y: square.top })
+  out.push('\n')
+}
+
+fn Shape.drawing_in(self, tile: Tile) -> Drawing? {
+  if not @bounds.touches(tile.square_in_world()) { return none }
+  match @form {
+    :point(point) => :point(grid.snap(point, tile.zoom))
+    :line(path) => {
+      paths = clip.line(path.at_zoom(tile.zoom), tile.square())
+      if paths.is_empty() { none } else { :lines(paths) }
+    }
+    :polygon(paths) => {
+      rings = clip.polygon(paths.map(path => path.at_zoom(tile.zoom)), tile.square())
+      if rings.is_empty() { none } else { :polygon(rings) }
+    }
+  }
+}

@@ -1,0 +1,69 @@
+import random
+
+fn drawn(text: Str, zoom: Int, column: Int, row: Int) -> Text {
+  var out = ""
+  Shape(wkt.parse(text)).write(edit out, "a", Tile { zoom, column, row })
+  out
+}
+
+test "a point is in every tile that it touches, at any zoom" {
+  expect drawn("POINT (4096 10)", 20, 0, 0) == "a POINT (4096 10)\n"
+  expect drawn("POINT (4096 10)", 20, 1, 0) == "a POINT (0 10)\n"
+  expect drawn("POINT (4097 10)", 20, 0, 0) == ""
+  expect drawn("POINT (4097 10)", 0, 0, 0) == "a POINT (0 0)\n"
+  expect drawn("POINT (4294967296 4294967296)", 20, 1048575, 1048575) == "a POINT (4096 4096)\n"
+}
+
+test "a line is simplified, cut, and written in the tile's own units" {
+  road = "LINESTRING (4000 100,4100 140,4300 200)"
+  expect drawn(road, 20, 0, 0) == "a MULTILINESTRING ((4000 100,4096 138))\n"
+  expect drawn(road, 20, 1, 0) == "a MULTILINESTRING ((0 138,4 140,204 200))\n"
+  expect drawn(road, 19, 0, 0) == "a MULTILINESTRING ((2000 50,2150 100))\n"
+  expect drawn(road, 14, 0, 0) == ""
+}
+
+test "a hole that is too small to see goes first, and then its polygon" {
+  lake = "POLYGON ((0 0,800 0,800 800,0 800,0 0),(100 100,100 112,112 112,112 100,100 100))"
+  expect drawn(lake, 20, 0, 0)
+    == "a POLYGON ((800 0,800 800,0 800,0 0,800 0),(100 112,112 112,112 100,100 100,100 112))\n"
+  expect drawn(lake, 19, 0, 0) == "a POLYGON ((400 0,400 400,0 400,0 0,400 0))\n"
+  expect drawn(lake, 13, 0, 0) == ""
+}
+
+// Reads a tile's text as a viewer would. The corners are left out, since a line can be rounded to
+// one from another edge.
+fn places_on_edge(text: Str, axis: Int, edge: Str) -> Set<Text> {
+  var places = Set<Text>()
+  for pair in text.split_in(ascii_set("(),")) {
+    numbers = pair.words().list()
+    if numbers.size == 2 and numbers[axis] == edge and numbers[1 - axis] is not "0" | "4096" {
+      places.add(numbers[1 - axis])
+    }
+  }
+
+  places
+}
+
+test "at any zoom, neighbors write the same places where a line crosses their edge" (seed: u64) {
+  var rng = random.new(seed), pairs = List<Text>()
+  zoom = 2 + rng.below(19)
+  (column, row) = (rng.below((1 << zoom) - 2), rng.below((1 << zoom) - 2))
+  size = 1 << (32 - zoom)
+
+  // The line wanders over four tiles, with some steps that are small enough to be simplified away.
+  for _ in 0..2 + rng.below(8) {
+    (x, y) = (column * size + rng.below(2 * size), row * size + rng.below(2 * size))
+    for _ in 0..2 {
+      pairs.push("{x + rng.below(size / 256)} {y + rng.below(size / 256)}")
+    }
+  }
+
+  // This makes it reach all four, so that it never just rounds onto an edge from one side.
+  pairs += ["{column * size} {row * size}", "{(column + 2) * size} {(row + 2) * size}"]
+  road = "LINESTRING ({pairs.join(",")})"
+  here = drawn(road, zoom, column, row)
+  expect places_on_edge(here, 0, "4096")
+    == places_on_edge(drawn(road, zoom, column + 1, row), 0, "0")
+  expect places_on_edge(here, 1, "4096")
+    == places_on_edge(drawn(road, zoom, column, row + 1), 1, "0")
+}
