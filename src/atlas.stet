@@ -1,15 +1,31 @@
 // The saved shapes.
 import server/saved_state
 import server/store
-import ./geometry { Geometry }
+import ./cells { Cell }
 import ./refusal { Refusal }
+import ./shape { Shape }
 
 const max_shapes = 1_000_000
 
 // A name is written in tiles as it is, so it has no spaces or control characters.
 pub type Name = Text where 1 <= it.size <= 64 and it.bytes.all(byte => byte is '!'..='~')
 
-pub type Atlas { shapes: store.Table<Text, Geometry> = store.Table(max_rows: max_shapes) }
+// Every tile lists its shapes in the order of their places.
+pub type Place = (Cell, Text)
+
+pub fn place_of(name: Str, shape: Shape) -> Place { (cells.home(shape.bounds), name) }
+
+data Indexes { place: store.Index<Place> }
+
+Indexes is store.Indexes<Text, Shape> {
+  fn add_keys(edit self, name: Text, shape: Shape) { @place.add(place_of(name, shape)) }
+}
+
+pub type Atlas {
+  shapes: store.Table<Text, Shape, store.InMemory, Indexes> = store.Table(max_rows: max_shapes),
+}
+
+pub fn Atlas.new() -> Atlas { Atlas {} }
 
 pub Atlas is store.Tables
 
@@ -19,7 +35,7 @@ pub Atlas is saved_state.Stored {
 
 pub const database = saved_state.Database<Atlas>.new()
 
-pub type Edit = put(name: Name, shape: Geometry) | delete(name: Name)
+pub type Edit = put(name: Name, shape: Shape) | delete(name: Name)
 pub type Outcome = added | replaced | deleted | refused(Refusal)
 
 // An edit that is refused changes nothing.
@@ -37,4 +53,15 @@ pub fn Atlas.apply(edit self, change: Edit) -> Outcome {
       :deleted
     }
   }
+}
+
+// The shapes whose homes are the cells from `first` to `last`, or those of them that follow
+// `after`.
+pub fn Atlas.shapes_in(
+  self,
+  first: Cell,
+  last: Cell,
+  after: Place?,
+) -> store.Iter<Text, Shape, store.InMemory, store.ByIndex<Place>> {
+  @shapes.all_by(it => it.place).after(after else (first, "")).through(last)
 }

@@ -1,6 +1,7 @@
 // The requests that clients send, and the text of the replies. README.md describes both.
 import ./atlas { Edit, Name, Outcome }
 import ./refusal { Refusal }
+import ./shape { Shape }
 import ./wkt
 
 // This leaves room for the largest shape, at 24 bytes a point.
@@ -14,7 +15,7 @@ pub fn parse(line: [u8]) -> Request fails Refusal {
   match command {
     "PUT" => {
       (name, text) = arguments.cut(' ')
-      :change(:put(parse_name(name), wkt.parse(text else "")))
+      :change(:put(parse_name(name), Shape(wkt.parse(text else ""))))
     }
     "DELETE" => :change(:delete(parse_name(arguments)))
     else => fail Refusal.unknown_command

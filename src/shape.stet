@@ -5,7 +5,7 @@ import ./grid { Tile }
 import ./simplify { RankedPath }
 import ./wkt
 
-type Form = point(Point) | line(RankedPath) | polygon(List<RankedPath>)
+pub type Form = point(Point) | line(RankedPath) | polygon(List<RankedPath>)
 pub data Shape { bounds: Bounds, form: Form }
 
 pub fn Shape.new(given: Geometry) -> Shape {
@@ -19,13 +19,21 @@ pub fn Shape.new(given: Geometry) -> Shape {
   }
 }
 
-// Adds the shape's line to a tile's text, if the tile shows any of it.
-pub fn Shape.write(self, edit out: Text, name: Str, tile: Tile) {
-  drawing = @drawing_in(tile) else return
+pub fn Shape.point_count(self) -> Int {
+  match @form {
+    :point(_) => 1
+    :line(path) => path.vertices.size
+    :polygon(paths) => paths.sum(path => path.vertices.size)
+  }
+}
+
+// The shape's line in a tile's text. It's empty if the tile shows none of the shape.
+pub fn Shape.line_in(self, tile: Tile, name: Str) -> Text {
+  drawing = @drawing_in(tile) else return ""
   square = tile.square()
-  out.add("{name} ")
-  wkt.write(edit out, drawing, Point { x: square.left, y: square.top })
-  out.push('\n')
+  var line = "{name} "
+  wkt.write(edit line, drawing, Point { x: square.left, y: square.top })
+  line + "\n"
 }
 
 fn Shape.drawing_in(self, tile: Tile) -> Drawing? {

@@ -1,9 +1,7 @@
 import random
 
 fn drawn(text: Str, zoom: Int, column: Int, row: Int) -> Text {
-  var out = ""
-  Shape(wkt.parse(text)).write(edit out, "a", Tile { zoom, column, row })
-  out
+  Shape(wkt.parse(text)).line_in(Tile { zoom, column, row }, "a")
 }
 
 test "a point is in every tile that it touches, at any zoom" {

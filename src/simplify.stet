@@ -6,14 +6,14 @@ import ./geometry { Bounds, Point }
 import ./grid { max_zoom, Zoom }
 
 // The first zoom at which something can be seen.
-type Rank = Int where 0 <= it <= never_seen
+pub type Rank = Int where 0 <= it <= never_seen
 const never_seen = max_zoom + 1
 
 // On a spiral or a zigzag, each split takes off only one point, which would take quadratic time.
 // So spans that are deeper than this are split in the middle.
 const max_uneven_depth = 64
 
-data Vertex { point: Point, rank: Rank }
+pub data Vertex { point: Point, rank: Rank }
 pub data RankedPath { vertices: List<Vertex> }
 
 // The points strictly between `first` and `last`, which can't be seen before zoom `rank`.

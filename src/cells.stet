@@ -1,0 +1,47 @@
+// A quadtree, flattened into numbers so that a sorted index can hold it.
+//
+// A cell is a tile's number. The whole world is 1, and the four quarters of cell n are 4n to
+// 4n + 3. So a cell's descendants at any one zoom have consecutive numbers.
+import ./geometry { Bounds, world_size }
+import ./grid { max_zoom, Tile, units_per_tile, Zoom }
+
+pub type Cell = Int
+
+fn cell_of(tile: Tile) -> Cell {
+  var cell = 1
+  for bit in reverse 0..tile.zoom {
+    cell = 4 * cell + 2 * ((tile.row >> bit) & 1) + ((tile.column >> bit) & 1)
+  }
+
+  cell
+}
+
+// Where a shape is filed: the smallest cell that holds every tile that its bounds touch.
+pub fn home(bounds: Bounds) -> Cell {
+  // What lies on a tile's edge also touches the tile on the other side, unless the world ends
+  // there.
+  var first = deepest_cell(max(bounds.left - 1, 0), max(bounds.top - 1, 0))
+  var last = deepest_cell(min(bounds.right, world_size - 1), min(bounds.bottom, world_size - 1))
+  while first != last { (first, last) = (first / 4, last / 4) }
+  first
+}
+
+fn deepest_cell(x: Int, y: Int) -> Cell {
+  cell_of(Tile { zoom: max_zoom, column: x / units_per_tile, row: y / units_per_tile })
+}
+
+// The first and last of the cells at one level of the tree that can be home to the tile's shapes.
+pub fn to_search(tile: Tile, level: Zoom) -> (Cell, Cell) {
+  cell = cell_of(tile)
+  if level <= tile.zoom {
+    ancestor = cell >> (2 * (tile.zoom - level))
+    return (ancestor, ancestor)
+  }
+
+  count = 1 << (2 * (level - tile.zoom))
+  (cell * count, (cell + 1) * count - 1)
+}
+
+expect home(Bounds { left: 1, top: 1, right: 4095, bottom: 4095 }) == 1 << 40
+expect home(Bounds { left: 1, top: 1, right: 4096, bottom: 4095 }) == 1 << 38
+expect to_search(Tile { zoom: 1, column: 1, row: 0 }, 2) == (20, 23)

@@ -1,0 +1,75 @@
+import random
+import ./geometry { Point, world_size }
+import ./shape { Shape }
+
+fn pieces_of(map: Atlas, tile: Tile) -> List<Piece> {
+  var reader = Reader(Frozen.of(copy map), tile), pieces = List<Piece>()
+  while pieces.last()?.is_last != true { pieces.push(reader.next_piece()) }
+  pieces
+}
+
+fn text_of(pieces: [Piece]) -> Text { pieces.flat_map(piece => piece.bytes).utf8_lossy() }
+
+fn whole_world() -> Tile { Tile { zoom: 0, column: 0, row: 0 } }
+
+test "an empty tile is one empty piece" {
+  expect pieces_of(Atlas(), whole_world()) == [Piece { bytes: [], is_last: true }]
+}
+
+test "shapes that share a cell are each listed once, however many pieces they fill" {
+  var map = Atlas(), expected = ""
+  for i in 100..400 {
+    _ = map.apply(:put("p{i}", Shape(:point(Point { x: 1, y: 1 }))))
+    expected.add("p{i} POINT (0 0)\n")
+  }
+
+  pieces = pieces_of(map, whole_world())
+  expect text_of(pieces) == expected
+  expect pieces.all(piece => piece.bytes.size <= max_piece_size)
+}
+
+test "a long search through specks is broken into pieces" {
+  var map = Atlas()
+  speck = Shape(:line([Point { x: 1, y: 1 }, Point { x: 2, y: 2 }]))
+  for i in 0..3000 { _ = map.apply(:put("speck{i}", speck)) }
+  pieces = pieces_of(map, whole_world())
+  expect pieces.size == 3 and text_of(pieces) == ""
+}
+
+// A coordinate that's on or close to an edge of the tile, at any scale.
+fn near(edit rng: random.Rng, low: Int, high: Int) -> Int {
+  reach = 1 << rng.below(32)
+  offset = if rng.below(2) == 0 { rng.below(3) - 1 } else { rng.below(2 * reach) - reach }
+  (offset + if rng.below(2) == 0 { low } else { high }).clamp(0, world_size)
+}
+
+test "after any edits, the index finds what a look at every shape does" (seed: u64) {
+  var rng = random.new(seed), map = Atlas(), model = Map<Text, Shape>()
+  zoom = rng.below(max_zoom + 1)
+  tile = Tile { zoom, column: rng.below(1 << zoom), row: rng.below(1 << zoom) }
+  square = tile.square_in_world()
+  for _ in 0..30 {
+    name = "s{rng.below(20)}"
+    points = List.filled_by(3, _ => Point {
+      x: near(edit rng, square.left, square.right),
+      y: near(edit rng, square.top, square.bottom),
+    })
+
+    shape = match rng.below(4) {
+      0 => Shape(:point(points[0]))
+      1 => Shape(:line(points[..2]))
+      2 => Shape(:polygon([points + [points[0]]]))
+      else => {
+        _ = map.apply(:delete(name))
+        _ = model.swap_remove(name)
+        continue
+      }
+    }
+
+    _ = map.apply(:put(name, shape))
+    model[name] = shape
+  }
+
+  expected = model.map((name, shape) => shape.line_in(tile, name)).join("")
+  expect text_of(pieces_of(map, tile)).lines().sorted() == expected.lines().sorted()
+}
