@@ -8,6 +8,9 @@ pub type Refusal =
   | too_many_points
   | open_ring
   | no_such_shape
+  | no_such_tile  // It has already ended, or was never requested.
+  | stale_id
+  | too_many_tiles
   | map_full
   | not_saved    // The edit had no effect, and can be sent again.
   | maybe_saved  // The disk failed partway. Sending the edit again is safe.

@@ -1,0 +1,59 @@
+// One connection's unfinished tiles, and the order in which their frames are sent.
+//
+// A `Body` is whatever produces a tile's bytes. Nothing here can look inside one.
+import ./grid { Tile }
+import ./reader { Piece }
+import ./refusal { Refusal }
+
+pub const max_unfinished = 1024
+
+// This many tiles at the front of the line take turns, so that a large one doesn't hold up the
+// rest.
+const interleaved = 4
+
+pub type Id = Int where it >= 1
+pub type Frame = data(id: Id, bytes: List<u8>) | done(id: Id) | canceled(id: Id)
+
+type Job<Body> { id: Id, tile: Tile, body: Body }
+
+pub type Schedule<Body> {
+  jobs: List<Job<Body>> = [],  // the line, from its front
+  last_id: Int = 0,
+  turn: Size = 0,
+}
+
+pub fn Schedule.new<Body>() -> Schedule<Body> { Schedule {} }
+
+pub fn Schedule.is_empty(self) -> Bool { @jobs.is_empty() }
+
+// Ids have to rise, so that a frame can never be mistaken for one of an earlier tile.
+pub fn Schedule.add(edit self, id: Id, tile: Tile, take body: Body) fails Refusal {
+  if id <= @last_id { fail Refusal.stale_id }
+  if @jobs.size >= max_unfinished { fail Refusal.too_many_tiles }
+  @last_id = id
+  @jobs.push(Job { id, tile, body })
+}
+
+pub fn Schedule.cancel(edit self, id: Id) -> List<Frame> fails Refusal {
+  at = @jobs.find_where(job => job.id == id) else fail Refusal.no_such_tile
+  _ = @jobs.remove(at)
+  [:canceled(id)]
+}
+
+// Reads one piece of the tile whose turn it is, and returns the frames to send for it.
+pub fn Schedule.take_turn(edit self, next_piece: fn(edit Body) -> Piece) -> List<Frame> {
+  require not @is_empty()
+
+  at = if @turn < min(interleaved, @jobs.size) { @turn } else { 0 }
+  id = @jobs[at].id
+  Piece { bytes, is_last } = next_piece(edit @jobs[at].body)
+  var frames = List<Frame>()
+  if not bytes.is_empty() { frames.push(:data(id, bytes)) }
+  if is_last {
+    _ = @jobs.remove(at)
+    frames.push(:done(id))
+  }
+
+  @turn = if is_last { at } else { at + 1 }
+  frames
+}
