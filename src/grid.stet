@@ -11,6 +11,11 @@ pub type Zoom = Int where 0 <= it <= max_zoom
 pub data Tile { zoom: Zoom, column: Coordinate, row: Coordinate }
   where column < 1 << zoom and row < 1 << zoom
 
+pub fn Tile.of(zoom: Int, column: Int, row: Int) -> Tile? {
+  count = 1 << try Zoom.of(zoom)
+  if 0 <= column < count and 0 <= row < count { Tile { zoom, column, row } } else { none }
+}
+
 // The size of one of this zoom's units, in the world's.
 pub fn unit_size(zoom: Zoom) -> Int { 1 << (max_zoom - zoom) }
 

@@ -1,6 +1,10 @@
 // These tests run the real main on a simulated network, disk and clock.
 import tasks
-import server/scenarios { checkpoint, power_loss, send_sigterm, set_disk_fault, start, write_bytes }
+import server/scenarios {
+  checkpoint, power_loss, send_sigterm, set_disk_fault, start, write_bytes, write_bytes_until,
+}
+import ./transcript { Transcript }
+import ./protocol
 
 with scenarios
 
@@ -12,6 +16,8 @@ fn with_server(scenario: fn()) {
 fn send(connection: Str, text: Str) -> Text {
   write_bytes(connection, text, 10s).bytes().utf8_lossy()
 }
+
+// ## Edits
 
 test "a bad request is refused, and only an unknown command closes the connection" {
   with_server(() => {
@@ -70,5 +76,112 @@ test "a shutdown doesn't wait for an idle client" {
     expect since.exit_codes() == [0]
     expect checkpoint().at - since.at < 1000
     expect send("a", "") == "BYE shutdown\n"
+  })
+}
+
+// ## Tiles
+
+// Sends text, and then reads nothing for a while, so that the server has to stop partway.
+fn send_and_stall(connection: Str, text: Str) -> Text {
+  begun = write_bytes_until(connection, text, 0s, _ => true).bytes().utf8_lossy()
+  scenarios.wait(1s)
+  begun
+}
+
+// Puts a zigzag across the first tiles of zoom 20. Each of them is about 80 KB, which is more than
+// the simulated network holds for a client that isn't reading.
+fn put_zigzag(tiles: Int) {
+  points = List.filled_by(8192 * tiles, i => "{i / 2} {if i % 2 == 0 { 1000 } else { 3000 }}")
+  expect send("editor", "PUT zigzag LINESTRING ({points.join(",")})\n") == "OK added\n"
+}
+
+// The text of a tile in that row, when it's the only one requested.
+fn alone(column: Int) -> Text {
+  Transcript(send("alone-{Random.below(1 << 40)}", "TILE 1 20 {column} 0\n")).complete(1)
+}
+
+test "a line that crosses two tiles meets their edge at one point, after a restart too" {
+  with_server(() => {
+    expect send("editor", "PUT road LINESTRING (4000 100,4300 200)\n") == "OK added\n"
+    power_loss()
+    start([])
+    expect send("viewer", "TILE 1 20 0 0\nTILE 2 20 1 0\nTILE 3 20 2 0\n")
+      == "OK\nOK\nOK\n"
+        + "DATA 1 43\nroad MULTILINESTRING ((4000 100,4096 132))\n\nDONE 1\n"
+        + "DATA 2 39\nroad MULTILINESTRING ((0 132,204 200))\n\nDONE 2\n"
+        + "DONE 3\n"
+  })
+}
+
+test "a bad request for a tile is refused, and starts nothing" {
+  with_server(() => {
+    for request in [
+      "TILE 0 0 0 0", "TILE 1 21 0 0", "TILE 1 -1 0 0", "TILE 1 1 2 0", "TILE 1 1 0 -1",
+    ] {
+      expect send("a", "{request}\n") == "ERR out_of_range\n"
+    }
+
+    for request in ["TILE", "TILE 1 0 0", "TILE 1 0 0 x", "CANCEL", "CANCEL 1 2"] {
+      expect send("a", "{request}\n") == "ERR bad_syntax\n"
+    }
+
+    expect send("a", "TILE 1 0 0 0\nTILE 1 0 0 0\n") == "OK\nERR stale_id\nDONE 1\n"
+  })
+}
+
+test "large tiles are interleaved, and a small one isn't held up by them" {
+  with_server(() => {
+    put_zigzag(2)
+    seen = Transcript(send("viewer", "TILE 1 20 0 0\nTILE 2 20 1 0\nTILE 3 20 9 9\n"))
+    expect seen.senders[..4] == [1, 2, 1, 2]
+    expect seen.done[0] == 3
+    expect seen.complete(1) == alone(0) and seen.complete(2) == alone(1)
+  })
+}
+
+test "a tile that is canceled partway is never done, and the others are whole" {
+  with_server(() => {
+    put_zigzag(2)
+    begun = send_and_stall("viewer", "TILE 1 20 0 0\nTILE 2 20 1 0\n")
+    seen = Transcript(begun + send("viewer", "CANCEL 1\n") + send("viewer", "CANCEL 1\nCANCEL 2\n"))
+    expect seen.senders.has(1) and seen.canceled == [1] and seen.done == [2]
+    expect seen.answers == ["OK", "OK", "OK", "ERR no_such_tile", "ERR no_such_tile"]
+    expect seen.complete(2) == alone(1)
+  })
+}
+
+test "a tile shows the edits that came before its request, and no others" {
+  with_server(() => {
+    requests = "PUT well POINT (1 2)\nTILE 1 20 0 0\nPUT well POINT (3 4)\nTILE 2 20 0 0\n"
+    seen = Transcript(send("a", requests + "DELETE well\nTILE 3 20 0 0\n"))
+    expect [1, 2, 3].map(id => seen.complete(id))
+      == ["well POINT (1 2)\n", "well POINT (3 4)\n", ""]
+  })
+}
+
+test "part of a request doesn't hold up the tiles" {
+  with_server(() => {
+    expect send("a", "TILE 1 0 0 0\nPUT well PO") == "OK\nDONE 1\n"
+    expect send("a", "INT (1 2)\n") == "OK added\n"
+  })
+}
+
+test "a line that is too long ends the connection, even while tiles are waiting" {
+  with_server(() => {
+    put_zigzag(4)
+    requests = each("", "TILE 1 18 0 0\nTILE 2 20 0 0\nTILE 3 20 1 0\n")
+    reply = write_bytes("a", requests + "x".repeat(protocol.max_line_size + 2), 10s)
+    expect reply.bytes().ends_with("BYE too_long\n") and reply.is_closed()
+  })
+}
+
+test "a shutdown finishes the tiles that were requested" {
+  with_server(() => {
+    put_zigzag(2)
+    expected = alone(1)
+    begun = send_and_stall("viewer", "TILE 1 20 0 0\nTILE 2 20 1 0\n")
+    (_, rest) = tasks.all(() => send_sigterm(), () => send("viewer", ""))
+    seen = Transcript(begun + rest)
+    expect seen.complete(2) == expected and seen.answers.last() == "BYE shutdown"
   })
 }

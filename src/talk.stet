@@ -1,10 +1,13 @@
-// Handles one connection.
+// Handles one connection: it answers each request in order, and sends frames in between.
 import net
 import tasks
 import server/listener
 import server/rules
 import ./atlas { database, Edit, Outcome }
-import ./protocol
+import ./protocol { Request }
+import ./reader { Reader }
+import ./refusal { Refusal }
+import ./schedule { Schedule }
 
 pub const options: listener.Options = listener.Options {
   idle_timeout: 10m,  // People stop to read a map.
@@ -15,22 +18,65 @@ pub const options: listener.Options = listener.Options {
   limits: tasks.Limits { cpu: :per_slice(10s), memory: 256 << 20 },
 }
 
+// A client may send this much while it isn't reading, before the server stops reading too.
+const max_buffered = 2 * protocol.max_line_size
+
+type Session { tiles: Schedule<Reader> = Schedule(), has_input_ended: Bool = false }
+
 pub fn handle_connection(edit connection: listener.Connection) {
+  var session = Session {}
   loop {
-    connection.mark_idle()  // A shutdown doesn't wait for a connection that is between requests.
+    // Requests come before frames, since the next one may cancel the tile whose turn it is.
+    if session.tiles.is_empty() {
+      connection.mark_idle()  // A shutdown doesn't wait for a connection with nothing to send.
+    } else if not session.has_request(edit connection) {
+      send(edit connection, protocol.encode(session.tiles.take_turn(Reader.next_piece)))
+      if not tasks.yield_now() { fail listener.EndReason.aborted }
+      continue
+    }
+
     line = connection.read_line(protocol.max_line_size)
-    request = protocol.parse(line) catch reason {
-      connection.send(protocol.refusal_line(reason))
+    reply = session.answer(protocol.parse(line)) catch reason {
+      send(edit connection, protocol.refusal_line(reason))
 
       // The client may be speaking another protocol, so its later lines mustn't run as commands.
       if reason is :unknown_command { return }
       continue
     }
 
-    match request {
-      :change(change) => connection.send(protocol.outcome_line(save(change)))
-    }
+    send(edit connection, reply)
   }
+}
+
+// Whether `read_line` would return or fail without waiting. Part of a request doesn't count, so a
+// slow upload doesn't hold up the tiles.
+fn Session.has_request(edit self, edit connection: listener.Connection) -> Bool {
+  while not connection.buffered().has('\n') {
+    if connection.buffered_size() > protocol.max_line_size + "\r".size { return true }
+    if @has_input_ended or Net.peek(connection.socket) is :quiet { return false }
+
+    // A client that has closed its sending side may still be waiting for its tiles.
+    connection.fill_buffer() catch :closed { @has_input_ended = true }
+  }
+
+  true
+}
+
+fn Session.answer(edit self, request: Request) -> List<u8> fails Refusal {
+  match request {
+    :change(change) => protocol.outcome_line(save(change)).into_bytes()
+    :tile(id, tile) => {
+      // The snapshot is taken now. If it were taken at the tile's first turn, its place in line
+      // would decide which edits it shows.
+      @tiles.add(id, tile, Reader(database.state(), tile))
+      protocol.accepted([])
+    }
+    :cancel(id) => protocol.accepted(@tiles.cancel(id))
+  }
+}
+
+fn send(edit connection: listener.Connection, bytes: [u8]) {
+  if not bytes.is_empty() { connection.send_while_reading(bytes, max_buffered) }
 }
 
 // Returns once the edit is on disk.
