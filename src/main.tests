@@ -1,4 +1,5 @@
 // These tests run the real main on a simulated network, disk and clock.
+import random
 import tasks
 import server/scenarios {
   checkpoint, power_loss, send_sigterm, set_disk_fault, start, write_bytes, write_bytes_until,
@@ -88,11 +89,13 @@ fn send_and_stall(connection: Str, text: Str) -> Text {
   begun
 }
 
-// Puts a zigzag across the first tiles of zoom 20. Each of them is about 80 KB, which is more than
-// the simulated network holds for a client that isn't reading.
-fn put_zigzag(tiles: Int) {
-  points = List.filled_by(8192 * tiles, i => "{i / 2} {if i % 2 == 0 { 1000 } else { 3000 }}")
-  expect send("editor", "PUT zigzag LINESTRING ({points.join(",")})\n") == "OK added\n"
+// Puts a scribble, which can't be simplified, across the first tiles of zoom 20. Each of them is
+// about 80 KB, so two are more than the simulated network holds for a client that isn't reading.
+fn put_scribble(tiles: Int) {
+  var rng = random.new(1)
+  points =
+    List.filled_by(8192 * tiles, i => "{i / 8192 * 4096 + rng.below(4096)} {rng.below(4096)}")
+  expect send("editor", "PUT scribble LINESTRING ({points.join(",")})\n") == "OK added\n"
 }
 
 // The text of a tile in that row, when it's the only one requested.
@@ -131,7 +134,7 @@ test "a bad request for a tile is refused, and starts nothing" {
 
 test "large tiles are interleaved, and a small one isn't held up by them" {
   with_server(() => {
-    put_zigzag(2)
+    put_scribble(2)
     seen = Transcript(send("viewer", "TILE 1 20 0 0\nTILE 2 20 1 0\nTILE 3 20 9 9\n"))
     expect seen.senders[..4] == [1, 2, 1, 2]
     expect seen.done[0] == 3
@@ -141,7 +144,7 @@ test "large tiles are interleaved, and a small one isn't held up by them" {
 
 test "a tile that is canceled partway is never done, and the others are whole" {
   with_server(() => {
-    put_zigzag(2)
+    put_scribble(2)
     begun = send_and_stall("viewer", "TILE 1 20 0 0\nTILE 2 20 1 0\n")
     seen = Transcript(begun + send("viewer", "CANCEL 1\n") + send("viewer", "CANCEL 1\nCANCEL 2\n"))
     expect seen.senders.has(1) and seen.canceled == [1] and seen.done == [2]
@@ -168,7 +171,7 @@ test "part of a request doesn't hold up the tiles" {
 
 test "a line that is too long ends the connection, even while tiles are waiting" {
   with_server(() => {
-    put_zigzag(4)
+    put_scribble(4)
     requests = each("", "TILE 1 18 0 0\nTILE 2 20 0 0\nTILE 3 20 1 0\n")
     reply = write_bytes("a", requests + "x".repeat(protocol.max_line_size + 2), 10s)
     expect reply.bytes().ends_with("BYE too_long\n") and reply.is_closed()
@@ -177,11 +180,79 @@ test "a line that is too long ends the connection, even while tiles are waiting"
 
 test "a shutdown finishes the tiles that were requested" {
   with_server(() => {
-    put_zigzag(2)
+    put_scribble(2)
     expected = alone(1)
     begun = send_and_stall("viewer", "TILE 1 20 0 0\nTILE 2 20 1 0\n")
     (_, rest) = tasks.all(() => send_sigterm(), () => send("viewer", ""))
     seen = Transcript(begun + rest)
     expect seen.complete(2) == expected and seen.answers.last() == "BYE shutdown"
+  })
+}
+
+// ## Viewports
+
+// Requests the first tiles of the scribble's row, with ids from 1.
+fn row_requests(count: Int) -> Text {
+  List.filled_by(count, i => "TILE {i + 1} 20 {i} 0\n").join("")
+}
+
+test "a notice that comes partway cancels some tiles and puts the central one next" {
+  with_server(() => {
+    put_scribble(6)
+    begun = send_and_stall("viewer", row_requests(6))
+    text = begun + send("viewer", "VIEW 20 12288 0 24576 4096\n")
+    seen = Transcript(text)
+    expect seen.canceled == [1, 2, 3] and seen.done.sorted() == [4, 5, 6]
+    expect text.contains("CANCELED 3\nOK\nDATA 5 ")
+    for id in 4..=6 { expect seen.complete(id) == alone(id - 1) }
+  })
+}
+
+test "a bad notice cancels nothing" {
+  with_server(() => {
+    notices = "VIEW 1 5 5 5 6\nVIEW 21 0 0 1 1\nVIEW 1 0 0 1 1099511627777\nVIEW 1 0 0 1\n"
+    expect send("a", "TILE 1 0 0 0\n" + notices)
+      == "OK\n" + "ERR out_of_range\n".repeat(3) + "ERR bad_syntax\nDONE 1\n"
+  })
+}
+
+test "a screen may be larger than the world" {
+  with_server(() => {
+    far = 1 << 40
+    expect send("a", "TILE 1 0 0 0\nVIEW 0 {-far} {-far} {far} {far}\n") == "OK\nOK\nDONE 1\n"
+  })
+}
+
+test "viewers that pan differently get the same tile, while someone deletes what it shows" {
+  with_server(() => {
+    put_scribble(6)
+    expected = alone(5)
+
+    // The last tile is too far back in line to have had a turn.
+    begun = ["left", "right"].map(viewer => send_and_stall(viewer, row_requests(6)))
+    expect send("editor", "DELETE scribble\n") == "OK deleted\n"
+    (left, right) = tasks.all(
+      () => Transcript(begun[0] + send("left", "VIEW 20 0 0 20481 4096\n")),
+      () => Transcript(begun[1] + send("right", "VIEW 20 20480 0 24576 4096\n")),
+    )
+    expect left.canceled == [] and right.canceled == [1, 2, 3, 4, 5]
+    expect left.complete(6) == expected and right.complete(6) == expected
+    expect expected.starts_with("scribble") and alone(5) == ""
+  })
+}
+
+test "a viewer that stops reading doesn't hold up the others" {
+  with_server(() => {
+    put_scribble(2)
+    _ = send_and_stall("stalled", row_requests(2))
+    (edited, viewed) = simulate(only: [], () => {
+      tasks.all(
+        () => send("editor", "PUT well POINT (9 5000)\n"),
+        () => send("viewer", "TILE 1 20 0 1\n"),
+      )
+    })
+
+    expect edited == "OK added\n"
+    expect Transcript(viewed).complete(1) is "" | "well POINT (9 904)\n"
   })
 }

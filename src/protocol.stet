@@ -4,12 +4,13 @@ import ./grid { Tile }
 import ./refusal { Refusal }
 import ./schedule { Frame, Id }
 import ./shape { Shape }
+import ./viewport { Viewport }
 import ./wkt
 
 // This leaves room for the largest shape, at 24 bytes a point.
 pub const max_line_size = 4 << 20
 
-pub type Request = change(Edit) | tile(id: Id, tile: Tile) | cancel(id: Id)
+pub type Request = change(Edit) | tile(id: Id, tile: Tile) | cancel(id: Id) | view(Viewport)
 
 // ## Requests
 
@@ -29,6 +30,10 @@ pub fn parse(line: [u8]) -> Request fails Refusal {
     "CANCEL" => {
       [id] = parse_numbers(arguments) else fail Refusal.bad_syntax
       :cancel(to_id(id))
+    }
+    "VIEW" => {
+      [zoom, left, top, right, bottom] = parse_numbers(arguments) else fail Refusal.bad_syntax
+      :view(Viewport.of(zoom, left, top, right, bottom) else fail Refusal.out_of_range)
     }
     else => fail Refusal.unknown_command
   }

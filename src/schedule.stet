@@ -4,6 +4,7 @@
 import ./grid { Tile }
 import ./reader { Piece }
 import ./refusal { Refusal }
+import ./viewport { Viewport }
 
 pub const max_unfinished = 1024
 
@@ -19,6 +20,7 @@ type Job<Body> { id: Id, tile: Tile, body: Body }
 pub type Schedule<Body> {
   jobs: List<Job<Body>> = [],  // the line, from its front
   last_id: Int = 0,
+  viewport: Viewport? = none,
   turn: Size = 0,
 }
 
@@ -32,6 +34,23 @@ pub fn Schedule.add(edit self, id: Id, tile: Tile, take body: Body) fails Refusa
   if @jobs.size >= max_unfinished { fail Refusal.too_many_tiles }
   @last_id = id
   @jobs.push(Job { id, tile, body })
+  if @viewport is some(viewport) { @jobs.sort_by(job => place_in_line(job, viewport)) }
+}
+
+// Cancels the tiles that are off the screen, and gives the next turn to the most central one.
+pub fn Schedule.look_at(edit self, viewport: Viewport) -> List<Frame> {
+  gone =
+    @jobs.filter_map(job => if viewport.shows(job.tile) { none } else { Frame.canceled(job.id) })
+  @jobs.retain(job => viewport.shows(job.tile))
+  @jobs.sort_by(job => place_in_line(job, viewport))
+  @viewport = viewport
+  @turn = 0
+  gone
+}
+
+// A tile that is requested while it's off the screen waits behind those that are on it.
+fn place_in_line<Body>(job: Job<Body>, viewport: Viewport) -> (Bool, i128, Id) {
+  (not viewport.shows(job.tile), viewport.remoteness(job.tile), job.id)
 }
 
 pub fn Schedule.cancel(edit self, id: Id) -> List<Frame> fails Refusal {

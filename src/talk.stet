@@ -72,6 +72,7 @@ fn Session.answer(edit self, request: Request) -> List<u8> fails Refusal {
       protocol.accepted([])
     }
     :cancel(id) => protocol.accepted(@tiles.cancel(id))
+    :view(viewport) => protocol.accepted(@tiles.look_at(viewport))
   }
 }
 
