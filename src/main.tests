@@ -60,10 +60,25 @@ test "whatever fails, a confirmed shape is kept" {
   })
 }
 
+test "edits that arrive together share a wait for the disk, and are answered in order" {
+  with_server(() => {
+    set_disk_fault(:slow(1s))
+    puts = "PUT well POINT (1 2)\r\n".repeat(50)
+    reply = write_bytes_until(
+      "a",
+      puts + "DELETE gate\nPUT gate POINT (1)\nDELETE well\n",
+      5s,
+      reply => reply.contains("deleted"),
+    )
+    expect reply.bytes()
+      == "OK added\n{"OK replaced\n".repeat(49)}ERR no_such_shape\nERR bad_syntax\nOK deleted\n"
+  })
+}
+
 test "an edit that can't be saved is refused" {
   with_server(() => {
     set_disk_fault(:full)
-    expect send("a", "PUT well POINT (1 2)\n") == "ERR not_saved\n"
+    expect send("a", "PUT well POINT (1 2)\nPUT gate POINT (3 4)\n") == "ERR not_saved\n".repeat(2)
     set_disk_fault(:ok)
     expect send("a", "PUT well POINT (1 2)\n") == "OK added\n"
   })

@@ -21,6 +21,9 @@ pub const options: listener.Options = listener.Options {
 // A client may send this much while it isn't reading, before the server stops reading too.
 const max_buffered = 2 * protocol.max_line_size
 
+const max_batch_edits = 1000
+const max_batch_bytes = 1 << 20
+
 type Session { tiles: Schedule<Reader> = Schedule(), has_input_ended: Bool = false }
 
 pub fn handle_connection(edit connection: listener.Connection) {
@@ -36,7 +39,7 @@ pub fn handle_connection(edit connection: listener.Connection) {
     }
 
     line = connection.read_line(protocol.max_line_size)
-    reply = session.answer(protocol.parse(line)) catch reason {
+    reply = session.answer(edit connection, protocol.parse(line)) catch reason {
       send(edit connection, protocol.refusal_line(reason))
 
       // The client may be speaking another protocol, so its later lines mustn't run as commands.
@@ -62,9 +65,16 @@ fn Session.has_request(edit self, edit connection: listener.Connection) -> Bool 
   true
 }
 
-fn Session.answer(edit self, request: Request) -> List<u8> fails Refusal {
-  match request {
-    :change(change) => protocol.outcome_line(save(change)).into_bytes()
+fn Session.answer(
+  edit self,
+  edit connection: listener.Connection,
+  take request: Request,
+) -> List<u8> fails Refusal {
+  match take request {
+    :change(first) => {
+      outcomes = save(gather_edits(edit connection, first))
+      outcomes.map(protocol.outcome_line).join("").into_bytes()
+    }
     :tile(id, tile) => {
       // The snapshot is taken now. If it were taken at the tile's first turn, its place in line
       // would decide which edits it shows.
@@ -80,11 +90,27 @@ fn send(edit connection: listener.Connection, bytes: [u8]) {
   if not bytes.is_empty() { connection.send_while_reading(bytes, max_buffered) }
 }
 
-// Returns once the edit is on disk.
-fn save(change: Edit) -> Outcome {
-  database.change(rules.no_caller(), (atlas, _) => atlas.apply(change)) catch e {
+// Takes the edits that have already arrived after `first`, so that an upload doesn't wait for the
+// disk once for each shape. Any other line is left for the main loop.
+fn gather_edits(edit connection: listener.Connection, take first: Edit) -> List<Edit> {
+  var edits: List<Edit> = [first], rest = connection.buffered().first_items(max_batch_bytes)
+  available = rest.size
+  while edits.size < max_batch_edits and rest.cut('\n') is (line, some(after)) {
+    :change(next) = (protocol.parse(line.strip_suffix("\r") else line) catch _ { break }) else break
+    edits.push(next)
+    rest = after
+  }
+
+  connection.skip(available - rest.size)
+  edits
+}
+
+// Returns once the edits are on disk.
+fn save(edits: [Edit]) -> List<Outcome> {
+  database.change(rules.no_caller(), (atlas, _) => edits.map(each => atlas.apply(each))) catch e {
     Log.line("can't save an edit: {e}")
-    :refused(if e.had_no_effect() { :not_saved } else { :maybe_saved })
+    reason: Refusal = if e.had_no_effect() { :not_saved } else { :maybe_saved }
+    List.filled(edits.size, Outcome.refused(reason))
   }
 }
 
