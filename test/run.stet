@@ -1,13 +1,112 @@
-// A short check of the built server, for what a simulation can't show: real sockets, speed and
-// memory. Add your spec's largest sizes and loads here. Tests of behavior, races and failures go in
-// src/main.tests.
-//
-// stet runs this in an empty folder, with the program's path in PROGRAM and a free port in PORT.
-// For more ports, use the next few.
+// Checks the built server for what a simulation can't show: real sockets, and the largest sizes.
+// It runs in an empty folder, with the program's path in PROGRAM and a free port in PORT.
 import exec
 import net
+import random
 import settings
+import tasks
 import unix
+import server/listener
+
+type Client { socket: net.Conn, connection: listener.Connection }
+
+// What arrived up to some line.
+data Received { answers: List<Text> = [], bodies: Map<Text, Text> = Map(), size: Int = 0 }
+
+fn Client.new(port: net.Port) -> Client {
+  socket = net.connect("127.0.0.1", port)
+  connection = listener.wrap_outgoing(socket.id(), 60s)
+  Client { socket, connection }
+}
+
+fn Client.send(edit self, text: Str) { @connection.send_while_reading(text, 64 << 20) }
+
+fn Client.line(edit self) -> Text { @connection.read_line(100).utf8_lossy() }
+
+// Reads up to and including the `count`th line that begins with `prefix`.
+fn Client.read_until(edit self, prefix: Str, count: Int = 1) -> Received {
+  var received = Received {}, left = count
+  while left > 0 {
+    line = @line()
+    if line.words().list() is ["DATA", id, size_text] {
+      size = size_text.to_int() else panic("a bad size")
+      received.bodies.get_or_insert(id, "")
+        .add(@connection.read_exact(size + 1)[..size].utf8_lossy())
+      received.size += size
+    } else {
+      received.answers.push(line)
+    }
+
+    if line.starts_with(prefix) { left -= 1 }
+  }
+
+  received
+}
+
+fn Client.ask(edit self, request: Str, expected: Str) {
+  @send("{request}\n")
+  reply = @line()
+  if reply != expected { panic("expected {expected}, but got {reply}") }
+}
+
+// Random points all over the world, which can't be simplified and cross every large tile.
+fn scribble(count: Int) -> Text {
+  var rng = random.new(1)
+  middle = List.filled_by(count - 2, _ => "{rng.below(1 << 32)}  {rng.below(1 << 32)}")
+  "(0 0, {middle.join(", ")}, 0 0)"
+}
+
+fn put_largest_shapes(port: net.Port) {
+  var editor = Client(port)
+  editor.ask("PUT line LINESTRING {scribble(100_000)}", "OK added")
+  editor.ask("PUT area POLYGON ({scribble(100_000)})", "OK added")
+  editor.ask("PUT over LINESTRING {scribble(100_001)}", "ERR too_many_points")
+}
+
+// A notice mustn't wait behind megabytes in the system's buffers.
+fn check_notice_is_prompt(port: net.Port) {
+  var viewer = Client(port)
+  viewer.send(List.filled_by(1025, i => "TILE {i + 1} 1 {i % 2} 0\n").join(""))
+  _ = tasks.sleep(2s)
+  viewer.send("VIEW 1 0 4294967295 1 4294967296\n")
+  received = viewer.read_until("CANCELED", 1024)
+  if not received.answers.has("ERR too_many_tiles") { panic("too many tiles were accepted") }
+  if received.size > 400_000 {
+    panic("{received.size} bytes came before the notice took effect")
+  }
+}
+
+// Each viewer closes its sending side after its request, as a shell pipeline does.
+fn check_many_viewers(port: net.Port) {
+  tiles = tasks.map_index(50, _ => {
+    var viewer = Client(port)
+    viewer.send("TILE 1 4 7 7\n")
+    Net.shutdown(viewer.socket)
+    viewer.read_until("DONE").bodies.get("1") else panic("an empty tile")
+  })
+
+  if tiles[0].lines().size != 2 or tiles.any(tile => tile != tiles[0]) { panic("wrong tiles") }
+}
+
+fn check_full_map(port: net.Port) {
+  var editor = Client(port), rng = random.new(2)
+  editor.ask("DELETE line", "OK deleted")
+  editor.ask("DELETE area", "OK deleted")
+  for batch in 0..100 {
+    puts = List.filled_by(10_000, i => {
+      "PUT p{batch}-{i} POINT ({rng.below(1 << 32)} {rng.below(1 << 32)})\n"
+    })
+
+    editor.send(puts.join(""))
+    if editor.read_until("", puts.size).answers.any(line => line != "OK added") { panic("refused") }
+  }
+
+  editor.ask("PUT extra POINT (0 0)", "ERR map_full")
+  editor.ask("PUT p0-0 POINT (0 0)", "OK replaced")
+  editor.send("TILE 1 0 0 0\n")
+  world = editor.read_until("DONE").bodies.get("1") else panic("an empty world")
+  if world.count("\n") != 1_000_000 { panic("the world's tile doesn't have every point") }
+}
 
 fn main() {
   program = Env.get("PROGRAM") else panic("PROGRAM isn't set")
@@ -17,12 +116,13 @@ fn main() {
     else panic("the server didn't start")
   if Exec.stream(server, :output)?.next() is none { panic("the server didn't start") }
 
-  client = net.connect("127.0.0.1", port)
-  client.add("PUT well POINT (1 2)\n".bytes)
-  if (client.next() else []).utf8_lossy() != "OK added\n" { panic("the shape wasn't added") }
+  put_largest_shapes(port)
+  check_notice_is_prompt(port)
+  check_many_viewers(port)
+  check_full_map(port)
 
   // On Windows, :term is a kill.
-  stopped = exec.stop(server, :term, 10s)
+  stopped = exec.stop(server, :term, 30s)
   if stopped is not :exited(0) and Process.system() is not :windows {
     panic("the server didn't stop cleanly")
   }
