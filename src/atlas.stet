@@ -55,13 +55,11 @@ pub fn Atlas.apply(edit self, change: Edit) -> Outcome {
   }
 }
 
-// The shapes whose homes are the cells from `first` to `last`, or those of them that follow
-// `after`.
+// The shapes whose homes are in the run, or those of them that follow `after`.
 pub fn Atlas.shapes_in(
   self,
-  first: Cell,
-  last: Cell,
+  run: cells.Run,
   after: Place?,
 ) -> store.Iter<Text, Shape, store.InMemory, store.ByIndex<Place>> {
-  @shapes.all_by(it => it.place).after(after else (first, "")).through(last)
+  @shapes.all_by(it => it.place).after(after else (run.first, "")).through(run.last)
 }

@@ -1,7 +1,7 @@
 // Draws a tile a piece at a time, so that no more is drawn than is about to be sent.
 import ./atlas { Atlas, Place }
 import ./cells
-import ./grid { max_zoom, Tile }
+import ./grid { Tile }
 
 pub const max_piece_size = 1024
 
@@ -16,13 +16,15 @@ pub data Piece { bytes: List<u8>, is_last: Bool }
 pub type Reader {
   atlas: Frozen<Atlas>,
   tile: Tile,
-  level: Int = 0,        // the level of the quadtree that is being searched
-  place: Place? = none,  // the last shape that was looked at
+  runs: List<cells.Run>,  // what is left to search, with the current run last
+  place: Place? = none,   // the last shape that was looked at in that run
   drawn: List<u8> = [],
   sent: Size = 0,  // how much of `drawn` has been returned
 }
 
-pub fn Reader.new(take atlas: Frozen<Atlas>, tile: Tile) -> Reader { Reader { atlas, tile } }
+pub fn Reader.new(take atlas: Frozen<Atlas>, tile: Tile) -> Reader {
+  Reader { atlas, tile, runs: cells.to_search(tile).reversed() }
+}
 
 pub fn Reader.next_piece(edit self) -> Piece {
   if @drawn.size - @sent < max_piece_size {
@@ -33,14 +35,13 @@ pub fn Reader.next_piece(edit self) -> Piece {
 
   start = @sent
   @sent = min(start + max_piece_size, @drawn.size)
-  Piece { bytes: @drawn[start..@sent], is_last: @level > max_zoom and @sent == @drawn.size }
+  Piece { bytes: @drawn[start..@sent], is_last: @runs.is_empty() and @sent == @drawn.size }
 }
 
 fn Reader.draw_more(edit self) {
   var work = 0
-  while @level <= max_zoom {
-    (first, last) = cells.to_search(@tile, @level)
-    for row in @atlas.value.shapes_in(first, last, after: @place) {
+  while @runs.last() is some(run) {
+    for row in @atlas.value.shapes_in(run, after: @place) {
       (name, shape) = (row.key(), row.value())
       @drawn.extend(shape.line_in(@tile, name))
       work += 1 + shape.point_count()
@@ -50,7 +51,7 @@ fn Reader.draw_more(edit self) {
       }
     }
 
-    @level += 1
+    _ = @runs.pop()
     @place = none
   }
 }

@@ -28,12 +28,20 @@ test "shapes that share a cell are each listed once, however many pieces they fi
   expect pieces.all(piece => piece.bytes.size <= max_piece_size)
 }
 
-test "a long search through specks is broken into pieces" {
+fn specks(from: Point, to: Point) -> Atlas {
   var map = Atlas()
-  speck = Shape(:line([Point { x: 1, y: 1 }, Point { x: 2, y: 2 }]))
-  for i in 0..3000 { _ = map.apply(:put("speck{i}", speck)) }
+  for i in 0..3000 { _ = map.apply(:put("speck{i}", Shape(:line([from, to])))) }
+  map
+}
+
+test "a long search through specks on the world's center is broken into pieces" {
+  map = specks(Point { x: 1 << 31, y: 1 }, Point { x: 1 << 31, y: 2 })
   pieces = pieces_of(map, whole_world())
   expect pieces.size == 3 and text_of(pieces) == ""
+}
+
+test "specks that fit inside a pixel aren't looked at" {
+  expect pieces_of(specks(Point { x: 1, y: 1 }, Point { x: 2, y: 2 }), whole_world()).size == 1
 }
 
 // A coordinate that's on or close to an edge of the tile, at any scale.
@@ -45,7 +53,7 @@ fn near(edit rng: random.Rng, low: Int, high: Int) -> Int {
 
 test "after any edits, the index finds what a look at every shape does" (seed: u64) {
   var rng = random.new(seed), map = Atlas(), model = Map<Text, Shape>()
-  zoom = rng.below(max_zoom + 1)
+  zoom = rng.below(grid.max_zoom + 1)
   tile = Tile { zoom, column: rng.below(1 << zoom), row: rng.below(1 << zoom) }
   square = tile.square_in_world()
   for _ in 0..30 {
