@@ -1,5 +1,6 @@
 // Handles one connection: it answers each request in order, and sends frames in between.
 import net
+import sockets { Sockets }
 import tasks
 import server/listener
 import server/rules
@@ -21,12 +22,14 @@ pub const options: listener.Options = listener.Options {
 // A client may send this much while it isn't reading, before the server stops reading too.
 const max_buffered = 2 * protocol.max_line_size
 
+const max_unsent = 8 << 10
 const max_batch_edits = 1000
 const max_batch_bytes = 1 << 20
 
 type Session { tiles: Schedule<Reader> = Schedule(), has_input_ended: Bool = false }
 
 pub fn handle_connection(edit connection: listener.Connection) {
+  limit_unsent(connection.socket)
   var session = Session {}
   loop {
     // Requests come before frames, since the next one may cancel the tile whose turn it is.
@@ -49,6 +52,12 @@ pub fn handle_connection(edit connection: listener.Connection) {
 
     send(edit connection, reply)
   }
+}
+
+// Frames can't be reordered or canceled once the system has them, so keep it from taking many. On a
+// system without this option, a notice only takes longer to have its effect.
+fn limit_unsent(socket: net.Conn) {
+  _ = Sockets.set_option(socket, :unsent_limit, :number(max_unsent))
 }
 
 // Whether `read_line` would return or fail without waiting. Part of a request doesn't count, so a

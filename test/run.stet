@@ -4,6 +4,7 @@ import exec
 import net
 import random
 import settings
+import sockets { Sockets }
 import tasks
 import unix
 import server/listener
@@ -66,12 +67,13 @@ fn put_largest_shapes(port: net.Port) {
 // A notice mustn't wait behind megabytes in the system's buffers.
 fn check_notice_is_prompt(port: net.Port) {
   var viewer = Client(port)
+  _ = Sockets.set_option(viewer.socket, :receive_buffer, :number(64 << 10))
   viewer.send(List.filled_by(1025, i => "TILE {i + 1} 1 {i % 2} 0\n").join(""))
   _ = tasks.sleep(2s)
   viewer.send("VIEW 1 0 4294967295 1 4294967296\n")
   received = viewer.read_until("CANCELED", 1024)
   if not received.answers.has("ERR too_many_tiles") { panic("too many tiles were accepted") }
-  if received.size > 400_000 {
+  if received.size > 250_000 {
     panic("{received.size} bytes came before the notice took effect")
   }
 }
