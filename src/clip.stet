@@ -2,6 +2,8 @@
 //
 // Each cut is worked out exactly, from the two ends of the uncut segment, and is rounded once. It
 // never depends on an earlier cut, which is why the squares on both sides of an edge agree.
+part seams
+
 import ./geometry { Bounds, Coordinate, Point }
 
 // A y that needn't be a whole number.
@@ -30,6 +32,12 @@ fn Fraction.rounded(self) -> Coordinate {
 
 // Where the way from a to b comes in through the square's left or right side, if it does.
 fn side_entry(a: Point, b: Point, square: Bounds) -> Point? {
+  claim (result is not none) == comes_in_side(a, b, square)
+  claim if result is some(point) { square.has(point) and comes_in_side_at(a, b, point, square) }
+  claim every point: Point {
+    if comes_in_side_at(a, b, point, square) { result == point }
+  }
+
   x = if a.x < square.left <= b.x {
     square.left
   } else if a.x > square.right >= b.x {
@@ -45,19 +53,75 @@ fn side_entry(a: Point, b: Point, square: Bounds) -> Point? {
 
 // The first point on the way from a to b that is in the square.
 fn entry(a: Point, b: Point, square: Bounds) -> Point? {
+  claim if result is some(point) { square.has(point) }
+  claim (result is not none) == meets(a, b, square)
+  claim if square.has(a) { result == a }
+  claim every point: Point {
+    if comes_in_at(a, b, point, square) { result == point }
+  }
+
+  proof ways_to_meet(a, b, square)
   if square.has(a) { return a }
   side_entry(a, b, square)
     else side_entry(a.flipped(), b.flipped(), square.flipped()).map(point => point.flipped())
 }
 
+// The ends of the segment's part of the square.
+fn segment(a: Point, b: Point, square: Bounds) -> (Point, Point)? {
+  claim never panics
+  claim if result is some((start, end)) { square.has(start) and square.has(end) }
+  claim if square.has(a) { result is some((start, _)) and start == a }
+  claim if square.has(b) { result is some((_, end)) and end == b }
+  claim every point: Point {
+    if crosses_edge_at(a, b, point, square) {
+      result is some((start, end)) and (point == start or point == end)
+    }
+  }
+
+  proof every_crossing_is_an_end(a, b, square)
+  match (entry(a, b, square), entry(b, a, square)) {
+    (some(start), some(end)) => (start, end)
+    (none, none) => none
+    else => panic("a segment meets a square from both ends or from neither")
+  }
+}
+
 // Returns a path for each visit that the line makes to the square. If the line only touches the
 // square, that path is one point, twice.
 pub fn line(points: [Point], square: Bounds) -> List<List<Point>> {
+  claim never panics
+  claim every path in result {
+    every point in path { square.has(point) }
+  }
+
+  claim every point in points {
+    if points.size > 1 and square.has(point) { has_point(result, point) }
+  }
+
+  claim every i in 1..points.size {
+    every point: Point {
+      if crosses_edge_at(points[i - 1], points[i], point, square) { has_point(result, point) }
+    }
+  }
+
   var paths = List<List<Point>>()
   for i in 1..points.size {
+    invariant every path in paths {
+      every point in path { square.has(point) }
+    }
+
+    invariant every k in 0..i {
+      if i > 1 and square.has(points[k]) { has_point(paths, points[k]) }
+    }
+
+    invariant every k in 1..i {
+      every point: Point {
+        if crosses_edge_at(points[k - 1], points[k], point, square) { has_point(paths, point) }
+      }
+    }
+
     (a, b) = (points[i - 1], points[i])
-    start = entry(a, b, square) else continue
-    end = entry(b, a, square) else panic("a segment meets a square from both ends or from neither")
+    (start, end) = segment(a, b, square) else continue
     if i > 1 and square.has(a) { paths[paths.size - 1].push(end) } else { paths.push([start, end]) }
   }
 

@@ -23,6 +23,40 @@ pub type Schedule<Body> {
   viewport: Viewport? = none,
   turn: Size = 0,
 }
+  claim every job in @jobs { job.id <= @last_id }
+  claim every i in 0..@jobs.size {
+    every j in 0..i { @jobs[i].id != @jobs[j].id }
+  }
+
+  // **A canceled tile is never marked complete.** A tile that has ended stays ended, and each
+  // method that returns frames claims `are_in_order` of them.
+  claim every method {
+    every id: Int {
+      if (old self).has_ended(id) { @has_ended(id) }
+    }
+  }
+
+spec fn Schedule.is_waiting(self, id: Int) -> Bool {
+  any job in @jobs { job.id == id }
+}
+
+spec fn Schedule.has_ended(self, id: Int) -> Bool { id <= @last_id and not @is_waiting(id) }
+
+spec fn id_of(frame: Frame) -> Int {
+  match frame {
+    :data(id, _) | :done(id) | :canceled(id) => id
+  }
+}
+
+// Only a waiting tile is sent a frame. DONE or CANCELED ends it, and is the last that it's sent.
+spec fn are_in_order<Body>(frames: [Frame], before: Schedule<Body>, after: Schedule<Body>) -> Bool {
+  every i, frame in frames {
+    before.is_waiting(id_of(frame))
+      and (frame is :data(_, _)
+        or (after.has_ended(id_of(frame))
+          and every j in i + 1..frames.size { id_of(frames[j]) != id_of(frame) }))
+  }
+}
 
 pub fn Schedule.new<Body>() -> Schedule<Body> { Schedule {} }
 
@@ -30,6 +64,13 @@ pub fn Schedule.is_empty(self) -> Bool { @jobs.is_empty() }
 
 // Ids have to rise, so that a frame can never be mistaken for one of an earlier tile.
 pub fn Schedule.add(edit self, id: Id, tile: Tile, take body: Body) fails Refusal {
+  claim succeeds == (id > old @last_id and old @jobs.size < max_unfinished)
+  claim if succeeds {
+    is_permutation(@jobs, old @jobs + [Job { id, tile, body: old body }])
+  }
+
+  claim if fails { identical(self, old self) }
+
   if id <= @last_id { fail Refusal.stale_id }
   if @jobs.size >= max_unfinished { fail Refusal.too_many_tiles }
   @last_id = id
@@ -39,6 +80,23 @@ pub fn Schedule.add(edit self, id: Id, tile: Tile, take body: Body) fails Refusa
 
 // Cancels the tiles that are off the screen, and gives the next turn to the most central one.
 pub fn Schedule.look_at(edit self, viewport: Viewport) -> List<Frame> {
+  claim are_in_order(result, old self, self)
+
+  // Just the tiles that are off the screen are canceled.
+  claim every frame in result { frame is :canceled(_) }
+  claim every job in old @jobs {
+    result.has(:canceled(job.id)) == not viewport.shows(job.tile)
+  }
+
+  // **Changing priorities never changes a tile.** The others are moved, and are otherwise
+  // untouched.
+  claim is_permutation(@jobs, (old @jobs).filter(job => viewport.shows(job.tile)))
+
+  claim @turn == 0
+  claim every i in 1..@jobs.size {
+    viewport.remoteness(@jobs[i - 1].tile) <= viewport.remoteness(@jobs[i].tile)
+  }
+
   gone =
     @jobs.filter_map(job => if viewport.shows(job.tile) { none } else { Frame.canceled(job.id) })
   @jobs.retain(job => viewport.shows(job.tile))
@@ -54,6 +112,13 @@ fn place_in_line<Body>(job: Job<Body>, viewport: Viewport) -> (Bool, i128, Id) {
 }
 
 pub fn Schedule.cancel(edit self, id: Id) -> List<Frame> fails Refusal {
+  claim succeeds == (old self).is_waiting(id)
+  claim if succeeds {
+    result == [:canceled(id)] and are_in_order(result, old self, self)
+  }
+
+  claim identical(@jobs, (old @jobs).filter(job => job.id != id))
+
   at = @jobs.find_where(job => job.id == id) else fail Refusal.no_such_tile
   _ = @jobs.remove(at)
   [:canceled(id)]
@@ -62,6 +127,13 @@ pub fn Schedule.cancel(edit self, id: Id) -> List<Frame> fails Refusal {
 // Reads one piece of the tile whose turn it is, and returns the frames to send for it.
 pub fn Schedule.take_turn(edit self, next_piece: fn(edit Body) -> Piece) -> List<Frame> {
   require not @is_empty()
+  claim are_in_order(result, old self, self)
+
+  // No tile leaves the line without its DONE.
+  claim every job in old @jobs { @is_waiting(job.id) or result.has(:done(job.id)) }
+  claim if old @turn == 0 {
+    every frame in result { id_of(frame) == (old @jobs)[0].id }
+  }
 
   at = if @turn < min(interleaved, @jobs.size) { @turn } else { 0 }
   id = @jobs[at].id

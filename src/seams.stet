@@ -1,0 +1,188 @@
+// The rule for seams between tiles, and the terms that its proof uses.
+part of clip
+
+// **A line crossing between two tiles meets their shared edge at the same whole-number point.**
+pub proof fn west_and_east_agree(points: [Point], i: Int, west: Bounds, east: Bounds) {
+  require 1 <= i < points.size
+  require west.right == east.left, west.top == east.top, west.bottom == east.bottom
+  require reaches_edge(points[i - 1], points[i], west.right, west.top, west.bottom)
+
+  spec point = nearest_crossing(points[i - 1], points[i], west.right, west.top, west.bottom)
+  claim has_point(line(points, west), point) and has_point(line(points, east), point)
+
+  prove crosses_edge_at(points[i - 1], points[i], point, west)
+  prove crosses_edge_at(points[i - 1], points[i], point, east)
+}
+
+pub proof fn north_and_south_agree(points: [Point], i: Int, north: Bounds, south: Bounds) {
+  require 1 <= i < points.size
+  require north.bottom == south.top, north.left == south.left, north.right == south.right
+  require reaches_edge(
+    points[i - 1].flipped(),
+    points[i].flipped(),
+    north.bottom,
+    north.left,
+    north.right,
+  )
+
+  spec point = nearest_crossing(
+    points[i - 1].flipped(),
+    points[i].flipped(),
+    north.bottom,
+    north.left,
+    north.right,
+  ).flipped()
+  claim has_point(line(points, north), point) and has_point(line(points, south), point)
+
+  prove crosses_edge_at(points[i - 1], points[i], point, north)
+  prove crosses_edge_at(points[i - 1], points[i], point, south)
+}
+
+spec fn has_point(paths: [List<Point>], point: Point) -> Bool {
+  any path in paths { path.has(point) }
+}
+
+// ## Crossing an edge
+
+spec fn width(a: Point, b: Point) -> Int { (b.x - a.x).abs() }
+
+// The segment's exact y at x, times its width.
+spec fn scaled_y(a: Point, b: Point, x: Int) -> Int {
+  if a.x < b.x {
+    a.y * (b.x - a.x) + (b.y - a.y) * (x - a.x)
+  } else {
+    b.y * (a.x - b.x) + (a.y - b.y) * (x - b.x)
+  }
+}
+
+// The segment crosses or touches the vertical edge at x, and doesn't run along it.
+spec fn reaches_edge(a: Point, b: Point, x: Int, top: Int, bottom: Int) -> Bool {
+  a.x != b.x
+    and min(a.x, b.x) <= x <= max(a.x, b.x)
+    and top * width(a, b) <= scaled_y(a, b, x) <= bottom * width(a, b)
+}
+
+// It reaches the edge, and `point` is the whole-number point that is nearest to where it does.
+spec fn crosses_at(a: Point, b: Point, point: Point, top: Int, bottom: Int) -> Bool {
+  reaches_edge(a, b, point.x, top, bottom)
+    and -width(a, b) < 2 * (point.y * width(a, b) - scaled_y(a, b, point.x)) <= width(a, b)
+}
+
+spec fn nearest_crossing(
+  a: Point,
+  b: Point,
+  x: Coordinate,
+  top: Coordinate,
+  bottom: Coordinate,
+) -> Point {
+  require reaches_edge(a, b, x, top, bottom)
+  claim result.x == x and crosses_at(a, b, result, top, bottom)
+
+  Point { x, y: (2 * scaled_y(a, b, x) + width(a, b)) / (2 * width(a, b)) }
+}
+
+// ## Entering a square
+//
+// A side is the left or the right one, and an edge is any of the four.
+
+spec fn crosses_side_at(a: Point, b: Point, point: Point, square: Bounds) -> Bool {
+  (point.x == square.left or point.x == square.right)
+    and crosses_at(a, b, point, square.top, square.bottom)
+}
+
+spec fn crosses_edge_at(a: Point, b: Point, point: Point, square: Bounds) -> Bool {
+  crosses_side_at(a, b, point, square)
+    or crosses_side_at(a.flipped(), b.flipped(), point.flipped(), square.flipped())
+}
+
+spec fn comes_in_side_at(a: Point, b: Point, point: Point, square: Bounds) -> Bool {
+  crosses_side_at(a, b, point, square)
+    and (a.x < square.left == point.x or a.x > square.right == point.x)
+}
+
+spec fn comes_in_at(a: Point, b: Point, point: Point, square: Bounds) -> Bool {
+  comes_in_side_at(a, b, point, square)
+    or comes_in_side_at(a.flipped(), b.flipped(), point.flipped(), square.flipped())
+}
+
+// Its sign says which side of the line through a and b the spot (x, y) is on.
+spec fn side_of(a: Point, b: Point, x: Int, y: Int) -> Int {
+  (b.x - a.x) * (y - a.y) - (b.y - a.y) * (x - a.x)
+}
+
+// A segment misses a square just if it's wholly past one edge, or has all four corners on one side.
+spec fn meets(a: Point, b: Point, square: Bounds) -> Bool {
+  p = side_of(a, b, square.left, square.top)
+  q = side_of(a, b, square.right, square.top)
+  r = side_of(a, b, square.left, square.bottom)
+  s = side_of(a, b, square.right, square.bottom)
+  min(a.x, b.x) <= square.right
+    and square.left <= max(a.x, b.x)
+    and min(a.y, b.y) <= square.bottom
+    and square.top <= max(a.y, b.y)
+    and min(min(p, q), min(r, s)) <= 0 <= max(max(p, q), max(r, s))
+}
+
+spec fn comes_in_side(a: Point, b: Point, square: Bounds) -> Bool {
+  (a.x < square.left and reaches_edge(a, b, square.left, square.top, square.bottom))
+    or (a.x > square.right and reaches_edge(a, b, square.right, square.top, square.bottom))
+}
+
+proof fn ways_to_meet(a: Point, b: Point, square: Bounds) {
+  claim meets(a, b, square)
+    == (square.has(a)
+      or comes_in_side(a, b, square)
+      or comes_in_side(a.flipped(), b.flipped(), square.flipped()))
+
+  Bounds { left, top, right, bottom } = square
+  (dx, dy) = (b.x - a.x, b.y - a.y)
+  edge_by_its_ends(a, b, left, top, bottom)
+  edge_by_its_ends(a, b, right, top, bottom)
+  edge_by_its_ends(a.flipped(), b.flipped(), top, left, right)
+  edge_by_its_ends(a.flipped(), b.flipped(), bottom, left, right)
+  scaling_orders(dy, left - a.x, right - a.x, dx)
+  scaling_orders(dx, top - a.y, bottom - a.y, dy)
+}
+
+// A segment reaches an edge just if it spans that x, and passes between the edge's ends.
+proof fn edge_by_its_ends(a: Point, b: Point, x: Int, top: Int, bottom: Int) {
+  claim reaches_edge(a, b, x, top, bottom)
+    == ((a.x <= x <= b.x and a.x < b.x and side_of(a, b, x, top) <= 0 <= side_of(a, b, x, bottom))
+      or (b.x <= x <= a.x and b.x < a.x and side_of(a, b, x, bottom) <= 0 <= side_of(a, b, x, top)))
+}
+
+spec fn keeps_order(factor: Int, u: Int, v: Int) -> Bool {
+  (factor * u < factor * v) == ((factor > 0 and u < v) or (factor < 0 and u > v))
+    and (factor * u == factor * v) == (factor == 0 or u == v)
+}
+
+proof fn scaling_orders(factor: Int, low: Int, high: Int, end: Int) {
+  claim keeps_order(factor, low, high)
+  claim keeps_order(factor, low, 0), keeps_order(factor, high, 0)
+  claim keeps_order(factor, low, end), keeps_order(factor, high, end)
+}
+
+proof fn every_crossing_is_an_end(a: Point, b: Point, square: Bounds) {
+  claim every point: Point {
+    if crosses_edge_at(a, b, point, square) {
+      square.has(point)
+        and (point == a
+          or point == b
+          or comes_in_at(a, b, point, square)
+          or comes_in_at(b, a, point, square))
+    }
+  } by {
+    side_crossing_is_an_end(a, b, point, square)
+    side_crossing_is_an_end(a.flipped(), b.flipped(), point.flipped(), square.flipped())
+  }
+}
+
+proof fn side_crossing_is_an_end(a: Point, b: Point, point: Point, square: Bounds) {
+  claim if crosses_side_at(a, b, point, square) {
+    square.has(point)
+      and (point == a
+        or point == b
+        or comes_in_side_at(a, b, point, square)
+        or comes_in_side_at(b, a, point, square))
+  }
+}
