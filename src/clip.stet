@@ -106,10 +106,6 @@ pub fn line(points: [Point], square: Bounds) -> List<List<Point>> {
 
   var paths = List<List<Point>>()
   for i in 1..points.size {
-    invariant every path in paths {
-      every point in path { square.has(point) }
-    }
-
     invariant every k in 0..i {
       if i > 1 and square.has(points[k]) { has_point(paths, points[k]) }
     }

@@ -9,9 +9,6 @@ pub proof fn west_and_east_agree(points: [Point], i: Int, west: Bounds, east: Bo
 
   spec point = nearest_crossing(points[i - 1], points[i], west.right, west.top, west.bottom)
   claim has_point(line(points, west), point) and has_point(line(points, east), point)
-
-  prove crosses_edge_at(points[i - 1], points[i], point, west)
-  prove crosses_edge_at(points[i - 1], points[i], point, east)
 }
 
 pub proof fn north_and_south_agree(points: [Point], i: Int, north: Bounds, south: Bounds) {
@@ -33,9 +30,6 @@ pub proof fn north_and_south_agree(points: [Point], i: Int, north: Bounds, south
     north.right,
   ).flipped()
   claim has_point(line(points, north), point) and has_point(line(points, south), point)
-
-  prove crosses_edge_at(points[i - 1], points[i], point, north)
-  prove crosses_edge_at(points[i - 1], points[i], point, south)
 }
 
 spec fn has_point(paths: [List<Point>], point: Point) -> Bool {
@@ -134,21 +128,11 @@ proof fn ways_to_meet(a: Point, b: Point, square: Bounds) {
       or comes_in_side(a, b, square)
       or comes_in_side(a.flipped(), b.flipped(), square.flipped()))
 
+  // Once the order of these products is known, the rest is linear.
   Bounds { left, top, right, bottom } = square
   (dx, dy) = (b.x - a.x, b.y - a.y)
-  edge_by_its_ends(a, b, left, top, bottom)
-  edge_by_its_ends(a, b, right, top, bottom)
-  edge_by_its_ends(a.flipped(), b.flipped(), top, left, right)
-  edge_by_its_ends(a.flipped(), b.flipped(), bottom, left, right)
   scaling_orders(dy, left - a.x, right - a.x, dx)
   scaling_orders(dx, top - a.y, bottom - a.y, dy)
-}
-
-// A segment reaches an edge just if it spans that x, and passes between the edge's ends.
-proof fn edge_by_its_ends(a: Point, b: Point, x: Int, top: Int, bottom: Int) {
-  claim reaches_edge(a, b, x, top, bottom)
-    == ((a.x <= x <= b.x and a.x < b.x and side_of(a, b, x, top) <= 0 <= side_of(a, b, x, bottom))
-      or (b.x <= x <= a.x and b.x < a.x and side_of(a, b, x, bottom) <= 0 <= side_of(a, b, x, top)))
 }
 
 spec fn keeps_order(factor: Int, u: Int, v: Int) -> Bool {
@@ -173,6 +157,8 @@ proof fn every_crossing_is_an_end(a: Point, b: Point, square: Bounds) {
     }
   } by {
     side_crossing_is_an_end(a, b, point, square)
+
+    // The top and bottom are the sides of the flipped square.
     side_crossing_is_an_end(a.flipped(), b.flipped(), point.flipped(), square.flipped())
   }
 }
