@@ -20,3 +20,26 @@ SPEC.md is a short brief. These are the choices that its owner is likeliest to w
 4. A viewport notice cancels just the tiles that are off my screen, and the central ones come next.
 5. A tile has everything in its square that is large enough to see, and nothing outside it.
 6. A shape that the server has confirmed is not lost in a crash.
+
+## Other rules
+- A bend is left out until it's half a pixel deep. A line, an outline or a hole is left out until
+  it's a pixel wide or high, and a ring also while it's so thin that it simplifies to a line.
+- Points are never left out or merged, at any zoom.
+- Each shape is simplified by itself, so two polygons' common border may differ by up to a pixel.
+- What lies on an edge is in the tiles on both sides. A line that only touches a tile appears there
+  as one point, twice. Halves are rounded east and south.
+- A polygon isn't checked for rings that cross, or for holes that stray outside its outline. What a
+  tile shows of such a hole is unspecified.
+- Shapes come in the same order in every tile: lines and polygons, roughly from large to small, and
+  then points.
+- Before any viewport notice, tiles are in line by their ids, which also settle ties after one.
+- A tile that only touches the screen's edge is off the screen. The world doesn't wrap around.
+- A tile that is requested while it's off the screen waits behind those that are on it. Only a later
+  notice cancels it.
+- A request that has fully arrived is answered before another frame is sent.
+- A refused request changes nothing, and doesn't use up its id. The exception is `ERR maybe_saved`.
+- A request that is empty or isn't UTF-8 is an unknown command.
+- A client that closes only its sending side still gets its tiles.
+- A client is dropped after 10 minutes of silence with no tile unfinished, 30 seconds of it partway
+  through a request, or a minute without reading what it's sent.
+- A shutdown gives unfinished tiles about three seconds.
