@@ -177,6 +177,31 @@ test "a tile shows the edits that came before its request, and no others" {
   })
 }
 
+test "a shape that is moved while its tile is requested appears once" {
+  with_server(() => {
+    expect send("editor", "PUT well POINT (1 2)\n") == "OK added\n"
+    (_, viewed) = simulate(
+      only: [],
+      () => tasks.all(
+        () => send("editor", "PUT well POINT (8000 2)\n"),
+        () => send("viewer", "TILE 1 19 0 0\n"),
+      ),
+    )
+    expect Transcript(viewed).complete(1) is "well POINT (1 1)\n" | "well POINT (4000 1)\n"
+  })
+}
+
+test "a silent client is dropped, and sooner if it's partway through a request" {
+  with_server(() => {
+    expect send("resting", "TILE 1 0 0 0\n") == "OK\nDONE 1\n"
+    expect send("partway", "TILE 1 0 0 0\nTILE 2") == "OK\nDONE 1\n"
+    scenarios.wait(31s)
+    expect send("partway", "") == "BYE idle\n" and send("resting", "") == ""
+    scenarios.wait(10m)
+    expect send("resting", "") == "BYE idle\n"
+  })
+}
+
 test "part of a request doesn't hold up the tiles" {
   with_server(() => {
     expect send("a", "TILE 1 0 0 0\nPUT well PO") == "OK\nDONE 1\n"
