@@ -28,6 +28,11 @@ pub type Schedule<Body> {
     every j in 0..i { @jobs[i].id != @jobs[j].id }
   }
 
+  // The line is always in order, whichever of a tile and a notice came first.
+  claim every i in 0..@jobs.size {
+    every j in 0..i { belongs_ahead(@jobs[j], @jobs[i], @viewport) }
+  }
+
   // **A canceled tile is never marked complete.** A tile that has ended stays ended, and each
   // method that returns frames claims `are_in_order` of them.
   claim every method {
@@ -41,6 +46,14 @@ spec fn Schedule.is_waiting(self, id: Int) -> Bool {
 }
 
 spec fn Schedule.has_ended(self, id: Int) -> Bool { id <= @last_id and not @is_waiting(id) }
+
+// Tiles on the screen come first, then the more central, and then the earlier request.
+spec fn belongs_ahead<Body>(a: Job<Body>, b: Job<Body>, notice: Viewport?) -> Bool {
+  viewport = notice else return a.id < b.id
+  if viewport.shows(a.tile) != viewport.shows(b.tile) { return viewport.shows(a.tile) }
+  (near, far) = (viewport.remoteness(a.tile), viewport.remoteness(b.tile))
+  near < far or (near == far and a.id < b.id)
+}
 
 spec fn id_of(frame: Frame) -> Int {
   match frame {
@@ -69,6 +82,7 @@ pub fn Schedule.add(edit self, id: Id, tile: Tile, take body: Body) fails Refusa
     is_permutation(@jobs, old @jobs + [Job { id, tile, body: old body }])
   }
 
+  claim @viewport == old @viewport and @turn == old @turn
   claim if fails { identical(self, old self) }
 
   if id <= @last_id { fail Refusal.stale_id }
@@ -92,7 +106,7 @@ pub fn Schedule.look_at(edit self, viewport: Viewport) -> List<Frame> {
   // untouched.
   claim is_permutation(@jobs, (old @jobs).filter(job => viewport.shows(job.tile)))
 
-  claim @turn == 0
+  claim @viewport == viewport and @turn == 0
   claim every i in 1..@jobs.size {
     viewport.remoteness(@jobs[i - 1].tile) <= viewport.remoteness(@jobs[i].tile)
   }
@@ -118,6 +132,7 @@ pub fn Schedule.cancel(edit self, id: Id) -> List<Frame> fails Refusal {
   }
 
   claim identical(@jobs, (old @jobs).filter(job => job.id != id))
+  claim @viewport == old @viewport and @turn == old @turn
 
   at = @jobs.find_where(job => job.id == id) else fail Refusal.no_such_tile
   _ = @jobs.remove(at)
@@ -130,10 +145,14 @@ pub fn Schedule.take_turn(edit self, next_piece: fn(edit Body) -> Piece) -> List
   claim are_in_order(result, old self, self)
 
   // No tile leaves the line without its DONE.
-  claim every job in old @jobs { @is_waiting(job.id) or result.has(:done(job.id)) }
-  claim if old @turn == 0 {
-    every frame in result { id_of(frame) == (old @jobs)[0].id }
-  }
+  claim every each in old @jobs { @is_waiting(each.id) or result.has(:done(each.id)) }
+
+  // The turn goes round the first four tiles, and the line is still ordered by the same notice.
+  spec served = if old @turn < min(4, old @jobs.size) { old @turn } else { 0 }
+  spec job = (old @jobs)[served]
+  claim every frame in result { id_of(frame) == job.id }
+  claim @turn == if @is_waiting(job.id) { served + 1 } else { served }
+  claim @viewport == old @viewport
 
   at = if @turn < min(interleaved, @jobs.size) { @turn } else { 0 }
   id = @jobs[at].id

@@ -85,6 +85,16 @@ test "a tile that is requested after a notice takes its place by that notice" {
   expect finish(edit schedule) == "3c 3:done 2b 2:done 1a 1:done"
 }
 
+test "a late request joins tiles that are part-sent, behind any that it ties with" {
+  var schedule = schedule_of(["ab", "cd"])
+  _ = schedule.look_at(screen(0, 4))
+  expect summary(schedule.take_turn(next_letter)) == "2c"
+  schedule.add(3, tile_at(3, 0), "e")
+  schedule.add(4, tile_at(2, 0), "f")
+  expect schedule.jobs.map(job => job.id) == [4, 2, 3, 1]
+  expect finish(edit schedule) == "2d 2:done 3e 3:done 1a 4f 4:done 1b 1:done"
+}
+
 type Column = Int where 0 <= it <= 7
 type EarlyId = Int where 1 <= it <= 8
 type Step = add(Column) | cancel(EarlyId) | pan(Column, Column) | take_turn
