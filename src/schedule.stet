@@ -15,9 +15,9 @@ const interleaved = 4
 pub type Id = Int where it >= 1
 pub type Frame = data(id: Id, bytes: List<u8>) | done(id: Id) | canceled(id: Id)
 
-type Job<Body> { id: Id, tile: Tile, body: Body }
+type Job<Body: Copy> { id: Id, tile: Tile, body: Body }
 
-pub type Schedule<Body> {
+pub type Schedule<Body: Copy> {
   jobs: List<Job<Body>> = [],  // the line, from its front
   last_id: Int = 0,
   viewport: Viewport? = none,
@@ -48,7 +48,7 @@ spec fn Schedule.is_waiting(self, id: Int) -> Bool {
 spec fn Schedule.has_ended(self, id: Int) -> Bool { id <= @last_id and not @is_waiting(id) }
 
 // Tiles on the screen come first, then the more central, and then the earlier request.
-spec fn belongs_ahead<Body>(a: Job<Body>, b: Job<Body>, notice: Viewport?) -> Bool {
+spec fn belongs_ahead<Body: Copy>(a: Job<Body>, b: Job<Body>, notice: Viewport?) -> Bool {
   viewport = notice else return a.id < b.id
   if viewport.shows(a.tile) != viewport.shows(b.tile) { return viewport.shows(a.tile) }
   (near, far) = (viewport.remoteness(a.tile), viewport.remoteness(b.tile))
@@ -62,7 +62,11 @@ spec fn id_of(frame: Frame) -> Int {
 }
 
 // Only a waiting tile is sent a frame. DONE or CANCELED ends it, and is the last that it's sent.
-spec fn are_in_order<Body>(frames: [Frame], before: Schedule<Body>, after: Schedule<Body>) -> Bool {
+spec fn are_in_order<Body: Copy>(
+  frames: [Frame],
+  before: Schedule<Body>,
+  after: Schedule<Body>,
+) -> Bool {
   every i, frame in frames {
     before.is_waiting(id_of(frame))
       and (frame is :data(_, _)
@@ -71,7 +75,7 @@ spec fn are_in_order<Body>(frames: [Frame], before: Schedule<Body>, after: Sched
   }
 }
 
-pub fn Schedule.new<Body>() -> Schedule<Body> { Schedule {} }
+pub fn Schedule.new<Body: Copy>() -> Schedule<Body> { Schedule {} }
 
 pub fn Schedule.is_empty(self) -> Bool { @jobs.is_empty() }
 
@@ -121,7 +125,7 @@ pub fn Schedule.look_at(edit self, viewport: Viewport) -> List<Frame> {
 }
 
 // A tile that is requested while it's off the screen waits behind those that are on it.
-fn place_in_line<Body>(job: Job<Body>, viewport: Viewport) -> (Bool, i128, Id) {
+fn place_in_line<Body: Copy>(job: Job<Body>, viewport: Viewport) -> (Bool, i128, Id) {
   (not viewport.shows(job.tile), viewport.remoteness(job.tile), job.id)
 }
 
@@ -154,6 +158,19 @@ pub fn Schedule.take_turn(edit self, next_piece: fn(edit Body) -> Piece) -> List
   claim @turn == if @is_waiting(job.id) { served + 1 } else { served }
   claim @viewport == old @viewport
 
+  // It sends just the piece that it read, and DONE only with the last. The other tiles are
+  // untouched.
+  spec reading = read_from(job.body, next_piece)
+  claim result == frames_for(job.id, reading.0)
+  claim identical(
+    @jobs,
+    if reading.0.is_last {
+      (old @jobs).without(served)
+    } else {
+      (old @jobs).with_item_at(served, Job { ..job, body: reading.1 })
+    },
+  )
+
   at = if @turn < min(interleaved, @jobs.size) { @turn } else { 0 }
   id = @jobs[at].id
   Piece { bytes, is_last } = next_piece(edit @jobs[at].body)
@@ -166,4 +183,15 @@ pub fn Schedule.take_turn(edit self, next_piece: fn(edit Body) -> Piece) -> List
 
   @turn = if is_last { at } else { at + 1 }
   frames
+}
+
+// The body's next piece, and the body after it. A claim can't call `next_piece` by itself.
+fn read_from<Body: Copy>(take body: Body, next_piece: fn(edit Body) -> Piece) -> (Piece, Body) {
+  piece = next_piece(edit body)
+  (piece, body)
+}
+
+spec fn frames_for(id: Id, piece: Piece) -> [Frame] {
+  sent: [Frame] = if piece.bytes.is_empty() { [] } else { [:data(id, piece.bytes)] }
+  if piece.is_last { sent + [:done(id)] } else { sent }
 }
