@@ -35,6 +35,8 @@ pub Atlas is saved_state.Stored {
 
 pub const database = saved_state.Database<Atlas>.new()
 
+pub spec fn Atlas.shape_named(self, name: Str) -> Shape? { @shapes.row(name) }
+
 pub type Edit = put(name: Name, shape: Shape) | delete(name: Name)
 pub type Outcome = added | replaced | deleted | refused(Refusal)
 

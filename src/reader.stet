@@ -2,6 +2,7 @@
 import ./atlas { Atlas, Place }
 import ./cells
 import ./grid { Tile }
+import ./shape { Shape }
 
 pub const max_piece_size = 1024
 
@@ -19,14 +20,44 @@ pub type Reader {
   runs: List<cells.Run>,  // what is left to search, with the current run last
   place: Place? = none,   // the last shape that was looked at in that run
   drawn: List<u8> = [],
-  sent: Size = 0,  // how much of `drawn` has been returned
+  sent: Size = 0,                                     // how much of `drawn` has been returned
+  looked_at: ProofOnly<List<Text>> = proof_only([]),  // the names of the shapes so far
+  returned: ProofOnly<List<u8>> = proof_only([]),     // the pieces so far, joined
+}
+  claim @sent <= @drawn.size
+
+  // No byte is lost or repeated: the pieces so far, and what's waiting, are those shapes' lines.
+  claim @returned + @drawn[@sent..] == text_of_shapes(@atlas.value, @tile, @looked_at)
+
+spec fn text_of_shapes(map: Atlas, tile: Tile, names: [Text]) -> [u8] {
+  names.flat_map(name => line_of(map, tile, name))
 }
 
+spec fn line_of(map: Atlas, tile: Tile, name: Text) -> [u8] {
+  if name.size > Size.max_items() { return [] }  // Only a proof's text can be this long.
+  shape = map.shape_named(name) else return []
+  line = known_line(shape, tile, name) else return []
+  line.bytes
+}
+
+// To a proof, this is none if the call doesn't return.
+fn known_line(shape: Shape, tile: Tile, name: Str) -> Text? { shape.line_in(tile, name) }
+
 pub fn Reader.new(take atlas: Frozen<Atlas>, tile: Tile) -> Reader {
+  claim identical(result.atlas, old atlas) and result.tile == tile and result.returned == []
+
   Reader { atlas, tile, runs: cells.to_search(tile).reversed() }
 }
 
 pub fn Reader.next_piece(edit self) -> Piece {
+  claim identical(@atlas, old @atlas) and @tile == old @tile
+  claim @returned == old @returned + result.bytes
+  claim result.bytes.size <= 1024
+
+  // The last piece comes as soon as the search is over and all that it found has been returned.
+  claim result.is_last
+    == (@runs.is_empty() and @returned == text_of_shapes(@atlas.value, @tile, @looked_at))
+
   if @drawn.size - @sent < max_piece_size {
     @drawn = @drawn.split_off(@sent)
     @sent = 0
@@ -35,15 +66,25 @@ pub fn Reader.next_piece(edit self) -> Piece {
 
   start = @sent
   @sent = min(start + max_piece_size, @drawn.size)
+  @returned = proof_only(@returned + @drawn[start..@sent])
   Piece { bytes: @drawn[start..@sent], is_last: @runs.is_empty() and @sent == @drawn.size }
 }
 
 fn Reader.draw_more(edit self) {
   var work = 0
   while @runs.last() is some(run) {
+    invariant @sent <= @drawn.size
+    invariant @returned + @drawn[@sent..] == text_of_shapes(@atlas.value, @tile, @looked_at)
+
     for row in @atlas.value.shapes_in(run, after: @place) {
+      invariant @sent <= @drawn.size
+      invariant @returned + @drawn[@sent..] == text_of_shapes(@atlas.value, @tile, @looked_at)
+
       (name, shape) = (row.key(), row.value())
       @drawn.extend(shape.line_in(@tile, name))
+      prove identical(@atlas.value.shape_named(name), some(shape))
+      prove line_of(@atlas.value, @tile, name) == shape.line_in(@tile, name).bytes
+      @looked_at = proof_only(@looked_at + [name])
       work += 1 + shape.point_count()
       if work >= work_per_piece or @drawn.size >= max_piece_size {
         @place = atlas.place_of(name, shape)

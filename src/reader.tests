@@ -1,6 +1,5 @@
 import random
 import ./geometry { Point, world_size }
-import ./shape { Shape }
 
 fn pieces_of(map: Atlas, tile: Tile) -> List<Piece> {
   var reader = Reader(Frozen.of(copy map), tile), pieces = List<Piece>()
@@ -26,6 +25,39 @@ test "shapes that share a cell are each listed once, however many pieces they fi
   pieces = pieces_of(map, whole_world())
   expect text_of(pieces) == expected
   expect pieces.all(piece => piece.bytes.size <= max_piece_size)
+}
+
+test "a tile that just fills its pieces, or is a byte over or under, arrives whole" {
+  size = each(1, 2) * max_piece_size + each(-1, 0, 1)
+  var map = Atlas(), expected = ""
+  while expected.size < size {
+    line_size = if size - expected.size < 64 { size - expected.size } else { 32 }
+    name = expected.size.zero_pad(4).pad_end(line_size - " POINT (0 0)\n".size, 'x')
+    _ = map.apply(:put(name, Shape(:point(Point { x: 1, y: 1 }))))
+    expected.add("{name} POINT (0 0)\n")
+  }
+
+  expect expected.size == size and text_of(pieces_of(map, whole_world())) == expected
+}
+
+// The shapes are of all sizes, so that the search stops and resumes in many runs. Some fill several
+// pieces, and some use up a piece's work without being seen.
+test "a search that is resumed many times lists each shape once, in order" (seed: u64) {
+  var rng = random.new(seed), map = Atlas(), shapes = List<(Text, Shape)>()
+  for i in 0..100 {
+    (size, count) = (1 << (18 + rng.below(14)), if rng.below(8) == 0 { 400 } else { 1 + i % 3 })
+    (left, top) = (rng.below(world_size - size), rng.below(world_size - size))
+    points =
+      List.filled_by(count, _ => Point { x: left + rng.below(size), y: top + rng.below(size) })
+    shape = Shape(if count == 1 { :point(points[0]) } else { :line(points) })
+    _ = map.apply(:put("s{i}", shape))
+    shapes.push(("s{i}", shape))
+  }
+
+  tile = if seed % 2 == 0 { whole_world() } else { Tile { zoom: 1, column: 1, row: 0 } }
+  shapes.sort_by(((name, shape)) => atlas.place_of(name, shape))
+  expect text_of(pieces_of(map, tile))
+    == shapes.map(((name, shape)) => shape.line_in(tile, name)).join("")
 }
 
 fn specks(from: Point, to: Point) -> Atlas {
