@@ -26,8 +26,10 @@ SPEC.md is a short brief. These are the choices that its owner is likeliest to w
   it's a pixel wide or high, and a ring also while it's so thin that it simplifies to a line.
 - Points are never left out or merged, at any zoom.
 - Each shape is simplified by itself, so two polygons' common border may differ by up to a pixel.
-- What lies on an edge is in the tiles on both sides. A line that only touches a tile appears there
-  as one point, twice. Halves are rounded east and south.
+- A shape is rounded to the zoom's units before it's cut. Halves are rounded east and south.
+- What lies on an edge, or is rounded onto it, is in the tiles on both sides. A line that only
+  touches a tile appears there as one point, twice. A polygon that only touches one encloses nothing
+  there, and doesn't appear.
 - A polygon isn't checked for rings that cross, or for holes that stray outside its outline. What a
   tile shows of such a hole is unspecified.
 - Shapes come in the same order in every tile: lines and polygons, roughly from large to small, and

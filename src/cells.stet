@@ -2,7 +2,7 @@
 //
 // A cell is a tile's number. The whole world is 1, and the four quarters of cell n are 4n to
 // 4n + 3. So a cell's descendants at any one zoom have consecutive numbers.
-import ./geometry { Bounds, world_size }
+import ./geometry { Bounds, Coordinate, Point, world_size }
 import ./grid { max_zoom, Tile, units_per_tile, Zoom }
 
 pub type Cell = Int
@@ -14,6 +14,11 @@ const pixel_depth = 9
 // Points are seen at every zoom, so they have a tree of their own, whose numbers start here.
 const point_tree = 4 << (2 * max_zoom)
 
+// About one point in a hundred is rounded onto a seam at some zoom, and is then in the tiles on
+// both sides. Those have a third tree, so that a tile needn't look through all its neighbors'
+// points.
+const seam_tree = 2 * point_tree
+
 fn cell_of(tile: Tile) -> Cell {
   var cell = 1
   for bit in reverse 0..tile.zoom {
@@ -23,19 +28,44 @@ fn cell_of(tile: Tile) -> Cell {
   cell
 }
 
-// Where a shape is filed: the smallest cell that holds every tile that its bounds touch.
+// Where a shape is filed.
 pub fn home(bounds: Bounds) -> Cell {
-  // What lies on a tile's edge also touches the tile on the other side, unless the world ends
-  // there.
-  var first = deepest_cell(max(bounds.left - 1, 0), max(bounds.top - 1, 0))
-  var last = deepest_cell(min(bounds.right, world_size - 1), min(bounds.bottom, world_size - 1))
-  while first != last { (first, last) = (first / 4, last / 4) }
-  is_point = bounds.left == bounds.right and bounds.top == bounds.bottom
-  if is_point { point_tree + first } else { first }
+  if bounds.extent() > 0 { return path_home(bounds) }
+  point = Point { x: bounds.left, y: bounds.top }
+  tree = if is_ever_on_seam(point) { seam_tree } else { point_tree }
+  tree + cell_of(deepest_tile(point.x, point.y))
 }
 
-fn deepest_cell(x: Int, y: Int) -> Cell {
-  cell_of(Tile { zoom: max_zoom, column: x / units_per_tile, row: y / units_per_tile })
+// The smallest cell that holds the bounds, and all that they can be rounded to.
+fn path_home(bounds: Bounds) -> Cell {
+  // Rounding moves a point by up to half a unit, and a path is only seen while it spans a pixel.
+  margin = bounds.extent() / (2 * grid.units_per_pixel)
+
+  // What lies on a tile's edge also touches the tile on the other side.
+  var first = cell_of(deepest_tile(bounds.left - margin - 1, bounds.top - margin - 1))
+  var last = cell_of(deepest_tile(bounds.right + margin, bounds.bottom + margin))
+  while first != last { (first, last) = (first / 4, last / 4) }
+  first
+}
+
+// The deepest zoom's tile at this spot, or the nearest one if it's outside the world.
+fn deepest_tile(x: Int, y: Int) -> Tile {
+  Tile {
+    zoom: max_zoom,
+    column: x.clamp(0, world_size - 1) / units_per_tile,
+    row: y.clamp(0, world_size - 1) / units_per_tile,
+  }
+}
+
+fn is_ever_on_seam(point: Point) -> Bool {
+  any zoom in 0..=max_zoom {
+    is_seam(grid.snap(point, zoom).x, zoom) or is_seam(grid.snap(point, zoom).y, zoom)
+  }
+}
+
+// Whether two tiles meet at this x or y, which is in the zoom's units.
+fn is_seam(at: Coordinate, zoom: Zoom) -> Bool {
+  at % units_per_tile == 0 and 0 < at < units_per_tile << zoom
 }
 
 // The runs of cells, in order, that can be home to something that the tile shows.
@@ -43,12 +73,25 @@ pub fn to_search(tile: Tile) -> List<Run> {
   // A line or a polygon that fits in a cell smaller than a pixel can't be seen.
   deepest_seen = min(tile.zoom + pixel_depth, max_zoom)
   paths = List.filled_by(deepest_seen + 1, level => overlapping(tile, level))
-  points = List.filled_by(max_zoom + 1, level => {
-    Run { first, last } = overlapping(tile, level)
-    Run { first: point_tree + first, last: point_tree + last }
-  })
+  seams = neighborhood(tile).map(near => points_in(near, seam_tree)).sorted_by(run => run.first)
+  paths + [points_in(tile, point_tree)] + seams
+}
 
-  paths + points
+// The tile, and the eight around it where the world has them.
+fn neighborhood(tile: Tile) -> List<Tile> {
+  var tiles = List<Tile>()
+  for row in tile.row - 1..tile.row + 2 {
+    for column in tile.column - 1..tile.column + 2 {
+      if Tile.of(tile.zoom, column, row) is some(near) { tiles.push(near) }
+    }
+  }
+
+  tiles
+}
+
+fn points_in(tile: Tile, tree: Cell) -> Run {
+  Run { first, last } = overlapping(tile, max_zoom)
+  Run { first: tree + first, last: tree + last }
 }
 
 // The tile's ancestor or its descendants at one level of the tree.
@@ -63,7 +106,8 @@ fn overlapping(tile: Tile, level: Zoom) -> Run {
   Run { first: cell * count, last: (cell + 1) * count - 1 }
 }
 
-expect home(Bounds { left: 1, top: 1, right: 4095, bottom: 4095 }) == 1 << 40
+expect home(Bounds { left: 1, top: 1, right: 3855, bottom: 3855 }) == 1 << 40
+expect home(Bounds { left: 1, top: 1, right: 3856, bottom: 3855 }) == 1 << 38
 expect home(Bounds { left: 1, top: 1, right: 4096, bottom: 4095 }) == 1 << 38
 expect overlapping(Tile { zoom: 1, column: 1, row: 0 }, 2) == Run { first: 20, last: 23 }
 expect units_per_tile >> pixel_depth == grid.units_per_pixel

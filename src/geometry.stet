@@ -27,6 +27,9 @@ pub fn Bounds.touches(self, other: Bounds) -> Bool {
   @left <= other.right and other.left <= @right and @top <= other.bottom and other.top <= @bottom
 }
 
+// The width or the height, whichever is greater. A point's is 0.
+pub fn Bounds.extent(self) -> Int { max(@right - @left, @bottom - @top) }
+
 // These swap x and y, so that code for the left and right sides also serves the top and bottom.
 pub fn Point.flipped(self) -> Point { Point { x: @y, y: @x } }
 

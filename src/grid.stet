@@ -19,6 +19,8 @@ pub fn Tile.of(zoom: Int, column: Int, row: Int) -> Tile? {
 // The size of one of this zoom's units, in the world's.
 pub fn unit_size(zoom: Zoom) -> Int { 1 << (max_zoom - zoom) }
 
+pub fn pixel_size(zoom: Zoom) -> Int { units_per_pixel * unit_size(zoom) }
+
 // Converts a point of the world to this zoom's units, counted from the world's corner.
 pub fn snap(point: Point, zoom: Zoom) -> Point {
   unit = unit_size(zoom)
@@ -33,6 +35,15 @@ pub fn Tile.square_in_world(self) -> Bounds { @square_of_size(units_per_tile * u
 fn Tile.square_of_size(self, size: Int) -> Bounds {
   (left, top) = (@column * size, @row * size)
   Bounds { left, top, right: left + size, bottom: top + size }
+}
+
+// Whether a shape with these bounds is large enough to see, and reaches the tile. The bounds are
+// rounded as the shape's points are, so that what is rounded onto an edge reaches both its tiles.
+pub fn Tile.can_show(self, bounds: Bounds) -> Bool {
+  first = snap(Point { x: bounds.left, y: bounds.top }, @zoom)
+  last = snap(Point { x: bounds.right, y: bounds.bottom }, @zoom)
+  (bounds.extent() == 0 or bounds.extent() >= pixel_size(@zoom))
+    and @square().touches(Bounds { left: first.x, top: first.y, right: last.x, bottom: last.y })
 }
 
 expect snap(Point { x: 5, y: 6 }, 18) == Point { x: 1, y: 2 }

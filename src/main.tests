@@ -131,6 +131,17 @@ test "a line that crosses two tiles meets their edge at one point, after a resta
   })
 }
 
+test "a line or a point that is rounded onto an edge is served in the tiles on both sides" {
+  with_server(() => {
+    puts = "PUT road LINESTRING (100 100, 16383 900)\nPUT well POINT (16383 16383)\n"
+    expect send("editor", puts) == "OK added\n".repeat(2)
+    seen = Transcript(send("viewer", "TILE 1 18 0 0\nTILE 2 18 1 0\nTILE 3 18 1 1\n"))
+    expect seen.complete(1) == "road MULTILINESTRING ((25 25,4096 225))\nwell POINT (4096 4096)\n"
+    expect seen.complete(2) == "road MULTILINESTRING ((0 225,0 225))\nwell POINT (0 4096)\n"
+    expect seen.complete(3) == "well POINT (0 0)\n"
+  })
+}
+
 test "a bad request for a tile is refused, and starts nothing" {
   with_server(() => {
     for request in [

@@ -76,6 +76,15 @@ test "specks that fit inside a pixel aren't looked at" {
   expect pieces_of(specks(Point { x: 1, y: 1 }, Point { x: 2, y: 2 }), whole_world()).size == 1
 }
 
+test "points beside the world's center line aren't looked at by distant tiles" {
+  var map = Atlas()
+  for i in 0..5000 {
+    _ = map.apply(:put("p{i}", Shape(:point(Point { x: (1 << 31) + i, y: 1 }))))
+  }
+
+  expect pieces_of(map, Tile { zoom: 10, column: 500, row: 0 }).size == 1
+}
+
 // A coordinate that's on or close to an edge of the tile, at any scale.
 fn near(edit rng: random.Rng, low: Int, high: Int) -> Int {
   reach = 1 << rng.below(32)

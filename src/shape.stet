@@ -37,7 +37,7 @@ pub fn Shape.line_in(self, tile: Tile, name: Str) -> Text {
 }
 
 fn Shape.drawing_in(self, tile: Tile) -> Drawing? {
-  if not @bounds.touches(tile.square_in_world()) { return none }
+  if not tile.can_show(@bounds) { return none }
   match @form {
     :point(point) => :point(grid.snap(point, tile.zoom))
     :line(path) => {

@@ -20,6 +20,21 @@ test "a line is simplified, cut, and written in the tile's own units" {
   expect drawn(road, 14, 0, 0) == ""
 }
 
+test "what is rounded onto an edge is in the tiles on both sides, from any direction" {
+  eastward = "LINESTRING (100 100, 16383 900)"
+  expect drawn(eastward, 18, 0, 0) == "a MULTILINESTRING ((25 25,4096 225))\n"
+  expect drawn(eastward, 18, 1, 0) == "a MULTILINESTRING ((0 225,0 225))\n"
+
+  northward = "LINESTRING (100 20000, 900 16385)"
+  expect drawn(northward, 18, 0, 1) == "a MULTILINESTRING ((25 904,225 0))\n"
+  expect drawn(northward, 18, 0, 0) == "a MULTILINESTRING ((225 4096,225 4096))\n"
+
+  for x in 16381..=16386 {
+    expect (drawn("POINT ({x} 8)", 18, 0, 0) != "") == (x <= 16385)
+    expect (drawn("POINT ({x} 8)", 18, 1, 0) != "") == (x >= 16382)
+  }
+}
+
 test "a hole that is too small to see goes first, and then its polygon" {
   lake = "POLYGON ((0 0,800 0,800 800,0 800,0 0),(100 100,100 112,112 112,112 100,100 100))"
   expect drawn(lake, 20, 0, 0)

@@ -22,8 +22,7 @@ data Span { first: Int, last: Int, rank: Rank, depth: Int }
 pub fn RankedPath.new(points: [Point]) -> RankedPath {
   require points.size >= 2
 
-  bounds = Bounds.around(points)
-  size = max(bounds.right - bounds.left, bounds.bottom - bounds.top)
+  size = Bounds.around(points).extent()
   path_rank = first_zoom_where(pixel => size >= pixel)
 
   var ranks = List<Rank>.filled(points.size, never_seen)
@@ -59,7 +58,7 @@ pub fn RankedPath.at_zoom(self, zoom: Zoom) -> List<Point> {
 // `is_visible` is given the size of a pixel in the world's units.
 fn first_zoom_where(is_visible: fn(Int) -> Bool) -> Rank {
   for zoom in 0..=max_zoom {
-    if is_visible(grid.units_per_pixel * grid.unit_size(zoom)) { return zoom }
+    if is_visible(grid.pixel_size(zoom)) { return zoom }
   }
 
   never_seen
