@@ -35,6 +35,11 @@ test "what is rounded onto an edge is in the tiles on both sides, from any direc
   }
 }
 
+test "a line that is a pixel wide is seen, even if all that's kept of it rounds to one point" {
+  expect drawn("LINESTRING (102 8,87 8,120 8,105 8)", 18, 0, 0)
+    == "a MULTILINESTRING ((26 2,26 2))\n"
+}
+
 test "a hole that is too small to see goes first, and then its polygon" {
   lake = "POLYGON ((0 0,800 0,800 800,0 800,0 0),(100 100,100 112,112 112,112 100,100 100))"
   expect drawn(lake, 20, 0, 0)

@@ -52,6 +52,9 @@ pub fn RankedPath.at_zoom(self, zoom: Zoom) -> List<Point> {
   }
 
   points.dedup()
+
+  // A path whose ends round to one point is still a path, and a lone point has no segment to draw.
+  if points.size == 1 { points.push(points[0]) }
   points
 }
 
