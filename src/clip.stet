@@ -56,6 +56,7 @@ fn entry(a: Point, b: Point, square: Bounds) -> Point? {
   claim if result is some(point) { square.has(point) }
   claim (result is not none) == meets(a, b, square)
   claim if square.has(a) { result == a }
+  claim if result is some(point) { point == a or crosses_edge_at(a, b, point, square) }
   claim every point: Point {
     if comes_in_at(a, b, point, square) { result == point }
   }
@@ -78,6 +79,11 @@ fn segment(a: Point, b: Point, square: Bounds) -> (Point, Point)? {
     }
   }
 
+  claim if result is some((start, end)) {
+    (start == a or crosses_edge_at(a, b, start, square))
+      and (end == b or crosses_edge_at(a, b, end, square))
+  }
+
   proof every_crossing_is_an_end(a, b, square)
   match (entry(a, b, square), entry(b, a, square)) {
     (some(start), some(end)) => (start, end)
@@ -91,7 +97,7 @@ fn segment(a: Point, b: Point, square: Bounds) -> (Point, Point)? {
 pub fn line(points: [Point], square: Bounds) -> List<List<Point>> {
   claim never panics
   claim every path in result {
-    every point in path { square.has(point) }
+    path.size >= 2 and every point in path { square.has(point) }
   }
 
   claim every point in points {
@@ -104,8 +110,17 @@ pub fn line(points: [Point], square: Bounds) -> List<List<Point>> {
     }
   }
 
+  // It has no points but those.
+  claim every point: Point {
+    has_point(result, point) == belongs_in_cut(point, points, square)
+  }
+
   var paths = List<List<Point>>()
   for i in 1..points.size {
+    invariant every path in paths {
+      path.size >= 2 and every point in path { belongs_in_cut(point, points, square) }
+    }
+
     invariant every k in 0..i {
       if i > 1 and square.has(points[k]) { has_point(paths, points[k]) }
     }

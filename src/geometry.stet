@@ -41,8 +41,18 @@ pub fn Bounds.nearest_to(self, point: Point) -> Point {
   Point { x: point.x.clamp(@left, @right), y: point.y.clamp(@top, @bottom) }
 }
 
+// These are the smallest bounds that have all of the points.
+pub spec fn Bounds.is_around(self, points: [Point]) -> Bool {
+  points.all(point => @has(point))
+    and points.any(point => point.x == @left)
+    and points.any(point => point.x == @right)
+    and points.any(point => point.y == @top)
+    and points.any(point => point.y == @bottom)
+}
+
 pub fn Bounds.around(points: [Point]) -> Bounds {
   require not points.is_empty()
+  claim result.is_around(points)
 
   var left = points[0].x, top = points[0].y, right = left, bottom = top
   for point in points {

@@ -27,6 +27,16 @@ pub fn snap(point: Point, zoom: Zoom) -> Point {
   Point { x: (point.x + unit / 2) / unit, y: (point.y + unit / 2) / unit }
 }
 
+pub fn snap_bounds(bounds: Bounds, zoom: Zoom) -> Bounds {
+  claim every point: Point {
+    if bounds.has(point) { result.has(snap(point, zoom)) }
+  }
+
+  first = snap(Point { x: bounds.left, y: bounds.top }, zoom)
+  last = snap(Point { x: bounds.right, y: bounds.bottom }, zoom)
+  Bounds { left: first.x, top: first.y, right: last.x, bottom: last.y }
+}
+
 // The tile's square in its zoom's units.
 pub fn Tile.square(self) -> Bounds { @square_of_size(units_per_tile) }
 
@@ -40,10 +50,8 @@ fn Tile.square_of_size(self, size: Int) -> Bounds {
 // Whether a shape with these bounds is large enough to see, and reaches the tile. The bounds are
 // rounded as the shape's points are, so that what is rounded onto an edge reaches both its tiles.
 pub fn Tile.can_show(self, bounds: Bounds) -> Bool {
-  first = snap(Point { x: bounds.left, y: bounds.top }, @zoom)
-  last = snap(Point { x: bounds.right, y: bounds.bottom }, @zoom)
   (bounds.extent() == 0 or bounds.extent() >= pixel_size(@zoom))
-    and @square().touches(Bounds { left: first.x, top: first.y, right: last.x, bottom: last.y })
+    and @square().touches(snap_bounds(bounds, @zoom))
 }
 
 expect snap(Point { x: 5, y: 6 }, 18) == Point { x: 1, y: 2 }

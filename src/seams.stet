@@ -1,7 +1,8 @@
-// The rule for seams between tiles, and the terms that its proof uses.
+// The rule for seams between squares, and the terms that its proof uses. tile_rules.stet carries it
+// over to what tiles draw.
 part of clip
 
-// **A line crossing between two tiles meets their shared edge at the same whole-number point.**
+// A line crossing between two squares meets their shared edge at the same whole-number point.
 pub proof fn west_and_east_agree(points: [Point], i: Int, west: Bounds, east: Bounds) {
   require 1 <= i < points.size
   require west.right == east.left, west.top == east.top, west.bottom == east.bottom
@@ -32,8 +33,63 @@ pub proof fn north_and_south_agree(points: [Point], i: Int, north: Bounds, south
   claim has_point(line(points, north), point) and has_point(line(points, south), point)
 }
 
-spec fn has_point(paths: [List<Point>], point: Point) -> Bool {
+// `second` is east or south of `first`. The edge's two ends are left out, since a line that crosses
+// another edge can be rounded to one of them, and never come into the second square.
+pub spec fn is_along_shared_edge(point: Point, first: Bounds, second: Bounds) -> Bool {
+  is_along_shared_side(point, first, second)
+    or is_along_shared_side(point.flipped(), first.flipped(), second.flipped())
+}
+
+spec fn is_along_shared_side(point: Point, west: Bounds, east: Bounds) -> Bool {
+  west.right == point.x == east.left
+    and west.top == east.top
+    and west.bottom == east.bottom
+    and west.top < point.y < west.bottom
+}
+
+pub spec fn has_point(paths: [List<Point>], point: Point) -> Bool {
   any path in paths { path.has(point) }
+}
+
+// The point is one of the line's own in the square, or is where the line crosses one of its edges.
+pub spec fn belongs_in_cut(point: Point, points: [Point], square: Bounds) -> Bool {
+  (points.size > 1 and points.has(point) and square.has(point))
+    or any i in 1..points.size { crosses_edge_at(points[i - 1], points[i], point, square) }
+}
+
+pub proof fn cuts_agree_along_edge(points: [Point], point: Point, first: Bounds, second: Bounds) {
+  require is_along_shared_edge(point, first, second)
+  claim belongs_in_cut(point, points, first) == belongs_in_cut(point, points, second)
+
+  prove every i in 1..points.size {
+    crosses_edge_at(points[i - 1], points[i], point, first)
+      == crosses_edge_at(points[i - 1], points[i], point, second)
+  }
+}
+
+// A square has none of a line whose bounds it doesn't touch.
+pub proof fn distant_line_is_absent(points: [Point], bounds: Bounds, square: Bounds) {
+  require every point in points { bounds.has(point) }
+  claim every point: Point {
+    square.touches(bounds) or not belongs_in_cut(point, points, square)
+  }
+
+  prove every i in 1..points.size {
+    every point: Point {
+      square.touches(bounds) or not crosses_edge_at(points[i - 1], points[i], point, square)
+    }
+  } by {
+    crossing_is_between_ends(points[i - 1], points[i], square)
+    crossing_is_between_ends(points[i - 1].flipped(), points[i].flipped(), square.flipped())
+  }
+}
+
+proof fn crossing_is_between_ends(a: Point, b: Point, square: Bounds) {
+  claim every x: Coordinate {
+    if reaches_edge(a, b, x, square.top, square.bottom) {
+      min(a.y, b.y) <= square.bottom and square.top <= max(a.y, b.y)
+    }
+  }
 }
 
 // ## Crossing an edge
@@ -50,7 +106,7 @@ spec fn scaled_y(a: Point, b: Point, x: Int) -> Int {
 }
 
 // The segment crosses or touches the vertical edge at x, and doesn't run along it.
-spec fn reaches_edge(a: Point, b: Point, x: Int, top: Int, bottom: Int) -> Bool {
+pub spec fn reaches_edge(a: Point, b: Point, x: Int, top: Int, bottom: Int) -> Bool {
   a.x != b.x
     and min(a.x, b.x) <= x <= max(a.x, b.x)
     and top * width(a, b) <= scaled_y(a, b, x) <= bottom * width(a, b)
@@ -62,7 +118,7 @@ spec fn crosses_at(a: Point, b: Point, point: Point, top: Int, bottom: Int) -> B
     and -width(a, b) < 2 * (point.y * width(a, b) - scaled_y(a, b, point.x)) <= width(a, b)
 }
 
-spec fn nearest_crossing(
+pub spec fn nearest_crossing(
   a: Point,
   b: Point,
   x: Coordinate,

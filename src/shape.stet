@@ -1,4 +1,6 @@
 // A shape as it's kept, ready to be drawn in any tile.
+part tile_rules
+
 import ./clip
 import ./geometry { Bounds, Drawing, Geometry, Point }
 import ./grid { Tile }
@@ -9,6 +11,8 @@ pub type Form = point(Point) | line(RankedPath) | polygon(List<RankedPath>)
 pub data Shape { bounds: Bounds, form: Form }
 
 pub fn Shape.new(given: Geometry) -> Shape {
+  claim result.is_made_from(given)
+
   match given {
     :point(point) => Shape { bounds: Bounds.around([point]), form: :point(point) }
     :line(points) => Shape { bounds: Bounds.around(points), form: :line(RankedPath(points)) }
@@ -37,6 +41,15 @@ pub fn Shape.line_in(self, tile: Tile, name: Str) -> Text {
 }
 
 fn Shape.drawing_in(self, tile: Tile) -> Drawing? {
+  // Every tile of a zoom cuts the same simplified line. Judging its bounds first changes nothing.
+  claim if @form is :line(path) and path.fits(@bounds) {
+    every point: Point {
+      line_has(result, point) == clip.belongs_in_cut(point, path.at_zoom(tile.zoom), tile.square())
+    }
+  } by {
+    if @form is :line(path) { bounds_hide_nothing(path, @bounds, tile) }
+  }
+
   if not tile.can_show(@bounds) { return none }
   match @form {
     :point(point) => :point(grid.snap(point, tile.zoom))

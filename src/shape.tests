@@ -76,7 +76,7 @@ test "at any zoom, neighbors write the same places where a line crosses their ed
     }
   }
 
-  // This makes it reach all four, so that it never just rounds onto an edge from one side.
+  // This makes it reach all four. The next test has the lines that only just reach an edge.
   pairs += ["{column * size} {row * size}", "{(column + 2) * size} {(row + 2) * size}"]
   road = "LINESTRING ({pairs.join(",")})"
   here = drawn(road, zoom, column, row)
@@ -84,4 +84,64 @@ test "at any zoom, neighbors write the same places where a line crosses their ed
     == places_on_edge(drawn(road, zoom, column + 1, row), 0, "0")
   expect places_on_edge(here, 1, "4096")
     == places_on_edge(drawn(road, zoom, column, row + 1), 1, "0")
+}
+
+// The points that a tile's text has on its four edges, corners included, from the world's corner.
+fn points_on_edges(text: Str, column: Int, row: Int) -> Set<Point> {
+  var points = Set<Point>()
+  for pair in text.split_in(ascii_set("(),")) {
+    [x, y] = pair.words().filter_map(word => word.to_int()) else continue
+    if x % 4096 == 0 or y % 4096 == 0 {
+      points.add(Point { x: 4096 * column + x, y: 4096 * row + y })
+    }
+  }
+
+  points
+}
+
+// Where a line meets the edge that runs south from (x, top). It doesn't know which tile is asking.
+fn meetings(line: [Point], x: Int, top: Int) -> List<Point> {
+  var found = line.filter(point => point.x == x and top <= point.y <= top + 4096)
+  for i in 1..line.size {
+    (a, b) = if line[i - 1].x < line[i].x { (line[i - 1], line[i]) } else { (line[i], line[i - 1]) }
+    if not a.x < x < b.x { continue }
+    down = F64(a.y - top) + F64((b.y - a.y) * (x - a.x)) / F64(b.x - a.x)
+    if 0.0 <= down <= 4096.0 {
+      found.push(Point { x, y: top + ((down + 0.5).floor().to_int() else panic("not a number")) })
+    }
+  }
+
+  found
+}
+
+test "four tiles each write just the places where a line meets their edges" (seed: u64) {
+  var rng = random.new(seed)
+  zoom = 1 + rng.below(20)
+  unit = 1 << (20 - zoom)
+  (east, south) = (1 + rng.below((1 << zoom) - 1), 1 + rng.below((1 << zoom) - 1))
+
+  // The line stays by the corner that the four share, and often ends within a unit of an edge.
+  points = List.filled_by(2 + rng.below(4), _ => {
+    (across, down) = (unit << (4 * rng.below(2)), unit << (4 * rng.below(2)))
+    Point {
+      x: east * 4096 * unit + rng.below(2 * across + 1) - across,
+      y: south * 4096 * unit + rng.below(2 * down + 1) - down,
+    }
+  })
+
+  shown = RankedPath(points).at_zoom(zoom)
+  flipped = shown.map(point => point.flipped())
+  for column in [east - 1, east] {
+    for row in [south - 1, south] {
+      (left, top) = (4096 * column, 4096 * row)
+      var expected = Set<Point>()
+      for side in [0, 4096] {
+        expected.extend(meetings(shown, left + side, top))
+        expected.extend(meetings(flipped, top + side, left).map(point => point.flipped()))
+      }
+
+      text = Shape(:line(points)).line_in(Tile { zoom, column, row }, "a")
+      expect points_on_edges(text, column, row) == expected
+    }
+  }
 }

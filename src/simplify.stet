@@ -19,8 +19,25 @@ pub data RankedPath { vertices: List<Vertex> }
 // The points strictly between `first` and `last`, which can't be seen before zoom `rank`.
 data Span { first: Int, last: Int, rank: Rank, depth: Int }
 
+pub spec fn RankedPath.points(self) -> [Point] { @vertices.map(vertex => vertex.point) }
+
+// The path is inside the bounds. None of it is seen until they span a pixel, and then its ends are.
+pub spec fn RankedPath.fits(self, bounds: Bounds) -> Bool {
+  every i, vertex in @vertices {
+    bounds.has(vertex.point) and every zoom in 0..=max_zoom {
+      if bounds.extent() < grid.pixel_size(zoom) {
+        vertex.rank > zoom
+      } else {
+        vertex.rank <= zoom or 0 < i < @vertices.size - 1
+      }
+    }
+  }
+}
+
 pub fn RankedPath.new(points: [Point]) -> RankedPath {
   require points.size >= 2
+  claim result.points() == points
+  claim result.fits(Bounds.around(points))
 
   size = Bounds.around(points).extent()
   path_rank = first_zoom_where(pixel => size >= pixel)
@@ -29,6 +46,11 @@ pub fn RankedPath.new(points: [Point]) -> RankedPath {
   (ranks[0], ranks[points.size - 1]) = (path_rank, path_rank)
   var spans: List<Span> = [Span { first: 0, last: points.size - 1, rank: path_rank, depth: 0 }]
   while spans.pop() is some(Span { first, last, rank: outer_rank, depth }) {
+    invariant ranks.size == points.size
+    invariant every each in ranks { each >= path_rank }
+    invariant ranks[0] == path_rank and ranks[points.size - 1] == path_rank
+    invariant every span in spans { span.rank >= path_rank }
+
     (offset, distance) = farthest_from_chord(points[first..last + 1])
     rank = max(outer_rank, first_zoom_where(pixel => distance >= F64(pixel / 2)))
     if rank == never_seen { continue }
@@ -46,6 +68,13 @@ pub fn RankedPath.new(points: [Point]) -> RankedPath {
 
 // The path in this zoom's units. It's empty if the whole path is smaller than a pixel.
 pub fn RankedPath.at_zoom(self, zoom: Zoom) -> List<Point> {
+  claim result.size != 1
+  claim every point: Point {
+    result.has(point) == any vertex in @vertices {
+      vertex.rank <= zoom and grid.snap(vertex.point, zoom) == point
+    }
+  }
+
   var points = List<Point>()
   for vertex in @vertices {
     if vertex.rank <= zoom { points.push(grid.snap(vertex.point, zoom)) }
@@ -70,6 +99,8 @@ fn first_zoom_where(is_visible: fn(Int) -> Bool) -> Rank {
 // Returns the position of the point that is farthest from the segment between the first and the
 // last, and its distance.
 fn farthest_from_chord(points: [Point]) -> (Int, F64) {
+  claim 0 < result.0 < points.size - 1 or result.1 == 0.0
+
   (a, b) = (points[0], points[points.size - 1])
   var farthest = 0, greatest = 0.0
   for i in 1..points.size - 1 {

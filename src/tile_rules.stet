@@ -1,0 +1,119 @@
+// The rules for what tiles draw of a shape.
+part of shape
+
+// The shape has just the points that the user gave, and its bounds are theirs.
+spec fn Shape.is_made_from(self, given: Geometry) -> Bool {
+  match (given, @form) {
+    (:point(point), :point(kept)) => kept == point and @bounds.is_around([point])
+    (:line(points), :line(path)) => {
+      path.points() == points and @bounds.is_around(points) and path.fits(@bounds)
+    }
+    (:polygon(rings), :polygon(paths)) => {
+      paths.size == rings.size > 0
+        and @bounds.is_around(rings[0])
+        and paths[0].fits(@bounds)
+        and every i, path in paths { path.points() == rings[i] }
+    }
+    else => false
+  }
+}
+
+// ## Lines
+
+spec fn line_has(drawing: Drawing?, point: Point) -> Bool {
+  drawing is some(:lines(paths)) and clip.has_point(paths, point)
+}
+
+// **A line crossing between two tiles meets their shared edge at the same whole-number point.**
+// That includes a line that only touches the edge, and one that crosses at a corner.
+pub proof fn west_and_east_tiles_agree(
+  shape: Shape,
+  path: RankedPath,
+  i: Int,
+  west: Tile,
+  east: Tile,
+) {
+  require shape.form == :line(path), path.fits(shape.bounds)
+  require east.zoom == west.zoom, east.column == west.column + 1, east.row == west.row
+
+  spec shown = path.at_zoom(west.zoom)
+  spec edge = west.square()
+  claim if 1 <= i < shown.size {
+    (a, b) = (shown[i - 1], shown[i])
+    if clip.reaches_edge(a, b, edge.right, edge.top, edge.bottom) {
+      point = clip.nearest_crossing(a, b, edge.right, edge.top, edge.bottom)
+      line_has(shape.drawing_in(west), point) and line_has(shape.drawing_in(east), point)
+    }
+  }
+}
+
+pub proof fn north_and_south_tiles_agree(
+  shape: Shape,
+  path: RankedPath,
+  i: Int,
+  north: Tile,
+  south: Tile,
+) {
+  require shape.form == :line(path), path.fits(shape.bounds)
+  require south.zoom == north.zoom, south.column == north.column, south.row == north.row + 1
+
+  spec shown = path.at_zoom(north.zoom)
+  spec edge = north.square()
+  claim if 1 <= i < shown.size {
+    (a, b) = (shown[i - 1].flipped(), shown[i].flipped())
+    if clip.reaches_edge(a, b, edge.bottom, edge.left, edge.right) {
+      point = clip.nearest_crossing(a, b, edge.bottom, edge.left, edge.right).flipped()
+      line_has(shape.drawing_in(north), point) and line_has(shape.drawing_in(south), point)
+    }
+  }
+}
+
+// A line never comes up to an edge in one tile and is missing there in the next.
+pub proof fn no_loose_ends(
+  shape: Shape,
+  path: RankedPath,
+  point: Point,
+  first: Tile,
+  second: Tile,
+) {
+  require shape.form == :line(path), path.fits(shape.bounds)
+  require first.zoom == second.zoom
+  require clip.is_along_shared_edge(point, first.square(), second.square())
+  claim line_has(shape.drawing_in(first), point) == line_has(shape.drawing_in(second), point)
+
+  clip.cuts_agree_along_edge(path.at_zoom(first.zoom), point, first.square(), second.square())
+}
+
+// Once a line is a pixel wide or high, each of its ends is in every tile that it's rounded into.
+pub proof fn ends_are_drawn(shape: Shape, points: List<Point>, end: Int, tile: Tile) {
+  require shape.is_made_from(:line(points)), points.size >= 2, end == 0 or end == points.size - 1
+  require shape.bounds.extent() >= grid.pixel_size(tile.zoom)
+
+  spec point = grid.snap(points[end], tile.zoom)
+  claim if tile.square().has(point) { line_has(shape.drawing_in(tile), point) }
+
+  if shape.form is :line(path) {
+    prove path.vertices[end].point == points[end] and path.vertices[end].rank <= tile.zoom
+    prove path.at_zoom(tile.zoom).has(point)
+  }
+}
+
+proof fn bounds_hide_nothing(path: RankedPath, bounds: Bounds, tile: Tile) {
+  require path.fits(bounds)
+  claim every point: Point {
+    tile.can_show(bounds) or not clip.belongs_in_cut(point, path.at_zoom(tile.zoom), tile.square())
+  }
+
+  stays_in_bounds(path, bounds, tile.zoom)
+  clip.distant_line_is_absent(
+    path.at_zoom(tile.zoom),
+    grid.snap_bounds(bounds, tile.zoom),
+    tile.square(),
+  )
+}
+
+proof fn stays_in_bounds(path: RankedPath, bounds: Bounds, zoom: grid.Zoom) {
+  require path.fits(bounds)
+  claim every point in path.at_zoom(zoom) { grid.snap_bounds(bounds, zoom).has(point) }
+  claim if bounds.extent() < grid.pixel_size(zoom) { path.at_zoom(zoom).is_empty() }
+}
