@@ -2,6 +2,7 @@
 import server/saved_state
 import server/store
 import ./cells { Cell }
+import ./grid { Tile }
 import ./refusal { Refusal }
 import ./shape { Shape }
 
@@ -14,6 +15,14 @@ pub type Name = Text where 1 <= it.size <= 64 and it.bytes.all(byte => byte is '
 pub type Place = (Cell, Text)
 
 pub fn place_of(name: Str, shape: Shape) -> Place { (cells.home(shape.bounds), name) }
+
+// **The index misses nothing.** A tile searches the place of every shape that it would draw.
+pub proof fn drawn_shape_is_searched(name: Str, shape: Shape, tile: Tile) {
+  claim shape.line_in(tile, name).is_empty()
+    or any run in cells.to_search(tile) { run.first <= place_of(name, shape).0 <= run.last }
+
+  if tile.can_show(shape.bounds) { cells.home_is_searched(shape.bounds, tile) }
+}
 
 data Indexes { place: store.Index<Place> }
 

@@ -2,6 +2,8 @@
 //
 // A cell is a tile's number. The whole world is 1, and the four quarters of cell n are 4n to
 // 4n + 3. So a cell's descendants at any one zoom have consecutive numbers.
+part cell_rules
+
 import ./geometry { Bounds, Coordinate, Point, world_size }
 import ./grid { max_zoom, Tile, units_per_tile, Zoom }
 
@@ -20,8 +22,14 @@ const point_tree = 4 << (2 * max_zoom)
 const seam_tree = 2 * point_tree
 
 fn cell_of(tile: Tile) -> Cell {
+  claim result == number(tile.zoom, tile.column, tile.row)
+
   var cell = 1
   for bit in reverse 0..tile.zoom {
+    invariant cell == number(tile.zoom - bit, tile.column >> bit, tile.row >> bit)
+
+    proof halves(tile.column, bit)
+    proof halves(tile.row, bit)
     cell = 4 * cell + 2 * ((tile.row >> bit) & 1) + ((tile.column >> bit) & 1)
   }
 
@@ -38,13 +46,36 @@ pub fn home(bounds: Bounds) -> Cell {
 
 // The smallest cell that holds the bounds, and all that they can be rounded to.
 fn path_home(bounds: Bounds) -> Cell {
+  claim every tile: Tile {
+    if bounds.extent() > 0 and tile.can_show(bounds) { is_searched_for_paths(result, tile) }
+  }
+
   // Rounding moves a point by up to half a unit, and a path is only seen while it spans a pixel.
   margin = bounds.extent() / (2 * grid.units_per_pixel)
 
   // What lies on a tile's edge also touches the tile on the other side.
-  var first = cell_of(deepest_tile(bounds.left - margin - 1, bounds.top - margin - 1))
-  var last = cell_of(deepest_tile(bounds.right + margin, bounds.bottom + margin))
-  while first != last { (first, last) = (first / 4, last / 4) }
+  first = deepest_tile(bounds.left - margin - 1, bounds.top - margin - 1)
+  last = deepest_tile(bounds.right + margin, bounds.bottom + margin)
+  proof margin_is_enough(bounds, first, last)
+  common_ancestor(first, last)
+}
+
+fn common_ancestor(a: Tile, b: Tile) -> Cell {
+  require a.zoom == max_zoom, b.zoom == max_zoom
+  claim any level in 0..=max_zoom { result == ancestor(a, level) == ancestor(b, level) }
+
+  var first = cell_of(a), last = cell_of(b)
+  spec var level = max_zoom
+  while first != last {
+    invariant 0 <= level <= max_zoom and first == ancestor(a, level) and last == ancestor(b, level)
+    decreases level
+
+    proof has_parent(a, level)
+    proof has_parent(b, level)
+    (first, last) = (first / 4, last / 4)
+    spec level -= 1
+  }
+
   first
 }
 
@@ -70,15 +101,48 @@ fn is_seam(at: Coordinate, zoom: Zoom) -> Bool {
 
 // The runs of cells, in order, that can be home to something that the tile shows.
 pub fn to_search(tile: Tile) -> List<Run> {
+  // No cell is searched twice, and every tile searches them in the same order.
+  claim every i in 0..result.size {
+    every j in 0..i { result[j].last < result[i].first }
+  }
+
   // A line or a polygon that fits in a cell smaller than a pixel can't be seen.
   deepest_seen = min(tile.zoom + pixel_depth, max_zoom)
   paths = List.filled_by(deepest_seen + 1, level => overlapping(tile, level))
-  seams = neighborhood(tile).map(near => points_in(near, seam_tree)).sorted_by(run => run.first)
-  paths + [points_in(tile, point_tree)] + seams
+  prove every i in 0..paths.size {
+    paths[i].last < point_tree and every j in 0..i { paths[j].last < paths[i].first }
+  }
+
+  paths + [points_in(tile, point_tree)] + seams_around(tile)
+}
+
+fn seams_around(tile: Tile) -> List<Run> {
+  claim every near: Tile {
+    if is_near(near, tile) { result.has(points_in(near, seam_tree)) }
+  }
+
+  claim every run in result { run.first >= seam_tree }
+  claim every i in 0..result.size {
+    every j in 0..i { result[j].last < result[i].first }
+  }
+
+  tiles = neighborhood(tile)
+  runs = tiles.map(near => points_in(near, seam_tree))
+  prove every run in runs { seam_tree <= run.first <= run.last }
+  prove every i in 0..runs.size {
+    every j in 0..i { runs[j].last < runs[i].first or runs[i].last < runs[j].first }
+  } by {
+    tiles_share_no_cell(tiles[i], tiles[j])
+  }
+
+  runs.sorted_by(run => run.first)
 }
 
 // The tile, and the eight around it where the world has them.
 fn neighborhood(tile: Tile) -> List<Tile> {
+  claim every near: Tile { result.has(near) == is_near(near, tile) }
+  claim result.all_distinct(near => near)
+
   var tiles = List<Tile>()
   for row in tile.row - 1..tile.row + 2 {
     for column in tile.column - 1..tile.column + 2 {
@@ -96,10 +160,12 @@ fn points_in(tile: Tile, tree: Cell) -> Run {
 
 // The tile's ancestor or its descendants at one level of the tree.
 fn overlapping(tile: Tile, level: Zoom) -> Run {
+  claim 1 << (2 * level) <= result.first <= result.last < 2 << (2 * level)
+
   cell = cell_of(tile)
   if level <= tile.zoom {
-    ancestor = cell >> (2 * (tile.zoom - level))
-    return Run { first: ancestor, last: ancestor }
+    above = cell >> (2 * (tile.zoom - level))
+    return Run { first: above, last: above }
   }
 
   count = 1 << (2 * (level - tile.zoom))
