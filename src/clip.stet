@@ -144,6 +144,8 @@ pub fn line(points: [Point], square: Bounds) -> List<List<Point>> {
 // Returns the rings that enclose the polygon's part of the square, or no rings if it has no part.
 // Where the square cuts a ring in two, the halves stay joined along the square's edge.
 pub fn polygon(rings: [List<Point>], square: Bounds) -> List<List<Point>> {
+  claim every part in result { is_ring_in(part, square) }
+
   var kept = List<List<Point>>()
   for i, points in rings {
     is_hole = i > 0
@@ -159,12 +161,25 @@ pub fn polygon(rings: [List<Point>], square: Bounds) -> List<List<Point>> {
   kept
 }
 
+spec fn is_ring_in(points: [Point], square: Bounds) -> Bool {
+  points.size >= 4 and points.first() == points.last() and points.all(point => square.has(point))
+}
+
 // Moves each point of the ring to the nearest point of the square. That flattens what's outside
 // onto the edges, and doesn't change which points inside the square the ring encloses.
 fn ring(points: [Point], square: Bounds) -> List<Point>? {
+  claim if result is some(part) { is_ring_in(part, square) }
+
   var outline = List<Point>()
   for i in 1..points.size {
-    for bend in bends(points[i - 1], points[i], square) { add_corner(edit outline, bend, square) }
+    invariant outline.all(point => square.has(point))
+
+    for bend in bends(points[i - 1], points[i], square) {
+      invariant outline.all(point => square.has(point))
+
+      add_corner(edit outline, bend, square)
+    }
+
     add_corner(edit outline, square.nearest_to(points[i]), square)
   }
 
@@ -173,6 +188,8 @@ fn ring(points: [Point], square: Bounds) -> List<Point>? {
 
 // A flattened segment bends wherever it crosses the line through one of the square's sides.
 fn bends(a: Point, b: Point, square: Bounds) -> List<Point> {
+  claim every point in result { square.has(point) }
+
   var found = List<Point>()
   for x in [square.left, square.right] {
     if crossing(a, b, x) is some(point) { found.push(square.nearest_to(point)) }
@@ -205,6 +222,10 @@ fn add_corner(edit outline: List<Point>, point: Point, square: Bounds) {
 
 // Tidies the place where the outline's ends meet, and repeats its first point at the end.
 fn close(outline: [Point], square: Bounds) -> List<Point>? {
+  claim if result is some(part) and outline.all(point => square.has(point)) {
+    is_ring_in(part, square)
+  }
+
   var rest = outline
   while rest.size >= 3 {
     (first, last) = (rest[0], rest[rest.size - 1])

@@ -23,6 +23,10 @@ pub fn pixel_size(zoom: Zoom) -> Int { units_per_pixel * unit_size(zoom) }
 
 // Converts a point of the world to this zoom's units, counted from the world's corner.
 pub fn snap(point: Point, zoom: Zoom) -> Point {
+  spec size = unit_size(zoom)
+  claim -size < 2 * (result.x * size - point.x) <= size
+  claim -size < 2 * (result.y * size - point.y) <= size
+
   unit = unit_size(zoom)
   Point { x: (point.x + unit / 2) / unit, y: (point.y + unit / 2) / unit }
 }

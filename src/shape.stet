@@ -41,6 +41,9 @@ pub fn Shape.line_in(self, tile: Tile, name: Str) -> Text {
 }
 
 fn Shape.drawing_in(self, tile: Tile) -> Drawing? {
+  // **A tile has nothing outside its square.**
+  claim if result is some(drawing) and @has_own_point() { is_inside(drawing, tile.square()) }
+
   // Every tile of a zoom cuts the same simplified line. Judging its bounds first changes nothing.
   claim if @form is :line(path) and path.fits(@bounds) {
     every point: Point {

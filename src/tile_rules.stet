@@ -18,6 +18,34 @@ spec fn Shape.is_made_from(self, given: Geometry) -> Bool {
   }
 }
 
+// A point isn't cut, so only its bounds keep it out of other tiles.
+spec fn Shape.has_own_point(self) -> Bool {
+  if @form is :point(point) { @is_made_from(:point(point)) } else { true }
+}
+
+spec fn is_inside(drawing: Drawing, square: Bounds) -> Bool {
+  match drawing {
+    :point(point) => square.has(point)
+    :lines(paths) | :polygon(paths) => paths.all(path => path.all(point => square.has(point)))
+  }
+}
+
+// ## Points
+
+// A point is in just the tiles that it's rounded into, which include all those that it lies in.
+pub proof fn points_are_drawn(shape: Shape, point: Point, tile: Tile) {
+  require shape.is_made_from(:point(point))
+
+  spec rounded = grid.snap(point, tile.zoom)
+  claim if tile.square().has(rounded) {
+    shape.drawing_in(tile) == some(:point(rounded))
+  } else {
+    shape.drawing_in(tile) is none
+  }
+
+  claim if tile.square_in_world().has(point) { tile.square().has(rounded) }
+}
+
 // ## Lines
 
 spec fn line_has(drawing: Drawing?, point: Point) -> Bool {
