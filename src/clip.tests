@@ -1,5 +1,5 @@
 import random
-import ./drawing { distance_to_path, outline_of, path, square_at, winding }
+import ./drawing { distance_to_path, is_filled, outline_of, path, square_at, winding }
 
 fn middle() -> Bounds { square_at(10, 10, 10) }
 
@@ -86,6 +86,13 @@ test "a square is full inside a polygon, and empty inside its hole" {
   expect polygon([land, outline_of(square_at(12, 12, 2))], middle()).size == 2
 }
 
+test "a hole that crosses the square leaves the rest of it filled" {
+  land = outline_of(square_at(0, 0, 100))
+  parts = polygon([land, outline_of(Bounds { left: 5, top: 5, right: 15, bottom: 25 })], middle())
+  expect not is_filled(Point { x: 12, y: 15 }, parts) and is_filled(Point { x: 18, y: 15 }, parts)
+  expect polygon([land, outline_of(middle())], middle()) == []
+}
+
 // Half of the coordinates are multiples of 10, so that many points land on sides and corners.
 fn random_ring(edit rng: random.Rng) -> List<Point> {
   numbers = List.filled_by(6 + 2 * rng.below(8), _ => {
@@ -108,6 +115,31 @@ test "a cut ring encloses the same spots of the square as the whole ring" (seed:
       // Rounding moves a cut by up to a half.
       if distance_to_path(spot, whole) > 0.51 {
         expect winding(spot, parts) == winding(spot, [whole])
+      }
+    }
+  }
+}
+
+test "a cut polygon fills the spots that are in its outline and in none of its holes" (seed: u64) {
+  var rng = random.new(seed)
+  outline = if rng.below(2) == 0 { outline_of(square_at(0, 0, 40)) } else { random_ring(edit rng) }
+  holes = List.filled_by(1 + rng.below(3), _ => {
+    if rng.below(3) > 0 { return random_ring(edit rng) }
+    outline_of(square_at(5 * rng.below(4), 5 * rng.below(4), 5 + 5 * rng.below(4)))
+  })
+
+  rings = [outline] + holes
+  parts = polygon(rings, middle())
+  for x in 11..20 {
+    for y in 11..20 {
+      spot = Point { x, y }
+      if rings.any(each => distance_to_path(spot, each) <= 0.51) { continue }
+
+      // What's shown of holes that overlap, or that stray outside the outline, is unspecified.
+      match (is_filled(spot, [outline]), holes.count(hole => is_filled(spot, [hole]))) {
+        (true, 0) => expect is_filled(spot, parts)
+        (true, 1) | (false, 0) => expect not is_filled(spot, parts)
+        else => {}
       }
     }
   }

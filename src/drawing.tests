@@ -25,6 +25,9 @@ pub fn distance_to_path(spot: Point, points: [Point]) -> F64 {
   nearest
 }
 
+// Whether a viewer fills the spot, by the even-odd rule.
+pub fn is_filled(spot: Point, rings: [List<Point>]) -> Bool { winding(spot, rings) % 2 != 0 }
+
 // How many times the rings go around a spot that isn't on any of them.
 pub fn winding(spot: Point, rings: [List<Point>]) -> Int {
   var turns = 0

@@ -1,4 +1,6 @@
+import math { tau }
 import random
+import ./drawing as measure
 
 fn drawn(text: Str, zoom: Int, column: Int, row: Int) -> Text {
   Shape(wkt.parse(text)).line_in(Tile { zoom, column, row }, "a")
@@ -142,6 +144,49 @@ test "four tiles each write just the places where a line meets their edges" (see
 
       text = Shape(:line(points)).line_in(Tile { zoom, column, row }, "a")
       expect points_on_edges(text, column, row) == expected
+    }
+  }
+}
+
+// A ring of 8 to 24 points around the center, each from `near` to `far` away from it.
+fn star(edit rng: random.Rng, center: Point, near: Int, far: Int) -> List<Point> {
+  count = 8 + rng.below(17)
+  points = List.filled_by(count, i => {
+    (angle, reach) = (tau * F64(i) / F64(count), F64(near + rng.below(far - near)))
+    Point {
+      x: center.x + ((reach * angle.cos()).to_int() else panic("not a number")),
+      y: center.y + ((reach * angle.sin()).to_int() else panic("not a number")),
+    }
+  })
+
+  points + [points[0]]
+}
+
+test "at any zoom, the text of a polygon with a hole fills the right spots" (seed: u64) {
+  var rng = random.new(seed)
+  zoom = 4 + rng.below(17)
+  (column, row) = (6 + rng.below((1 << zoom) - 12), 6 + rng.below((1 << zoom) - 12))
+  (unit, size) = (1 << (20 - zoom), 1 << (32 - zoom))
+
+  // The hole is anything from a few pixels wide to wider than the tile.
+  center = Point { x: column * size + rng.below(size), y: row * size + rng.below(size) }
+  reach = size >> rng.below(8)
+  rings: List<List<Point>> = [
+    star(edit rng, center, 3 * reach, 5 * reach),
+    star(edit rng, center, reach, 2 * reach),
+  ]
+  text = Shape(:polygon(rings)).line_in(Tile { zoom, column, row }, "a")
+  var parts = List<List<Point>>()
+  if not text.is_empty() {
+    :polygon(written) = wkt.parse(text.trim_prefix("a ").trim()) else panic("not a polygon")
+    parts = written
+  }
+
+  for _ in 0..100 {
+    (x, y) = (1 + rng.below(4095), 1 + rng.below(4095))
+    spot = Point { x: column * size + x * unit, y: row * size + y * unit }
+    if rings.all(ring => measure.distance_to_path(spot, ring) > F64(6 * unit)) {
+      expect measure.is_filled(Point { x, y }, parts) == measure.is_filled(spot, rings)
     }
   }
 }
