@@ -2,7 +2,7 @@
 //
 // Each cut is worked out exactly, from the two ends of the uncut segment, and is rounded once. It
 // never depends on an earlier cut, which is why the squares on both sides of an edge agree.
-part seams
+part seams, fills
 
 import ./geometry { Bounds, Coordinate, Point }
 
@@ -216,6 +216,20 @@ fn are_on_one_side(a: Point, b: Point, c: Point, square: Bounds) -> Bool {
 }
 
 fn add_corner(edit outline: List<Point>, point: Point, square: Bounds) {
+  claim outline.last() == point
+  claim every corner in outline { corner == point or (old outline).has(corner) }
+  claim every spot: Point {
+    every start: Point {
+      if is_interior(spot, square) {
+        passes_along(spot, start, outline)
+          == passes_along(spot, start, old outline)
+            + passes(spot, (old outline).last() else start, point)
+      }
+    }
+  } by {
+    if old outline is [.., a, b] { shortcut_along_side(spot, a, b, point, square) }
+  }
+
   if outline is [.., a, b] and are_on_one_side(a, b, point, square) { _ = outline.pop() }
   if outline.last() != point { outline.push(point) }
 }
@@ -226,18 +240,26 @@ fn close(outline: [Point], square: Bounds) -> List<Point>? {
     is_ring_in(part, square)
   }
 
+  claim enclose_alike(result else [], outline, square)
+
   var rest = outline
   while rest.size >= 3 {
+    invariant enclose_alike(rest, outline, square)
+
     (first, last) = (rest[0], rest[rest.size - 1])
     if last == first or are_on_one_side(rest[rest.size - 2], last, first, square) {
+      proof last_is_spare(rest, square)
       rest = rest[..rest.size - 1]
     } else if are_on_one_side(last, first, rest[1], square) {
+      proof first_is_spare(rest, square)
       rest = rest[1..]
     } else {
+      proof last_is_spare(rest + [first], square)
       return rest + [first]
     }
   }
 
+  proof two_points_enclose_nothing(rest)
   none
 }
 

@@ -1,0 +1,103 @@
+// The terms for saying which spots a polygon fills.
+part of clip
+
+// How many times the ring goes around the spot.
+pub spec fn turns_around(spot: Point, points: [Point]) -> Int {
+  last = points.last() else return 0
+  passes_along(spot, last, points)
+}
+
+// A segment counts as 1 if it passes east of the spot going south, and as -1 going north.
+spec fn passes(spot: Point, a: Point, b: Point) -> Int {
+  side = side_of(a, b, spot.x, spot.y)
+  if a.y <= spot.y < b.y and side > 0 { return 1 }
+  if b.y <= spot.y < a.y and side < 0 { -1 } else { 0 }
+}
+
+// The total for a walk from `start` through the points.
+spec fn passes_along(spot: Point, start: Point, points: [Point]) -> Int {
+  last = points.last() else return 0
+  earlier = points[..points.size - 1]
+  passes_along(spot, start, earlier) + passes(spot, earlier.last() else start, last)
+}
+
+pub spec fn is_interior(spot: Point, square: Bounds) -> Bool {
+  square.left < spot.x < square.right and square.top < spot.y < square.bottom
+}
+
+// ## Tidying
+
+spec fn southness(spot: Point, point: Point) -> Int {
+  if point.y > spot.y { 1 } else { 0 }
+}
+
+proof fn passes_beside(spot: Point, a: Point, b: Point) {
+  claim if a.x < spot.x and b.x < spot.x { passes(spot, a, b) == 0 }
+  claim if a.x > spot.x and b.x > spot.x {
+    passes(spot, a, b) == southness(spot, b) - southness(spot, a)
+  }
+
+  prove side_of(a, b, spot.x, spot.y)
+    == (a.x - spot.x) * (b.y - spot.y) - (a.y - spot.y) * (b.x - spot.x)
+}
+
+proof fn shortcut_along_side(spot: Point, a: Point, b: Point, c: Point, square: Bounds) {
+  claim if is_interior(spot, square) and (b == c or are_on_one_side(a, b, c, square)) {
+    passes(spot, a, b) + passes(spot, b, c) == passes(spot, a, c)
+  }
+
+  passes_beside(spot, a, b)
+  passes_beside(spot, b, c)
+  passes_beside(spot, a, c)
+}
+
+proof fn first_step(spot: Point, start: Point, points: [Point]) {
+  require not points.is_empty()
+  claim passes_along(spot, start, points)
+    == passes(spot, start, points[0]) + passes_along(spot, points[0], points[1..])
+
+  if points.size > 1 { first_step(spot, start, points[..points.size - 1]) }
+}
+
+// The two rings go around each spot inside the square equally often.
+spec fn enclose_alike(a: [Point], b: [Point], square: Bounds) -> Bool {
+  every spot: Point {
+    if is_interior(spot, square) { turns_around(spot, a) == turns_around(spot, b) }
+  }
+}
+
+proof fn last_is_spare(points: [Point], square: Bounds) {
+  require points.size >= 3
+  require points[points.size - 1] == points[0]
+    or are_on_one_side(points[points.size - 2], points[points.size - 1], points[0], square)
+  claim enclose_alike(points[..points.size - 1], points, square)
+
+  (rest, last) = (points[..points.size - 1], points[points.size - 1])
+  prove every spot: Point {
+    if is_interior(spot, square) { turns_around(spot, rest) == turns_around(spot, points) }
+  } by {
+    first_step(spot, last, rest)
+    first_step(spot, rest[rest.size - 1], rest)
+    shortcut_along_side(spot, rest[rest.size - 1], last, rest[0], square)
+  }
+}
+
+proof fn first_is_spare(points: [Point], square: Bounds) {
+  require points.size >= 3, are_on_one_side(points[points.size - 1], points[0], points[1], square)
+  claim enclose_alike(points[1..], points, square)
+
+  (rest, last) = (points[1..], points[points.size - 1])
+  prove every spot: Point {
+    if is_interior(spot, square) { turns_around(spot, rest) == turns_around(spot, points) }
+  } by {
+    first_step(spot, last, points)
+    first_step(spot, points[0], rest)
+    first_step(spot, last, rest)
+    shortcut_along_side(spot, last, points[0], points[1], square)
+  }
+}
+
+proof fn two_points_enclose_nothing(points: [Point]) {
+  require points.size < 3
+  claim every spot: Point { turns_around(spot, points) == 0 }
+}
