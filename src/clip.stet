@@ -2,7 +2,7 @@
 //
 // Each cut is worked out exactly, from the two ends of the uncut segment, and is rounded once. It
 // never depends on an earlier cut, which is why the squares on both sides of an edge agree.
-part seams, fills
+part seams, fills, flattening
 
 import ./geometry { Bounds, Coordinate, Point }
 
@@ -169,26 +169,54 @@ spec fn is_ring_in(points: [Point], square: Bounds) -> Bool {
 // onto the edges, and doesn't change which points inside the square the ring encloses.
 fn ring(points: [Point], square: Bounds) -> List<Point>? {
   claim if result is some(part) { is_ring_in(part, square) }
+  claim every spot: Point {
+    if is_interior(spot, square) and keeps_clear(points, spot) {
+      turns_around(spot, result else []) == turns_around(spot, points)
+    }
+  }
 
   var outline = List<Point>()
   for i in 1..points.size {
     invariant outline.all(point => square.has(point))
+    invariant follows(outline, points.first_items(i), square)
 
-    for bend in bends(points[i - 1], points[i], square) {
-      invariant outline.all(point => square.has(point))
-
-      add_corner(edit outline, bend, square)
-    }
-
-    add_corner(edit outline, square.nearest_to(points[i]), square)
+    spec before = outline
+    add_segment(edit outline, points[i - 1], points[i], square)
+    proof follows_further(before, outline, points[..i + 1], square)
   }
 
+  proof follows_around(outline, points, square)
   close(outline, square)
+}
+
+fn add_segment(edit outline: List<Point>, a: Point, b: Point, square: Bounds) {
+  claim every point in outline { square.has(point) or (old outline).has(point) }
+  claim is_extended(outline, old outline, a, b, square)
+
+  found = bends(a, b, square)
+  spec before = outline
+  for i, bend in found {
+    invariant every point in outline { square.has(point) or before.has(point) }
+    invariant walks_on(outline, before, found[..i], square)
+
+    add_corner(edit outline, bend, square)
+  }
+
+  add_corner(edit outline, square.nearest_to(b), square)
+  prove walks_on(outline, before, found + [square.nearest_to(b)], square)
+  prove every spot: Point {
+    if is_interior(spot, square) and not is_near(spot, a, b) {
+      passes_along(spot, square.nearest_to(a), found + [square.nearest_to(b)]) == passes(spot, a, b)
+    }
+  } by {
+    flattening_keeps_passes(spot, a, b, found, square)
+  }
 }
 
 // A flattened segment bends wherever it crosses the line through one of the square's sides.
 fn bends(a: Point, b: Point, square: Bounds) -> List<Point> {
   claim every point in result { square.has(point) }
+  claim are_bends(result, a, b, square)
 
   var found = List<Point>()
   for x in [square.left, square.right] {
@@ -206,6 +234,11 @@ fn bends(a: Point, b: Point, square: Bounds) -> List<Point> {
 }
 
 fn crossing(a: Point, b: Point, x: Coordinate) -> Point? {
+  claim never panics
+  claim if result is some(point) {
+    is_near(point, a, b) and is_near(point.flipped(), a.flipped(), b.flipped())
+  }
+
   if min(a.x, b.x) < x < max(a.x, b.x) { Point { x, y: y_at(a, b, x).rounded() } } else { none }
 }
 

@@ -25,6 +25,26 @@ pub spec fn is_interior(spot: Point, square: Bounds) -> Bool {
   square.left < spot.x < square.right and square.top < spot.y < square.bottom
 }
 
+spec fn is_between(point: Point, a: Point, b: Point) -> Bool {
+  min(a.x, b.x) <= point.x <= max(a.x, b.x) and min(a.y, b.y) <= point.y <= max(a.y, b.y)
+}
+
+// The segment comes within half a unit of the point, going straight across or straight down.
+spec fn is_near(point: Point, a: Point, b: Point) -> Bool {
+  opaque
+
+  claim if result { is_between(point, a, b) }
+
+  is_between(point, a, b)
+    and 2 * side_of(a, b, point.x, point.y).abs() <= max((b.x - a.x).abs(), (b.y - a.y).abs())
+}
+
+// The ring is closed, and is too far from the spot for a rounded cut to matter there.
+pub spec fn keeps_clear(points: [Point], spot: Point) -> Bool {
+  points.first() == points.last()
+    and every i in 1..points.size { not is_near(spot, points[i - 1], points[i]) }
+}
+
 // ## Tidying
 
 spec fn southness(spot: Point, point: Point) -> Int {
