@@ -146,12 +146,28 @@ pub fn line(points: [Point], square: Bounds) -> List<List<Point>> {
 pub fn polygon(rings: [List<Point>], square: Bounds) -> List<List<Point>> {
   claim every part in result { is_ring_in(part, square) }
 
+  claim every spot: Point {
+    if is_interior(spot, square) and is_clear_cut(rings, spot) {
+      fills(result, spot) == fills(rings, spot)
+    }
+  }
+
   var kept = List<List<Point>>()
   for i, points in rings {
+    invariant every spot: Point {
+      if is_interior(spot, square) and is_clear_cut(rings, spot) {
+        depth_at(spot, kept) == depth_at(spot, rings[..i])
+      }
+    }
+
     is_hole = i > 0
     match take ring(points, square) {
       some(part) => {
-        if is_hole and is_whole_square(part, square) { return [] }
+        if is_hole and is_whole_square(part, square) {
+          proof whole_square_encloses(part, square)
+          return []
+        }
+
         kept.push(part)
       }
       none => if not is_hole { return [] }
@@ -296,8 +312,12 @@ fn close(outline: [Point], square: Bounds) -> List<Point>? {
   none
 }
 
-// A tidied ring that never leaves the square's sides has to go right around it.
+// The ring follows the square's sides to the opposite corner, and comes back the other way.
 fn is_whole_square(points: [Point], square: Bounds) -> Bool {
   points.size == 5
+    and points[0].x != points[2].x
+    and points[0].y != points[2].y
+    and points[1].x != points[3].x
+    and points[1].y != points[3].y
     and every i in 1..5 { are_on_one_side(points[i - 1], points[i], points[i], square) }
 }

@@ -1,8 +1,23 @@
-// The terms for saying which spots a polygon fills.
+// The terms for saying which spots a polygon fills, and lemmas about them.
 part of clip
 
+// Whether a viewer fills the spot, by the even-odd rule.
+pub spec fn fills(rings: [List<Point>], spot: Point) -> Bool { depth_at(spot, rings) % 2 == 1 }
+
+// No ring is near the spot. At most one hole encloses it, and then the outline does too.
+pub spec fn is_clear_cut(rings: [List<Point>], spot: Point) -> Bool {
+  rings.all(points => keeps_clear(points, spot))
+    and depth_at(spot, rings) <= if encloses(rings.first() else [], spot) { 2 } else { 0 }
+}
+
+spec fn depth_at(spot: Point, rings: [List<Point>]) -> Int {
+  rings.count(points => encloses(points, spot))
+}
+
+pub spec fn encloses(points: [Point], spot: Point) -> Bool { turns_around(spot, points) % 2 != 0 }
+
 // How many times the ring goes around the spot.
-pub spec fn turns_around(spot: Point, points: [Point]) -> Int {
+spec fn turns_around(spot: Point, points: [Point]) -> Int {
   last = points.last() else return 0
   passes_along(spot, last, points)
 }
@@ -40,7 +55,7 @@ spec fn is_near(point: Point, a: Point, b: Point) -> Bool {
 }
 
 // The ring is closed, and is too far from the spot for a rounded cut to matter there.
-pub spec fn keeps_clear(points: [Point], spot: Point) -> Bool {
+spec fn keeps_clear(points: [Point], spot: Point) -> Bool {
   points.first() == points.last()
     and every i in 1..points.size { not is_near(spot, points[i - 1], points[i]) }
 }
@@ -120,4 +135,49 @@ proof fn first_is_spare(points: [Point], square: Bounds) {
 proof fn two_points_enclose_nothing(points: [Point]) {
   require points.size < 3
   claim every spot: Point { turns_around(spot, points) == 0 }
+}
+
+// ## Rings that enclose all or nothing
+
+proof fn whole_square_encloses(points: [Point], square: Bounds) {
+  require is_ring_in(points, square), points.size == 5, is_whole_square(points, square)
+  claim every spot: Point {
+    if is_interior(spot, square) { encloses(points, spot) }
+  } by {
+    prove turns_around(spot, points)
+        == passes(spot, points[0], points[1])
+          + passes(spot, points[1], points[2])
+          + passes(spot, points[2], points[3])
+          + passes(spot, points[3], points[4]) by {
+      unfold passes_along(spot, points[4], points) 6
+    }
+
+    passes_beside(spot, points[0], points[1])
+    passes_beside(spot, points[1], points[2])
+    passes_beside(spot, points[2], points[3])
+    passes_beside(spot, points[3], points[4])
+  }
+}
+
+pub proof fn ring_stays_in_bounds(spot: Point, points: [Point], bounds: Bounds) {
+  require points.all(point => bounds.has(point)), not bounds.has(spot)
+  claim not encloses(points, spot)
+
+  if points.last() is some(last) { distant_walk_passes(spot, last, points, bounds) }
+}
+
+proof fn distant_walk_passes(spot: Point, start: Point, points: [Point], bounds: Bounds) {
+  require bounds.has(start), points.all(point => bounds.has(point)), not bounds.has(spot)
+  claim passes_along(spot, start, points)
+    == if spot.x < bounds.left {
+      southness(spot, points.last() else start) - southness(spot, start)
+    } else {
+      0
+    }
+
+  if points.last() is some(last) {
+    earlier = points[..points.size - 1]
+    distant_walk_passes(spot, start, earlier, bounds)
+    passes_beside(spot, earlier.last() else start, last)
+  }
 }

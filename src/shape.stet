@@ -50,7 +50,19 @@ fn Shape.drawing_in(self, tile: Tile) -> Drawing? {
       line_has(result, point) == clip.belongs_in_cut(point, path.at_zoom(tile.zoom), tile.square())
     }
   } by {
-    if @form is :line(path) { bounds_hide_nothing(path, @bounds, tile) }
+    if @form is :line(path) { bounds_hide_no_line(path, @bounds, tile) }
+  }
+
+  // A tile fills the spots that the simplified polygon does.
+  claim if @form is :polygon(paths) and paths.first() is some(outline) and outline.fits(@bounds) {
+    rings = paths.map(path => path.at_zoom(tile.zoom))
+    every spot: Point {
+      if clip.is_interior(spot, tile.square()) and clip.is_clear_cut(rings, spot) {
+        polygon_fills(result, spot) == clip.fills(rings, spot)
+      }
+    }
+  } by {
+    if @form is :polygon(paths) { bounds_hide_no_area(paths[0], @bounds, tile) }
   }
 
   if not tile.can_show(@bounds) { return none }

@@ -75,6 +75,14 @@ pub fn RankedPath.at_zoom(self, zoom: Zoom) -> List<Point> {
     }
   }
 
+  claim if @vertices.first() is some(first) and first.rank <= zoom {
+    result.first() == grid.snap(first.point, zoom)
+  }
+
+  claim if @vertices.last() is some(last) and last.rank <= zoom {
+    result.last() == grid.snap(last.point, zoom)
+  }
+
   var points = List<Point>()
   for vertex in @vertices {
     if vertex.rank <= zoom { points.push(grid.snap(vertex.point, zoom)) }

@@ -12,7 +12,9 @@ spec fn Shape.is_made_from(self, given: Geometry) -> Bool {
       paths.size == rings.size > 0
         and @bounds.is_around(rings[0])
         and paths[0].fits(@bounds)
-        and every i, path in paths { path.points() == rings[i] }
+        and every i, path in paths {
+          path.points() == rings[i] and rings[i].size > 0 and path.fits(Bounds.around(rings[i]))
+        }
     }
     else => false
   }
@@ -126,7 +128,38 @@ pub proof fn ends_are_drawn(shape: Shape, points: List<Point>, end: Int, tile: T
   }
 }
 
-proof fn bounds_hide_nothing(path: RankedPath, bounds: Bounds, tile: Tile) {
+// ## Polygons
+
+spec fn polygon_fills(drawing: Drawing?, spot: Point) -> Bool {
+  drawing is some(:polygon(rings)) and clip.fills(rings, spot)
+}
+
+// What `drawing_in` claims of a polygon is about closed rings, and simplifying never opens one.
+pub proof fn rings_stay_closed(path: RankedPath, bounds: Bounds, zoom: grid.Zoom) {
+  require path.fits(bounds), path.points().first() == path.points().last()
+  claim path.at_zoom(zoom).first() == path.at_zoom(zoom).last()
+
+  stays_in_bounds(path, bounds, zoom)
+}
+
+// ## Judging a shape by its bounds
+
+proof fn bounds_hide_no_area(outline: RankedPath, bounds: Bounds, tile: Tile) {
+  require outline.fits(bounds)
+  claim every spot: Point {
+    if tile.square().has(spot) and not tile.can_show(bounds) {
+      not clip.encloses(outline.at_zoom(tile.zoom), spot)
+    }
+  } by {
+    stays_in_bounds(outline, bounds, tile.zoom)
+    rounded = grid.snap_bounds(bounds, tile.zoom)
+    if not rounded.has(spot) {
+      clip.ring_stays_in_bounds(spot, outline.at_zoom(tile.zoom), rounded)
+    }
+  }
+}
+
+proof fn bounds_hide_no_line(path: RankedPath, bounds: Bounds, tile: Tile) {
   require path.fits(bounds)
   claim every point: Point {
     tile.can_show(bounds) or not clip.belongs_in_cut(point, path.at_zoom(tile.zoom), tile.square())
