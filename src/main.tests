@@ -32,6 +32,14 @@ test "a bad request is refused, and only an unknown command closes the connectio
   })
 }
 
+test "a request that is empty or isn't UTF-8 is an unknown command" {
+  with_server(() => {
+    request: List<u8> = if each(true, false) { ['\n'] } else { concat(["DELETE a", [0xff], "\n"]) }
+    reply = write_bytes("a", request, 1s)
+    expect reply.bytes() == "ERR unknown_command\n" and reply.is_closed()
+  })
+}
+
 test "of the clients that put one name at once, only one adds it" {
   with_server(() => {
     replies = simulate(only: [], () => {
@@ -57,6 +65,20 @@ test "whatever fails, a confirmed shape is kept" {
     start([])
     again = send("after", "PUT well POINT (1 2)\n")
     if reply.starts_with("OK") { expect again == "OK replaced\n" }
+  })
+}
+
+test "whatever fails, the map has each edit that was confirmed and none that wasn't saved" {
+  with_server(() => {
+    expect send("first", "PUT gate POINT (1 2)\nPUT well POINT (1 2)\n") == "OK added\n".repeat(2)
+    reply = simulate(() => send("before", "PUT well POINT (3 4)\nDELETE gate\n"))
+    power_loss()
+    start([])
+    tile = Transcript(send("after", "TILE 1 20 0 0\n")).complete(1)
+    expect tile.count("well ") == 1
+    if reply.starts_with("OK replaced") { expect tile.contains("well POINT (3 4)\n") }
+    if reply.contains("OK deleted") { expect not tile.contains("gate") }
+    if reply.starts_with("ERR not_saved") { expect tile.contains("well POINT (1 2)\n") }
   })
 }
 
@@ -213,6 +235,18 @@ test "a silent client is dropped, and sooner if it's partway through a request" 
   })
 }
 
+test "a client that doesn't read is dropped after a minute, and not before" {
+  with_server(() => {
+    put_scribble(2)
+    pause = each(50s, 70s)
+    _ = send_and_stall("viewer", row_requests(2))
+    scenarios.wait(pause)
+    rest = write_bytes("viewer", "", 1s)
+    expect rest.is_closed() == (pause > 1m)
+    expect rest.bytes().contains("DONE 2\n") == (pause < 1m)
+  })
+}
+
 test "part of a request doesn't hold up the tiles" {
   with_server(() => {
     expect send("a", "TILE 1 0 0 0\nPUT well PO") == "OK\nDONE 1\n"
@@ -237,6 +271,17 @@ test "a shutdown finishes the tiles that were requested" {
     (_, rest) = tasks.all(() => send_sigterm(), () => send("viewer", ""))
     seen = Transcript(begun + rest)
     expect seen.complete(2) == expected and seen.answers.last() == "BYE shutdown"
+  })
+}
+
+test "a shutdown waits only about three seconds for a client that doesn't read" {
+  with_server(() => {
+    put_scribble(2)
+    _ = send_and_stall("viewer", row_requests(2))
+    since = checkpoint()
+    send_sigterm()
+    expect since.exit_codes() == [0]
+    expect 2500 <= checkpoint().at - since.at <= 4000
   })
 }
 
