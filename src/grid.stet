@@ -58,6 +58,18 @@ pub fn Tile.can_show(self, bounds: Bounds) -> Bool {
     and @square().touches(snap_bounds(bounds, @zoom))
 }
 
+// The other claims are stated in these sizes, so this ties them to the numbers in README.md.
+pub proof fn sizes_are_as_described(tile: Tile) {
+  spec size = 1 << (32 - tile.zoom)
+  claim 4096 * unit_size(tile.zoom) == size == 512 * pixel_size(tile.zoom)
+  claim is_square_of(tile.square(), tile, 4096), is_square_of(tile.square_in_world(), tile, size)
+}
+
+spec fn is_square_of(square: Bounds, tile: Tile, size: Int) -> Bool {
+  square.left == tile.column * size == square.right - size
+    and square.top == tile.row * size == square.bottom - size
+}
+
 expect snap(Point { x: 5, y: 6 }, 18) == Point { x: 1, y: 2 }
 
 expect Tile { zoom: 1, column: 1, row: 0 }.square_in_world()
