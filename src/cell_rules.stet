@@ -47,7 +47,7 @@ spec fn ancestor(deep: Tile, level: Int) -> Int {
 }
 
 proof fn halves(n: Coordinate, count: Zoom) {
-  claim n >> (count + 1) == (n >> count) / 2 by { cases count }
+  claim n >> (count + 1) == (n >> count) / 2
   claim ((n >> count) & 1) == (n >> count) % 2
 }
 
@@ -56,12 +56,11 @@ proof fn has_parent(deep: Tile, level: Int) {
   claim ancestor(deep, level) / 4 == ancestor(deep, level - 1)
 
   halves(deep.column, max_zoom - level)
-  halves(deep.row, max_zoom - level)
 }
 
 proof fn has_ancestor(deep: Tile, level: Zoom, up: Zoom) {
   require up <= level
-  claim ancestor(deep, level) >> (2 * up) == ancestor(deep, level - up) by { cases up }
+  claim ancestor(deep, level) >> (2 * up) == ancestor(deep, level - up)
 
   if up > 0 {
     has_ancestor(deep, level, up - 1)
@@ -112,9 +111,7 @@ proof fn rounding_stays_near(x: Coordinate, column: Coordinate, zoom: Zoom) {
   require column * units_per_tile <= snapped(x, zoom) <= (column + 1) * units_per_tile
 
   spec own = deepest_column(x) >> (max_zoom - zoom)
-  claim own == column or ((own - column).abs() == 1 and is_seam(snapped(x, zoom), zoom)) by {
-    cases zoom
-  }
+  claim own == column or ((own - column).abs() == 1 and is_seam(snapped(x, zoom), zoom))
 }
 
 // The first of the deepest columns that is both in `column` and at or after `first`.
@@ -134,14 +131,12 @@ proof fn margin_reaches_column(
   require snapped(right, zoom) >= column * units_per_tile
 
   spec both = first_shared(deepest_column(left - margin - 1), column, zoom)
-  claim both <= deepest_column(right + margin) and both >> (max_zoom - zoom) == column by {
-    cases zoom
-  }
+  claim both <= deepest_column(right + margin) and both >> (max_zoom - zoom) == column
 }
 
 proof fn shift_keeps_order(low: Coordinate, middle: Coordinate, high: Coordinate, count: Zoom) {
   require low <= middle <= high, low >> count == high >> count
-  claim middle >> count == low >> count and high - low < 1 << count by { cases count }
+  claim middle >> count == low >> count and high - low < 1 << count
 }
 
 spec fn are_corners(first: Tile, last: Tile, bounds: Bounds) -> Bool {

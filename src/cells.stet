@@ -109,9 +109,6 @@ pub fn to_search(tile: Tile) -> List<Run> {
   // A line or a polygon that fits in a cell smaller than a pixel can't be seen.
   deepest_seen = min(tile.zoom + pixel_depth, max_zoom)
   paths = List.filled_by(deepest_seen + 1, level => overlapping(tile, level))
-  prove every i in 0..paths.size {
-    paths[i].last < point_tree and every j in 0..i { paths[j].last < paths[i].first }
-  }
 
   paths + [points_in(tile, point_tree)] + seams_around(tile)
 }
@@ -128,7 +125,6 @@ fn seams_around(tile: Tile) -> List<Run> {
 
   tiles = neighborhood(tile)
   runs = tiles.map(near => points_in(near, seam_tree))
-  prove every run in runs { seam_tree <= run.first <= run.last }
   prove every i in 0..runs.size {
     every j in 0..i { runs[j].last < runs[i].first or runs[i].last < runs[j].first }
   } by {

@@ -193,15 +193,11 @@ fn ring(points: [Point], square: Bounds) -> List<Point>? {
 
   var outline = List<Point>()
   for i in 1..points.size {
-    invariant outline.all(point => square.has(point))
     invariant follows(outline, points.first_items(i), square)
 
-    spec before = outline
     add_segment(edit outline, points[i - 1], points[i], square)
-    proof follows_further(before, outline, points[..i + 1], square)
   }
 
-  proof follows_around(outline, points, square)
   close(outline, square)
 }
 
@@ -219,7 +215,6 @@ fn add_segment(edit outline: List<Point>, a: Point, b: Point, square: Bounds) {
   }
 
   add_corner(edit outline, square.nearest_to(b), square)
-  prove walks_on(outline, before, found + [square.nearest_to(b)], square)
   prove every spot: Point {
     if is_interior(spot, square) and not is_near(spot, a, b) {
       passes_along(spot, square.nearest_to(a), found + [square.nearest_to(b)]) == passes(spot, a, b)
@@ -293,6 +288,7 @@ fn close(outline: [Point], square: Bounds) -> List<Point>? {
 
   var rest = outline
   while rest.size >= 3 {
+    // Each corner that's dropped encloses nothing.
     invariant enclose_alike(rest, outline, square)
 
     (first, last) = (rest[0], rest[rest.size - 1])

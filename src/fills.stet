@@ -71,9 +71,6 @@ proof fn passes_beside(spot: Point, a: Point, b: Point) {
   claim if a.x > spot.x and b.x > spot.x {
     passes(spot, a, b) == southness(spot, b) - southness(spot, a)
   }
-
-  prove side_of(a, b, spot.x, spot.y)
-    == (a.x - spot.x) * (b.y - spot.y) - (a.y - spot.y) * (b.x - spot.x)
 }
 
 proof fn shortcut_along_side(spot: Point, a: Point, b: Point, c: Point, square: Bounds) {
@@ -82,7 +79,6 @@ proof fn shortcut_along_side(spot: Point, a: Point, b: Point, c: Point, square: 
   }
 
   passes_beside(spot, a, b)
-  passes_beside(spot, b, c)
   passes_beside(spot, a, c)
 }
 
@@ -112,7 +108,6 @@ proof fn last_is_spare(points: [Point], square: Bounds) {
     if is_interior(spot, square) { turns_around(spot, rest) == turns_around(spot, points) }
   } by {
     first_step(spot, last, rest)
-    first_step(spot, rest[rest.size - 1], rest)
     shortcut_along_side(spot, rest[rest.size - 1], last, rest[0], square)
   }
 }
@@ -125,9 +120,7 @@ proof fn first_is_spare(points: [Point], square: Bounds) {
   prove every spot: Point {
     if is_interior(spot, square) { turns_around(spot, rest) == turns_around(spot, points) }
   } by {
-    first_step(spot, last, points)
     first_step(spot, points[0], rest)
-    first_step(spot, last, rest)
     shortcut_along_side(spot, last, points[0], points[1], square)
   }
 }
@@ -144,14 +137,6 @@ proof fn whole_square_encloses(points: [Point], square: Bounds) {
   claim every spot: Point {
     if is_interior(spot, square) { encloses(points, spot) }
   } by {
-    prove turns_around(spot, points)
-        == passes(spot, points[0], points[1])
-          + passes(spot, points[1], points[2])
-          + passes(spot, points[2], points[3])
-          + passes(spot, points[3], points[4]) by {
-      unfold passes_along(spot, points[4], points) 6
-    }
-
     passes_beside(spot, points[0], points[1])
     passes_beside(spot, points[1], points[2])
     passes_beside(spot, points[2], points[3])
@@ -178,6 +163,5 @@ proof fn distant_walk_passes(spot: Point, start: Point, points: [Point], bounds:
   if points.last() is some(last) {
     earlier = points[..points.size - 1]
     distant_walk_passes(spot, start, earlier, bounds)
-    passes_beside(spot, earlier.last() else start, last)
   }
 }

@@ -43,21 +43,6 @@ spec fn is_extended(outline: [Point], before: [Point], a: Point, b: Point, squar
   }
 }
 
-proof fn follows_further(before: [Point], outline: [Point], points: [Point], square: Bounds) {
-  require points.size >= 2, follows(before, points[..points.size - 1], square)
-  require is_extended(outline, before, points[points.size - 2], points[points.size - 1], square)
-  claim follows(outline, points, square)
-}
-
-proof fn follows_around(outline: [Point], points: [Point], square: Bounds) {
-  require follows(outline, points, square)
-  claim every spot: Point {
-    if is_interior(spot, square) and keeps_clear(points, spot) {
-      turns_around(spot, outline) == turns_around(spot, points)
-    }
-  }
-}
-
 // ## A segment
 
 spec fn distance(a: Point, b: Point) -> Int { (b.x - a.x).abs() + (b.y - a.y).abs() }
@@ -111,11 +96,6 @@ proof fn flattening_keeps_passes(spot: Point, a: Point, b: Point, found: [Point]
     bend_is_flattened(bend, a, b, square)
   }
 
-  prove every i in 0..route.size { is_flattened(route[i], a, b, square) }
-  prove every i in 0..route.size {
-    is_one_step(if i == 0 { start } else { route[i - 1] }, route[i], a, b, square)
-  }
-
   steps_add_up(spot, a, b, route, square)
 }
 
@@ -139,8 +119,6 @@ proof fn steps_add_up(spot: Point, a: Point, b: Point, route: [Point], square: B
     earlier = route[..route.size - 1]
     from = earlier.last() else square.nearest_to(a)
     steps_add_up(spot, a, b, earlier, square)
-    prove is_near(a, a, b)
-    prove is_flattened(from, a, b, square) and is_flattened(to, a, b, square)
     prove every p: Point {
       every q: Point {
         if is_near(p, a, b)
@@ -184,6 +162,8 @@ proof fn step_passes(spot: Point, p: Point, q: Point, a: Point, b: Point, square
     prove has_no_bend_within(from, to, a, b, square) by { step_skips_no_bend(p, q, a, b, square) }
     inner_step_starts_near(p, q, a, b, square)
     inner_step_starts_near(q, p, a, b, square)
+
+    // Both ends are near the segment, so the step passes the spot as the segment does.
     near_step_passes(spot, from, to, a, b)
   }
 }
@@ -217,14 +197,7 @@ proof fn step_skips_no_bend(p: Point, q: Point, a: Point, b: Point, square: Boun
   require is_one_step(square.nearest_to(p), square.nearest_to(q), a, b, square)
   claim has_no_bend_within(square.nearest_to(p), square.nearest_to(q), a, b, square)
 
-  (from, to) = (square.nearest_to(p), square.nearest_to(q))
   near_points_are_in_line(p, q, a, b)
-  prove is_between(from, a, to)
-  prove every bend: Point {
-    if is_between(bend, from, to) and bend != from and bend != to {
-      distance(a, from) < distance(a, bend) < distance(a, to)
-    }
-  }
 }
 
 // If p is outside the square, the segment crosses back in at a point that is flattened as p is.
@@ -238,18 +211,14 @@ proof fn inner_step_starts_near(p: Point, q: Point, a: Point, b: Point, square: 
   if p.x != from.x {
     near_point_is_between(across, p, q, a, b)
     prove is_bend(square.nearest_to(across), a, b, square)
-    prove is_between(square.nearest_to(across), from, to)
   }
 
   prove is_near(across, a, b) and across.x == from.x and square.nearest_to(across) == from
 
   if across.y != from.y {
     down = crossing_of_row(a, b, from.y) else across
-    prove is_near(down, a, b) and down.y == from.y
     near_point_is_between(down, across, q, a, b)
     prove is_bend(square.nearest_to(down), a, b, square)
-    prove is_between(square.nearest_to(down), from, to)
-    prove down == from
   }
 }
 
@@ -261,7 +230,6 @@ proof fn near_points_are_in_line(p: Point, q: Point, a: Point, b: Point) {
   claim is_between(p, a, q) or is_between(q, a, p)
 
   (dx, dy) = (b.x - a.x, b.y - a.y)
-  prove side_of(a, b, p.x, p.y) - side_of(a, b, q.x, q.y) == dx * (p.y - q.y) - dy * (p.x - q.x)
   scaling_orders(dx, -1, 1, p.y - q.y)
   scaling_orders(dy, -1, 1, p.x - q.x)
 }
@@ -272,5 +240,4 @@ proof fn near_point_is_between(middle: Point, p: Point, q: Point, a: Point, b: P
   claim is_between(middle, p, q)
 
   near_points_are_in_line(middle, p, a, b)
-  near_points_are_in_line(middle, q, a, b)
 }

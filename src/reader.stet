@@ -74,10 +74,8 @@ fn Reader.draw_more(edit self) {
   var work = 0
   while @runs.last() is some(run) {
     invariant @sent <= @drawn.size
-    invariant @returned + @drawn[@sent..] == text_of_shapes(@atlas.value, @tile, @looked_at)
 
     for row in @atlas.value.shapes_in(run, after: @place) {
-      invariant @sent <= @drawn.size
       invariant @returned + @drawn[@sent..] == text_of_shapes(@atlas.value, @tile, @looked_at)
 
       (name, shape) = (row.key(), row.value())

@@ -60,11 +60,6 @@ pub spec fn belongs_in_cut(point: Point, points: [Point], square: Bounds) -> Boo
 pub proof fn cuts_agree_along_edge(points: [Point], point: Point, first: Bounds, second: Bounds) {
   require is_along_shared_edge(point, first, second)
   claim belongs_in_cut(point, points, first) == belongs_in_cut(point, points, second)
-
-  prove every i in 1..points.size {
-    crosses_edge_at(points[i - 1], points[i], point, first)
-      == crosses_edge_at(points[i - 1], points[i], point, second)
-  }
 }
 
 // A square has none of a line whose bounds it doesn't touch.
@@ -79,7 +74,6 @@ pub proof fn distant_line_is_absent(points: [Point], bounds: Bounds, square: Bou
       square.touches(bounds) or not crosses_edge_at(points[i - 1], points[i], point, square)
     }
   } by {
-    crossing_is_between_ends(points[i - 1], points[i], square)
     crossing_is_between_ends(points[i - 1].flipped(), points[i].flipped(), square.flipped())
   }
 }

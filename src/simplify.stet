@@ -46,7 +46,6 @@ pub fn RankedPath.new(points: [Point]) -> RankedPath {
   (ranks[0], ranks[points.size - 1]) = (path_rank, path_rank)
   var spans: List<Span> = [Span { first: 0, last: points.size - 1, rank: path_rank, depth: 0 }]
   while spans.pop() is some(Span { first, last, rank: outer_rank, depth }) {
-    invariant ranks.size == points.size
     invariant every each in ranks { each >= path_rank }
     invariant ranks[0] == path_rank and ranks[points.size - 1] == path_rank
     invariant every span in spans { span.rank >= path_rank }

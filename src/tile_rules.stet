@@ -111,6 +111,7 @@ pub proof fn no_loose_ends(
   require clip.is_along_shared_edge(point, first.square(), second.square())
   claim line_has(shape.drawing_in(first), point) == line_has(shape.drawing_in(second), point)
 
+  // Both tiles cut the same line, and whether it meets their edge here doesn't depend on the tile.
   clip.cuts_agree_along_edge(path.at_zoom(first.zoom), point, first.square(), second.square())
 }
 
@@ -121,11 +122,6 @@ pub proof fn ends_are_drawn(shape: Shape, points: List<Point>, end: Int, tile: T
 
   spec point = grid.snap(points[end], tile.zoom)
   claim if tile.square().has(point) { line_has(shape.drawing_in(tile), point) }
-
-  if shape.form is :line(path) {
-    prove path.vertices[end].point == points[end] and path.vertices[end].rank <= tile.zoom
-    prove path.at_zoom(tile.zoom).has(point)
-  }
 }
 
 // ## Polygons
@@ -138,8 +134,6 @@ spec fn polygon_fills(drawing: Drawing?, spot: Point) -> Bool {
 pub proof fn rings_stay_closed(path: RankedPath, bounds: Bounds, zoom: grid.Zoom) {
   require path.fits(bounds), path.points().first() == path.points().last()
   claim path.at_zoom(zoom).first() == path.at_zoom(zoom).last()
-
-  stays_in_bounds(path, bounds, zoom)
 }
 
 // ## Judging a shape by its bounds
