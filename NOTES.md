@@ -8,6 +8,10 @@ SPEC.md is a short brief. These are the choices that its owner is likeliest to w
 - **What if the map is edited while a tile waits?** The tile shows the map as it was when the tile
   was requested. Otherwise its place in line would decide its contents. So two tiles that were
   requested on either side of an edit can disagree about the edited shape.
+- **Is something that is only rounded onto an edge in both tiles?** Taken as yes, for points as well
+  as lines. So a tile's edge can show what was up to half a unit outside it.
+- **Is a crossing that is rounded to a corner in all four tiles?** Taken as no. It's in the two whose
+  edge the line crosses, and a tile that the line just misses has nothing of it.
 - **Who may edit?** The brief has no users, so there is one map, and whoever can connect may edit it.
 - **Do shapes outlive the server?** Taken as yes. They are saved before an edit is confirmed.
 

@@ -84,19 +84,50 @@ have 1,024 unfinished tiles, and is reset if it needs over 256 MiB. That takes m
 part-sent tiles of the very largest shapes.
 
 ## What's proved
-- When a line is cut to two neighboring squares, both have the same whole-number point wherever it
-  crosses their shared edge, and that's the nearest one to the true crossing. Cutting keeps each of
-  the line's points that is in the square, and gives none outside it. That both tiles cut the same
-  simplified line, and write that point correctly, is only tested.
-- A connection's schedule never marks a canceled tile complete. It gives a tile no frame after its
-  `DONE` or `CANCELED`, and drops none without one. Writing the frames to the socket is only tested.
-- A viewport notice cancels just the tiles that are judged off the screen. It leaves the others
-  unchanged, sorts them by their distance from the center, and gives the next turn to the first.
-  Judging what's on the screen, and measuring that distance, are only tested.
+The proofs are about calls that return, and take the store's library on trust.
+
+**What a tile draws of a shape** (src/shape.stet and src/tile_rules.stet). These start from the shape
+as it's simplified and rounded for the zoom, which is the same for every tile. They stop before the
+drawing is written as text.
+- Where a line crosses or touches the edge between two tiles, both have the same whole-number point,
+  and it's the nearest one to the crossing. Between that edge's two corners, neither tile has a
+  point of the line that the other lacks.
+- A tile has just the line's points that are in its square, and its crossings. Once a line is a pixel
+  wide or high, its ends are among its points. The order in which they're joined is only tested.
+- A point is in just the tiles that it's rounded into, which include every tile that it lies in.
+- A tile fills the same whole-number spots as the polygon does, holes included. That leaves out spots
+  on the tile's edge, those within half a unit of a ring, and those where holes overlap or stray
+  outside the outline.
+- Nothing is drawn outside the tile's square.
+
+**Finding the shapes** (src/atlas.stet and src/cells.stet).
+- Every shape that a tile would draw is filed in a part of the index that's on the tile's list to
+  search, and no part is on that list twice. Going through the list, and resuming after each piece
+  with no shape skipped or repeated, is only tested.
+
+**Sending the tiles** (src/reader.stet and src/schedule.stet). These stop before the frames are
+written to the socket.
+- A tile's pieces, joined, are exactly the lines of the shapes that were found, all from one snapshot
+  of the map. A piece is the last just if the search is over and no byte is left.
+- Changing priorities never changes a tile's contents. A turn sends just the piece that it read,
+  gives `DONE` only with the last, and leaves the other tiles alone. A request, a notice or a cancel
+  changes no tile that stays in line.
+- A canceled tile is never marked complete. No tile gets a frame after its `DONE` or `CANCELED`, and
+  none is dropped without one.
+- The line is always in the order of the latest notice, even for tiles that are requested after it:
+  those on the screen first, then the more central, and then by id. Turns go round the first four.
+- A notice cancels just the tiles that are judged off the screen, and gives the next turn to the
+  first in line. Judging what's on the screen, and how central it is, are only tested.
 
 ## What's only tested
-- A tile's bytes are the same however it's reordered, and whatever is edited after its request.
-- Polygons are cut correctly, simplified paths stay within about half a pixel, and the index misses
-  no shape. These are compared with plain versions on generated shapes.
-- A confirmed shape survives crashes, power failures and disk faults.
+- Reading requests, and writing drawings and frames as text.
+- A tile's snapshot is taken when it's requested, so later edits don't reach it.
+- Simplified paths stay within about half a pixel of the given ones.
+- A polygon's ring is cut at the same points as a line that follows it.
+- A confirmed edit survives crashes, power failures and disk faults.
+- The timeouts, and shutting down.
 - The largest shapes, a full map and fifty viewers at once work on the built server (test/run.stet).
+
+## What's checked at run time
+Cutting a line is proved never to panic. Elsewhere, indexes, sums and the ranges of coordinates are
+checked as the server runs, wherever the compiler hasn't proved them.
