@@ -27,8 +27,8 @@ SPEC.md is a short brief. These are the choices that its owner is likeliest to w
 
 ## Other rules
 - A bend is left out until it's half a pixel deep. A line, an outline or a hole is left out until
-  it's a pixel wide or high, and a ring also while it's so thin that it simplifies to a line. A line that
-  simplifies to one point appears as that point, twice.
+  it's a pixel wide or high, and a ring also while it's so thin that it simplifies to a line.
+- A line that simplifies to one point appears as that point, twice.
 - Points are never left out or merged, at any zoom.
 - Each shape is simplified by itself, so two polygons' common border may differ by up to a pixel.
 - A shape is rounded to the zoom's units before it's cut. Halves are rounded east and south.
