@@ -304,6 +304,17 @@ test "a notice that comes partway cancels some tiles and puts the central one ne
   })
 }
 
+test "a large central tile isn't kept waiting by the small tiles around it" {
+  with_server(() => {
+    // The zigzag fills three frames of tile 21, which is in the middle of the screen.
+    zigzag = List.filled_by(300, i => "{20 * 4096 + 1000 + 10 * i} {1 + i % 2 * 999}")
+    expect send("editor", "PUT city LINESTRING ({zigzag.join(",")})\n") == "OK added\n"
+    seen = Transcript(send("viewer", row_requests(41) + "VIEW 20 0 0 {41 * 4096} 4096\n"))
+    expect seen.senders == [21, 21, 21]
+    expect seen.done[..7] == [20, 22, 19, 23, 18, 24, 21]
+  })
+}
+
 test "a bad notice cancels nothing" {
   with_server(() => {
     notices = "VIEW 1 5 5 5 6\nVIEW 21 0 0 1 1\nVIEW 1 0 0 1 1099511627777\nVIEW 1 0 0 1\n"
