@@ -22,6 +22,7 @@ pub type Schedule<Body: Copy> {
   last_id: Int = 0,
   viewport: Viewport? = none,
   turn: Size = 0,
+  passed_over: ProofOnly<Int> = proof_only(0),  // turns since one went to the first in line
 }
   claim every job in @jobs { job.id <= @last_id }
   claim every i in 0..@jobs.size {
@@ -32,6 +33,9 @@ pub type Schedule<Body: Copy> {
   claim every i in 0..@jobs.size {
     every j in 0..i { belongs_ahead(@jobs[j], @jobs[i], @viewport) }
   }
+
+  // The first in line gets at least one turn in four, however many tiles are behind it.
+  claim @passed_over < 4
 
   // **A canceled tile is never marked complete.** A tile that has ended stays ended, and each
   // method that returns frames claims `are_in_order` of them.
@@ -86,7 +90,7 @@ pub fn Schedule.add(edit self, id: Id, tile: Tile, take body: Body) fails Refusa
     is_permutation(@jobs, old @jobs + [Job { id, tile, body: old body }])
   }
 
-  claim @viewport == old @viewport and @turn == old @turn
+  claim @viewport == old @viewport and @turn == old @turn and @passed_over == old @passed_over
   claim if fails { identical(self, old self) }
 
   if id <= @last_id { fail Refusal.stale_id }
@@ -110,7 +114,7 @@ pub fn Schedule.look_at(edit self, viewport: Viewport) -> List<Frame> {
   // untouched.
   claim is_permutation(@jobs, (old @jobs).filter(job => viewport.shows(job.tile)))
 
-  claim @viewport == viewport and @turn == 0
+  claim @viewport == viewport and @turn == 0 and @passed_over == old @passed_over
   claim every i in 1..@jobs.size {
     viewport.remoteness(@jobs[i - 1].tile) <= viewport.remoteness(@jobs[i].tile)
   }
@@ -136,7 +140,7 @@ pub fn Schedule.cancel(edit self, id: Id) -> List<Frame> fails Refusal {
   }
 
   claim identical(@jobs, (old @jobs).filter(job => job.id != id))
-  claim @viewport == old @viewport and @turn == old @turn
+  claim @viewport == old @viewport and @turn == old @turn and @passed_over == old @passed_over
 
   at = @jobs.find_where(job => job.id == id) else fail Refusal.no_such_tile
   _ = @jobs.remove(at)
@@ -156,6 +160,7 @@ pub fn Schedule.take_turn(edit self, next_piece: fn(edit Body) -> Piece) -> List
   spec job = (old @jobs)[served]
   claim every frame in result { id_of(frame) == job.id }
   claim @turn == if @is_waiting(job.id) { served + 1 } else { served }
+  claim @passed_over == if served == 0 { 0 } else { old @passed_over + 1 }
   claim @viewport == old @viewport
 
   // It sends just the piece that it read, and DONE only with the last. The other tiles are
@@ -182,6 +187,7 @@ pub fn Schedule.take_turn(edit self, next_piece: fn(edit Body) -> Piece) -> List
   }
 
   @turn = if is_last { at } else { at + 1 }
+  @passed_over = proof_only(if at == 0 { 0 } else { @passed_over + 1 })
   frames
 }
 

@@ -36,6 +36,22 @@ test "the first four tiles take turns, and the next joins when one ends" {
     == "1a 2d 2:done 3e 4:done 5g 6i 6:done 7j 7:done 1b 3f 3:done 5h 5:done 1c 1:done"
 }
 
+type PieceCount = Int where 1 <= it <= 4
+
+test "while a tile waits, at most three turns go to tiles behind it" (sizes: List<PieceCount>) {
+  var schedule = Schedule<Text>.new(), overtaken = List.filled(sizes.size, 0)
+  for i, size in sizes { schedule.add(i + 1, tile_at(0, 0), "x".repeat(size)) }
+  while not schedule.is_empty() {
+    [:data(id, _), ..] = schedule.take_turn(next_letter) else panic("nothing was sent")
+    overtaken[id - 1] = 0
+    for job in schedule.jobs {
+      if job.id < id { overtaken[job.id - 1] += 1 }
+    }
+
+    expect overtaken.all(turns => turns <= 3)
+  }
+}
+
 test "a tile that is canceled before its last piece is never done" {
   var schedule = schedule_of(["ab", "c"])
   expect summary(schedule.take_turn(next_letter)) == "1a"
