@@ -22,7 +22,7 @@ pub type Schedule<Body: Copy> {
   last_id: Int = 0,
   viewport: Viewport? = none,
   turn: Size = 0,
-  passed_over: ProofOnly<Int> = proof_only(0),  // turns since one went to the first in line
+  passed_over: Size = 0,  // turns since one went to the first in line
 }
   claim every job in @jobs { job.id <= @last_id }
   claim every i in 0..@jobs.size {
@@ -156,7 +156,12 @@ pub fn Schedule.take_turn(edit self, next_piece: fn(edit Body) -> Piece) -> List
   claim every each in old @jobs { @is_waiting(each.id) or result.has(:done(each.id)) }
 
   // The turn goes round the first four tiles, and the line is still ordered by the same notice.
-  spec served = if old @turn < min(4, old @jobs.size) { old @turn } else { 0 }
+  spec served = if old @turn < min(4, old @jobs.size) and old @passed_over < 3 {
+    old @turn
+  } else {
+    0
+  }
+
   spec job = (old @jobs)[served]
   claim every frame in result { id_of(frame) == job.id }
   claim @turn == if @is_waiting(job.id) { served + 1 } else { served }
@@ -176,7 +181,9 @@ pub fn Schedule.take_turn(edit self, next_piece: fn(edit Body) -> Piece) -> List
     },
   )
 
-  at = if @turn < min(interleaved, @jobs.size) { @turn } else { 0 }
+  // When a tile ends, the next moves up into its turn. So a round is also over after four turns.
+  is_round_over = @turn >= min(interleaved, @jobs.size) or @passed_over >= interleaved - 1
+  at = if is_round_over { 0 } else { @turn }
   id = @jobs[at].id
   Piece { bytes, is_last } = next_piece(edit @jobs[at].body)
   var frames = List<Frame>()
@@ -187,7 +194,7 @@ pub fn Schedule.take_turn(edit self, next_piece: fn(edit Body) -> Piece) -> List
   }
 
   @turn = if is_last { at } else { at + 1 }
-  @passed_over = proof_only(if at == 0 { 0 } else { @passed_over + 1 })
+  @passed_over = if at == 0 { 0 } else { @passed_over + 1 }
   frames
 }
 

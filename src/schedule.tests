@@ -33,7 +33,7 @@ fn schedule_of(bodies: [Str]) -> Schedule<Text> {
 test "the first four tiles take turns, and the next joins when one ends" {
   var schedule = schedule_of(["abc", "d", "ef", "", "gh", "i", "j"])
   expect finish(edit schedule)
-    == "1a 2d 2:done 3e 4:done 5g 6i 6:done 7j 7:done 1b 3f 3:done 5h 5:done 1c 1:done"
+    == "1a 2d 2:done 3e 4:done 1b 3f 3:done 5g 6i 6:done 1c 1:done 5h 5:done 7j 7:done"
 }
 
 type PieceCount = Int where 1 <= it <= 4
