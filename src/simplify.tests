@@ -26,6 +26,25 @@ test "a straight line keeps only its ends" {
   expect RankedPath(straight).at_zoom(20) == [straight[0], straight[999]]
 }
 
+// The same path, with more points exactly on each of its segments.
+fn subdivided(corners: [Point], parts: Int) -> List<Point> {
+  var points: List<Point> = [corners[0]]
+  for i in 1..corners.size {
+    (a, b) = (corners[i - 1], corners[i])
+    steps = (b.x - a.x).abs().gcd((b.y - a.y).abs()).gcd(parts)
+    for k in 1..=steps {
+      points.push(Point { x: a.x + (b.x - a.x) * k / steps, y: a.y + (b.y - a.y) * k / steps })
+    }
+  }
+
+  points
+}
+
+test "a track that mows a field keeps only the ends of its 200 rows" {
+  corners = List.filled_by(400, i => Point { x: (i + 1) / 2 % 2 * 4000, y: i / 2 * 20 })
+  expect RankedPath(subdivided(corners, 50)).at_zoom(20).size == corners.size
+}
+
 // Half a pixel is 4 units. Rounding moves the point and the path by up to 0.71 each.
 fn expect_close_at_every_zoom(points: [Point]) {
   ranked = RankedPath(points)
