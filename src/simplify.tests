@@ -45,6 +45,31 @@ test "a track that mows a field keeps only the ends of its 200 rows" {
   expect RankedPath(subdivided(corners, 50)).at_zoom(20).size == corners.size
 }
 
+// A zigzag, a spiral or a scribble. The first two are too uneven to split at their farthest points.
+fn winding_corners(edit rng: random.Rng) -> List<Point> {
+  (kind, count, spread) = (rng.below(3), 2 + rng.below(250), 1 + rng.below(3))
+  List.filled_by(count, i => {
+    inset = i + rng.below(spread)
+    (x, y) = match kind {
+      0 => (i * 2, i % 2 * (512 - inset))
+      1 => (
+        if i % 4 < 2 { inset } else { 512 - inset },
+        if (i + 1) % 4 < 2 { inset } else { 512 - inset },
+      )
+      else => (rng.below(512), rng.below(512))
+    }
+
+    Point { x: 12 * x, y: 12 * y }
+  })
+}
+
+test "no point in the middle of a straight stretch is kept, at any zoom" (seed: u64) {
+  var rng = random.new(seed)
+  corners = winding_corners(edit rng)
+  ranked = RankedPath(subdivided(corners, 12))
+  expect ranked.vertices.all(vertex => vertex.rank == never_seen or corners.has(vertex.point))
+}
+
 // Half a pixel is 4 units. Rounding moves the point and the path by up to 0.71 each.
 fn expect_close_at_every_zoom(points: [Point]) {
   ranked = RankedPath(points)
