@@ -10,7 +10,8 @@ pub type Rank = Int where 0 <= it <= never_seen
 const never_seen = max_zoom + 1
 
 // On a spiral or a zigzag, each split takes off only one point, which would take quadratic time.
-// So spans that are deeper than this are split in the middle.
+// So spans that are deeper than this are split at a bend near their middle. Those that are twice as
+// deep are split at the very middle, which may keep a needless point, but limits the time.
 const max_uneven_depth = 64
 
 pub data Vertex { point: Point, rank: Rank }
@@ -34,7 +35,7 @@ pub spec fn RankedPath.fits(self, bounds: Bounds) -> Bool {
   }
 }
 
-pub fn RankedPath.new(points: [Point]) -> RankedPath {
+pub fn RankedPath.new(points: [Point], uneven_depth: Size = max_uneven_depth) -> RankedPath {
   require points.size >= 2
   claim result.points() == points
   claim result.fits(Bounds.around(points))
@@ -50,11 +51,19 @@ pub fn RankedPath.new(points: [Point]) -> RankedPath {
     invariant ranks[0] == path_rank and ranks[points.size - 1] == path_rank
     invariant every span in spans { span.rank >= path_rank }
 
-    (offset, distance) = farthest_from_chord(points[first..last + 1])
+    stretch = points[first..last + 1]
+    (offset, distance) = farthest_from_chord(stretch)
     rank = max(outer_rank, first_zoom_where(pixel => distance >= F64(pixel / 2)))
     if rank == never_seen { continue }
 
-    split = if depth < max_uneven_depth { first + offset } else { (first + last) / 2 }
+    split = if depth < uneven_depth {
+      first + offset
+    } else if depth < 2 * uneven_depth {
+      first + bend_near_middle(stretch, F64(grid.pixel_size(rank) / 2))
+    } else {
+      (first + last) / 2
+    }
+
     ranks[split] = rank
     spans.push(Span { first, last: split, rank, depth: depth + 1 })
     spans.push(Span { first: split, last, rank, depth: depth + 1 })
@@ -116,6 +125,29 @@ fn farthest_from_chord(points: [Point]) -> (Int, F64) {
   }
 
   (farthest, greatest.sqrt())
+}
+
+// Searches outward from the middle for a point that is at least `depth` farther from the chord than
+// some point on each side of it, and returns its position. Of a level stretch, it returns an end.
+fn bend_near_middle(points: [Point], depth: F64) -> Int {
+  require points.size >= 3
+  claim 0 < result < points.size - 1
+
+  last = points.size - 1
+  var peak = last / 2, top = height(points, peak), left = peak - 1, right = peak + 1
+  loop {
+    goes_left = left > 0 and height(points, left) > top - depth
+    if not goes_left and (right == last or height(points, right) <= top - depth) { return peak }
+
+    at = if goes_left { left } else { right }
+    if height(points, at) >= top { (peak, top) = (at, height(points, at)) }
+    if goes_left { left -= 1 } else { right += 1 }
+  }
+}
+
+// How far a point is from the segment between the first and the last.
+fn height(points: [Point], at: Int) -> F64 {
+  squared_distance(points[at], points[0], points[points.size - 1]).sqrt()
 }
 
 // From a point to the segment between a and b.

@@ -71,8 +71,8 @@ test "no point in the middle of a straight stretch is kept, at any zoom" (seed: 
 }
 
 // Half a pixel is 4 units. Rounding moves the point and the path by up to 0.71 each.
-fn expect_close_at_every_zoom(points: [Point]) {
-  ranked = RankedPath(points)
+fn expect_close_at_every_zoom(points: [Point], uneven_depth: Size = max_uneven_depth) {
+  ranked = RankedPath(points, uneven_depth)
   for zoom in 0..=max_zoom {
     shown = ranked.at_zoom(zoom)
     snapped = points.map(point => grid.snap(point, zoom))
@@ -94,6 +94,9 @@ test "a simplified path stays within half a pixel of every point" (seed: u64) {
   }
 
   expect_close_at_every_zoom(points)
+
+  // With a small limit, even a short path is split in all three ways.
+  expect_close_at_every_zoom(points, uneven_depth: rng.below(4))
 }
 
 fn zigzag(size: Int) -> List<Point> {
