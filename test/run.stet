@@ -78,6 +78,29 @@ fn check_notice_is_prompt(port: net.Port) {
   }
 }
 
+// How long some 10 MB of tiles take, if `unfinished` is sent after their requests. It's the best of
+// three tries, since other work on the machine can only add to it.
+fn time_for_tiles(port: net.Port, unfinished: Str) -> Duration {
+  var best = forever
+  for _ in 0..3 {
+    var viewer = Client(port)
+    viewer.send(List.filled_by(6, i => "TILE {i + 1} 0 0 0\n").join("") + unfinished)
+    began = Clock.monotonic()
+    _ = viewer.read_until("DONE", 6)
+    best = min(best, Clock.monotonic() - began)
+  }
+
+  best
+}
+
+fn check_upload_spares_tiles(port: net.Port) {
+  usual = time_for_tiles(port, "")
+  slowed = time_for_tiles(port, "PUT slow LINESTRING (" + "1 2,".repeat(1_000_000))
+  if slowed > usual * 4 {
+    panic("tiles took {slowed} during an upload, and {usual} without one")
+  }
+}
+
 // Each viewer closes its sending side after its request, as a shell pipeline does.
 fn check_many_viewers(port: net.Port) {
   tiles = tasks.map_index(50, _ => {
@@ -120,6 +143,7 @@ fn main() {
 
   put_largest_shapes(port)
   check_notice_is_prompt(port)
+  check_upload_spares_tiles(port)
   check_many_viewers(port)
   check_full_map(port)
 
