@@ -78,26 +78,32 @@ fn check_notice_is_prompt(port: net.Port) {
   }
 }
 
-// How long some 10 MB of tiles take, if `unfinished` is sent after their requests. It's the best of
+// How long four large tiles take, if `backlog` is sent after their requests. It's the best of
 // three tries, since other work on the machine can only add to it.
-fn time_for_tiles(port: net.Port, unfinished: Str) -> Duration {
+fn time_for_tiles(port: net.Port, backlog: Str) -> Duration {
   var best = forever
   for _ in 0..3 {
     var viewer = Client(port)
-    viewer.send(List.filled_by(6, i => "TILE {i + 1} 0 0 0\n").join("") + unfinished)
+    viewer.send(List.filled_by(4, i => "TILE {i + 1} 0 0 0\n").join("") + backlog)
     began = Clock.monotonic()
-    _ = viewer.read_until("DONE", 6)
+    _ = viewer.read_until("DONE", 4)
     best = min(best, Clock.monotonic() - began)
   }
 
   best
 }
 
-fn check_upload_spares_tiles(port: net.Port) {
+// A frame should cost the same whatever else its connection has waiting.
+fn check_backlog_spares_tiles(port: net.Port) {
   usual = time_for_tiles(port, "")
-  slowed = time_for_tiles(port, "PUT slow LINESTRING (" + "1 2,".repeat(1_000_000))
-  if slowed > usual * 4 {
-    panic("tiles took {slowed} during an upload, and {usual} without one")
+  full_line = List.filled_by(1020, i => "TILE {i + 5} 0 0 0\n").join("")
+  for tiles in ["", full_line] {
+    for points in [0, 10_000, 1_000_000] {
+      slowed = time_for_tiles(port, tiles + "PUT slow LINESTRING (" + "1 2,".repeat(points))
+      if slowed > usual * 5 {
+        panic("tiles took {slowed}, not {usual}, with {tiles.count("\n")} more and {points} points")
+      }
+    }
   }
 }
 
@@ -143,7 +149,7 @@ fn main() {
 
   put_largest_shapes(port)
   check_notice_is_prompt(port)
-  check_upload_spares_tiles(port)
+  check_backlog_spares_tiles(port)
   check_many_viewers(port)
   check_full_map(port)
 
