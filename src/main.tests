@@ -254,6 +254,19 @@ test "part of a request doesn't hold up the tiles" {
   })
 }
 
+test "a short request is answered before the next frame, after one that came in parts" {
+  with_server(() => {
+    put_scribble(2)
+
+    // The rest of the long request comes either while a tile is being sent, or after it's done.
+    first = row_requests(2) + "PUT well POINT (1{" ".repeat(99)}"
+    begun = if each(true, false) { send_and_stall("a", first) } else { send("a", first) }
+    seen = Transcript(begun + send("a", "2)\nTILE 3 20 9 9\nCANCEL 3\n"))
+    expect seen.answers == ["OK", "OK", "OK added", "OK", "OK"]
+    expect seen.canceled == [3] and seen.done.sorted() == [1, 2]
+  })
+}
+
 test "a line that is too long ends the connection, even while tiles are waiting" {
   with_server(() => {
     put_scribble(4)

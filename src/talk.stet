@@ -26,7 +26,11 @@ const max_unsent = 8 << 10
 const max_batch_edits = 1000
 const max_batch_bytes = 1 << 20
 
-type Session { tiles: Schedule<Reader> = Schedule(), has_input_ended: Bool = false }
+type Session {
+  tiles: Schedule<Reader> = Schedule(),
+  has_input_ended: Bool = false,
+  searched: Size = 0,  // how much of the next request is known to have no newline
+}
 
 pub fn handle_connection(edit connection: listener.Connection) {
   limit_unsent(connection.socket)
@@ -42,6 +46,7 @@ pub fn handle_connection(edit connection: listener.Connection) {
     }
 
     line = connection.read_line(protocol.max_line_size)
+    session.searched = 0
     reply = session.answer(edit connection, protocol.parse(line)) catch reason {
       send(edit connection, protocol.refusal_line(reason))
 
@@ -63,7 +68,8 @@ fn limit_unsent(socket: net.Conn) {
 // Whether `read_line` would return or fail without waiting. Part of a request doesn't count, so a
 // slow upload doesn't hold up the tiles.
 fn Session.has_request(edit self, edit connection: listener.Connection) -> Bool {
-  while not connection.buffered().has('\n') {
+  while not connection.buffered()[@searched..].has('\n') {
+    @searched = connection.buffered_size()
     if connection.buffered_size() > protocol.max_line_size + "\r".size { return true }
     if @has_input_ended or Net.peek(connection.socket) is :quiet { return false }
 
