@@ -106,6 +106,14 @@ test "an edit that can't be saved is refused" {
   })
 }
 
+test "an edit that may have reached the disk isn't said to have had no effect" {
+  with_server(() => {
+    expect send("a", "PUT well POINT (1 2)\n") == "OK added\n"
+    set_disk_fault(:error)
+    expect send("a", "PUT well POINT (3 4)\n") == "ERR maybe_saved\n"
+  })
+}
+
 test "a shutdown doesn't wait for an idle client" {
   with_server(() => {
     expect send("a", "PUT well POINT (1 2)\n") == "OK added\n"
