@@ -8,6 +8,13 @@ SPEC.md is a short brief. These are the choices that its owner is likeliest to w
 - **What if the map is edited while a tile waits?** The tile shows the map as it was when the tile
   was requested. Otherwise its place in line would decide its contents. So two tiles that were
   requested on either side of an edit can disagree about the edited shape.
+- **May a slow viewer keep old shapes in memory?** Taken as yes, with no limit but the server's. Each
+  waiting tile keeps its version of the map, so a slow viewer of a map whose large shapes are often
+  replaced can fill the memory, and edits are refused until it catches up or leaves. The alternative
+  is to cancel a tile that has waited too long.
+- **Should an edit fail because one that was sent with it does?** Taken as yes, since edits that
+  arrive together are saved together. So when memory is full, a `DELETE` that would work alone gets
+  `ERR not_saved` beside a `PUT`. The alternative is to retry such edits separately.
 - **Is something that is only rounded onto an edge in both tiles?** Taken as yes, for points as well
   as lines. So a tile's edge can show what was up to half a unit outside it.
 - **Is a crossing that is rounded to a corner in all four tiles?** Taken as no. It's in the two whose
@@ -22,12 +29,17 @@ SPEC.md is a short brief. These are the choices that its owner is likeliest to w
 3. Panning and zooming never change what is in a tile, and nor does anything else that happens
    after I ask for it.
 4. A viewport notice cancels just the tiles that are off my screen, and the central ones come next.
+   Tiles farther out can't keep a central one waiting for more than three turns.
 5. A tile has everything in its square that is large enough to see, and nothing outside it.
 6. A shape that the server has confirmed is not lost in a crash.
 
 ## Other rules
-- A bend is left out until it's half a pixel deep. A line, an outline or a hole is left out until
-  it's a pixel wide or high, and a ring also while it's so thin that it simplifies to a line.
+- A stretch of a path is drawn straight until it strays half a pixel from that. It's then split,
+  normally at its farthest point, which may itself be only a slight bend.
+- A line, an outline or a hole is left out until it's a pixel wide or high, and a ring also while
+  it's so thin that it simplifies to two points. A ring's first point is always kept, so a thin one
+  that starts partway along a side appears as a sliver, which may enclose nothing.
+- A line's point that is on a tile's edge may be written twice in a row.
 - A line that simplifies to one point appears as that point, twice.
 - Points are never left out or merged, at any zoom.
 - Each shape is simplified by itself, so two polygons' common border may differ by up to a pixel.

@@ -63,7 +63,8 @@ connection. When it closes one for a cause of its own, it sends `BYE full`, `BYE
 `BYE shutdown` or `BYE too_long` if it can.
 
 ## Frames
-These come between the answers. The first four tiles in line take turns.
+These come between the answers. The first four tiles in line take turns, and each round starts again
+from the front after at most four.
 
 | Frame | What it means |
 |-|-|
@@ -81,7 +82,9 @@ their rings that run along the tile's edge.
 ## Limits
 A map has up to 1,000,000 shapes, a shape 100,000 points, and a request 4 MiB. A connection may
 have 1,024 unfinished tiles, and is reset if it needs over 256 MiB. That takes more than a hundred
-part-sent tiles of the very largest shapes.
+part-sent tiles of the very largest shapes. It doesn't count the replaced or deleted shapes that are
+kept for a waiting tile. When the server's memory is three quarters full, edits that add data get
+`ERR not_saved`, and connections may be reset.
 
 ## What's proved
 The proofs are about calls that return, and take the store's library on trust.
@@ -115,18 +118,22 @@ written to the socket.
 - A canceled tile is never marked complete. No tile gets a frame after its `DONE` or `CANCELED`, and
   none is dropped without one.
 - The line is always in the order of the latest notice, even for tiles that are requested after it:
-  those on the screen first, then the more central, and then by id. Turns go round the first four.
+  those on the screen first, then the more central, and then by id.
+- Turns go round the first four, and at least one in every four goes to the tile that is first in
+  line. How long the other three can wait is only tested.
 - A notice cancels just the tiles that are judged off the screen, and gives the next turn to the
   first in line. Judging what's on the screen, and how central it is, are only tested.
 
 ## What's only tested
 - Reading requests, and writing drawings and frames as text.
 - A tile's snapshot is taken when it's requested, so later edits don't reach it.
-- Simplified paths stay within about half a pixel of the given ones.
+- Simplified paths stay within about half a pixel of the given ones, and drop the points along a
+  straight stretch. The proofs would allow all of a path's inner points to be kept, or none.
 - A polygon's ring is cut at the same points as a line that follows it.
 - A confirmed edit survives crashes, power failures and disk faults.
 - The timeouts, and shutting down.
-- The largest shapes, a full map and fifty viewers at once work on the built server (test/run.stet).
+- The largest shapes, a full map and fifty viewers at once work on the built server, and an
+  unfinished request doesn't slow a connection's tiles (test/run.stet).
 
 ## What's checked at run time
 Cutting a line is proved never to panic. Elsewhere, indexes, sums and the ranges of coordinates are
