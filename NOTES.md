@@ -29,7 +29,7 @@ SPEC.md is a short brief. These are the choices that its owner is likeliest to w
 3. Panning and zooming never change what is in a tile, and nor does anything else that happens
    after I ask for it.
 4. A viewport notice cancels just the tiles that are off my screen, and the central ones come next.
-   Tiles farther out can't keep a central one waiting for more than three turns.
+   Tiles farther out can't keep a central one waiting, however many there are.
 5. A tile has everything in its square that is large enough to see, and nothing outside it.
 6. A shape that the server has confirmed is not lost in a crash.
 
