@@ -1,5 +1,6 @@
 // Checks the built server for what a simulation can't show: real sockets, and the largest sizes.
 // It runs in an empty folder, with the program's path in PROGRAM and a free port in PORT.
+import error
 import exec
 import net
 import random
@@ -139,23 +140,63 @@ fn check_full_map(port: net.Port) {
   if world.count("\n") != 1_000_000 { panic("the world's tile doesn't have every point") }
 }
 
-fn main() {
+// Puts copies of the shape until the server has no memory for another.
+fn fill_memory(port: net.Port, name: Str, shape: Str) {
+  var editor = Client(port)
+  for i in 0..10_000 {
+    editor.send("PUT {name}{i} {shape}\n")
+    reply = editor.line()
+    if reply == "ERR not_saved" { return }
+    if reply != "OK added" { panic("expected OK added, but got {reply}") }
+  }
+
+  panic("the memory never filled")
+}
+
+fn check_full_memory(port: net.Port) {
+  with_server(port, "crowded", "256M", () => {
+    fill_memory(port, "line", "LINESTRING {scribble(100_000)}")
+    var viewer = Client(port)
+    viewer.send("TILE 1 8 100 100\n")
+    if viewer.read_until("DONE").size == 0 { panic("an empty tile") }
+  })
+}
+
+fn with_server(
+  port: net.Port,
+  folder: Str,
+  memory: Setting,
+  check: fn() fails listener.EndReason | error.Error,
+) {
   program = Env.get("PROGRAM") else panic("PROGRAM isn't set")
-  port = settings.port("PORT") else panic("PORT isn't set")
-  command = exec.any_program(program, ["--listen", "127.0.0.1:{port}"])
-  :started(server) = exec.start(command, exec.Start { output: :pipe, error: :inherit })
-    else panic("the server didn't start")
+  command = exec.any_program(program, ["--listen", "127.0.0.1:{port}", "--data", folder])
+  options = exec.Start {
+    output: :pipe,
+    error: :inherit,
+    settings: [exec.EnvVar { name: "STET_MEMORY", value: memory }],
+  }
+
+  :started(server) = exec.start(command, options) else panic("the server didn't start")
   if Exec.stream(server, :output)?.next() is none { panic("the server didn't start") }
 
-  put_largest_shapes(port)
-  check_notice_is_prompt(port)
-  check_backlog_spares_tiles(port)
-  check_many_viewers(port)
-  check_full_map(port)
+  check()
 
   // On Windows, :term is a kill.
   stopped = exec.stop(server, :term, 30s)
   if stopped is not :exited(0) and Process.system() is not :windows {
     panic("the server didn't stop cleanly")
   }
+}
+
+fn main() {
+  port = settings.port("PORT") else panic("PORT isn't set")
+  with_server(port, "data", "2G", () => {
+    put_largest_shapes(port)
+    check_notice_is_prompt(port)
+    check_backlog_spares_tiles(port)
+    check_many_viewers(port)
+    check_full_map(port)
+  })
+
+  check_full_memory(port)
 }
