@@ -140,26 +140,55 @@ fn check_full_map(port: net.Port) {
   if world.count("\n") != 1_000_000 { panic("the world's tile doesn't have every point") }
 }
 
-// Puts copies of the shape until the server has no memory for another.
-fn fill_memory(port: net.Port, name: Str, shape: Str) {
-  var editor = Client(port)
-  for i in 0..10_000 {
-    editor.send("PUT {name}{i} {shape}\n")
-    reply = editor.line()
-    if reply == "ERR not_saved" { return }
-    if reply != "OK added" { panic("expected OK added, but got {reply}") }
-  }
-
-  panic("the memory never filled")
+// Returns false if the server has no memory for the shape.
+fn Client.put(edit self, name: Str, shape: Str) -> Bool {
+  @send("PUT {name} {shape}\n")
+  reply = @line()
+  if reply is not "OK added" | "OK replaced" | "ERR not_saved" { panic("a PUT got {reply}") }
+  reply.starts_with("OK")
 }
 
+// Puts a shape of the largest size and then copies of `shape`, and returns how many fitted.
+fn fill_memory(port: net.Port, shape: Str) -> Int {
+  var editor = Client(port), count = 1
+  editor.ask("PUT s0 POLYGON ({scribble(100_000)})", "OK added")
+  while editor.put("s{count}", shape) { count += 1 }
+  count
+}
+
+fn check_scribbles_are_served(port: net.Port, count: Int) {
+  var viewer = Client(port)
+  viewer.send("TILE 1 6 30 30\n")
+  tile = viewer.read_until("DONE").bodies.get("1") else panic("an empty tile")
+  if tile.count("\n") != count { panic("a tile has {tile.count("\n")} of {count} shapes") }
+}
+
+// Whatever the server confirms, it can serve, after a restart too.
 fn check_full_memory(port: net.Port) {
-  with_server(port, "crowded", "256M", () => {
-    fill_memory(port, "line", "LINESTRING {scribble(100_000)}")
-    var viewer = Client(port)
-    viewer.send("TILE 1 8 100 100\n")
-    if viewer.read_until("DONE").size == 0 { panic("an empty tile") }
-  })
+  for points in [100_000, 5000] {
+    var count = 0
+    with_server(port, "crowded-{points}", "256M", () => {
+      count = fill_memory(port, "LINESTRING {scribble(points)}")
+      if count * points < 5_000_000 { panic("only {count} shapes of {points} points fitted") }
+      check_scribbles_are_served(port, count)
+    })
+
+    with_server(port, "crowded-{points}", "256M", () => check_scribbles_are_served(port, count))
+  }
+}
+
+// Each waiting tile keeps its own version of a shape that is often replaced.
+fn check_slow_viewer_spares_others(port: net.Port) {
+  var editor = Client(port), slow = Client(port), id = 0
+  _ = Sockets.set_option(slow.socket, :receive_buffer, :number(64 << 10))
+  shape = "LINESTRING {scribble(100_000)}"
+  while editor.put("line", shape) {
+    id += 1
+    slow.send("TILE {id} 0 0 0\n")
+    _ = slow.read_until("OK")
+  }
+
+  check_scribbles_are_served(port, 1)
 }
 
 fn with_server(
@@ -199,4 +228,5 @@ fn main() {
   })
 
   check_full_memory(port)
+  with_server(port, "replaced", "256M", () => check_slow_viewer_spares_others(port))
 }
