@@ -10,11 +10,8 @@ SPEC.md is a short brief. These are the choices that its owner is likeliest to w
   requested on either side of an edit can disagree about the edited shape.
 - **May a slow viewer keep old shapes in memory?** Taken as yes, with no limit but the server's. Each
   waiting tile keeps its version of the map, so a slow viewer of a map whose large shapes are often
-  replaced can fill the memory, and edits are refused until it catches up or leaves. The alternative
-  is to cancel a tile that has waited too long.
-- **Should an edit fail because one that was sent with it does?** Taken as yes, since edits that
-  arrive together are saved together. So when memory is full, a `DELETE` that would work alone gets
-  `ERR not_saved` beside a `PUT`. The alternative is to retry such edits separately.
+  replaced can fill the memory, and every `PUT` is refused until it catches up or leaves. The
+  alternative is to cancel a tile that has waited too long.
 - **Is something that is only rounded onto an edge in both tiles?** Taken as yes, for points as well
   as lines. So a tile's edge can show what was up to half a unit outside it.
 - **Is a crossing that is rounded to a corner in all four tiles?** Taken as no. It's in the two whose
@@ -57,6 +54,8 @@ SPEC.md is a short brief. These are the choices that its owner is likeliest to w
   notice cancels it.
 - A request that has fully arrived is answered before another frame is sent.
 - A refused request changes nothing, and doesn't use up its id. The exception is `ERR maybe_saved`.
+- Edits that arrive together are saved together, so a fault of the disk fails them all. Whether
+  there's memory for a `PUT` is judged before any of them, so a `DELETE` beside it doesn't help it.
 - A request that is empty or isn't UTF-8 is an unknown command.
 - A client that closes only its sending side still gets its tiles.
 - A client is dropped after 10 minutes of silence with no tile unfinished, 30 seconds of it partway

@@ -83,8 +83,11 @@ their rings that run along the tile's edge.
 A map has up to 1,000,000 shapes, a shape 100,000 points, and a request 4 MiB. A connection may
 have 1,024 unfinished tiles, and is reset if it needs over 256 MiB. That takes more than a hundred
 part-sent tiles of the very largest shapes. It doesn't count the replaced or deleted shapes that are
-kept for a waiting tile. When the server's memory is three quarters full, edits that add data get
-`ERR not_saved`, and connections may be reset.
+kept for a waiting tile.
+
+Once shapes, old ones included, fill 60% of the server's memory, every `PUT` gets `ERR not_saved`.
+That leaves room to draw tiles and to delete shapes, though connections are still reset if together
+they need more than is left. The server's memory is the machine's, unless `STET_MEMORY` sets it.
 
 ## What's proved
 The proofs are about calls that return, and take the store's library on trust.
@@ -134,6 +137,7 @@ written to the socket.
 - The timeouts, and shutting down.
 - The largest shapes, a full map and fifty viewers at once work on the built server, and an
   unfinished request doesn't slow a connection's tiles (test/run.stet).
+- A map that fills the memory is still served, after a restart too (test/run.stet).
 
 ## What's checked at run time
 Cutting a line is proved never to panic. Elsewhere, indexes, sums and the ranges of coordinates are

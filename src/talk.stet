@@ -1,7 +1,9 @@
 // Handles one connection: it answers each request in order, and sends frames in between.
 import net
+import runtime
 import sockets { Sockets }
 import tasks
+import server/config
 import server/listener
 import server/rules
 import ./atlas { database, Edit, Outcome }
@@ -122,11 +124,24 @@ fn gather_edits(edit connection: listener.Connection, take first: Edit) -> List<
 
 // Returns once the edits are on disk.
 fn save(edits: [Edit]) -> List<Outcome> {
-  database.change(rules.no_caller(), (atlas, _) => edits.map(each => atlas.apply(each))) catch e {
+  has_room = has_room_for_shapes()
+  database.change(rules.no_caller(), (atlas, _) => edits.map(each => match each {
+    // Even a replacement needs room, since a waiting tile may keep the old shape.
+    :put(_, _) if not has_room => Outcome.refused(:not_saved)
+    else => atlas.apply(each)
+  })) catch e {
     Log.line("can't save an edit: {e}")
     reason: Refusal = if e.had_no_effect() { :not_saved } else { :maybe_saved }
     List.filled(edits.size, Outcome.refused(reason))
   }
+}
+
+// The store would take shapes until 75% of the memory is used, but by then the runtime stops any
+// task that draws a large one. So this stops at 60%, which allows for their taking more memory
+// after a restart. The library's own test is for 70%.
+fn has_room_for_shapes() -> Bool {
+  limit = runtime.read(:memory_limit) else return true
+  config.has_memory_for_growth(limit / 10)
 }
 
 pub fn send_goodbye(socket: net.Conn, reason: listener.EndReason) {

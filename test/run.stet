@@ -163,6 +163,26 @@ fn check_scribbles_are_served(port: net.Port, count: Int) {
   if tile.count("\n") != count { panic("a tile has {tile.count("\n")} of {count} shapes") }
 }
 
+fn check_deleting_makes_room(port: net.Port, count: Int) {
+  var editor = Client(port), added = 0
+  shape = "LINESTRING {scribble(100_000)}"
+
+  // A restart may have freed a little memory.
+  while editor.put("extra{added}", shape) { added += 1 }
+  editor.send("PUT last {shape}\n" + List.filled_by(count / 2, i => "DELETE s{i}\n").join(""))
+  if editor.read_until("", 1 + count / 2).answers[1..].any(line => line != "OK deleted") {
+    panic("a DELETE was refused beside a PUT")
+  }
+
+  // The store may keep the deleted shapes while it rewrites its log.
+  for _ in 0..300 {
+    if editor.put("last", shape) { return }
+    _ = tasks.sleep(100ms)
+  }
+
+  panic("deleting shapes made no room")
+}
+
 // Whatever the server confirms, it can serve, after a restart too.
 fn check_full_memory(port: net.Port) {
   for points in [100_000, 5000] {
@@ -173,7 +193,10 @@ fn check_full_memory(port: net.Port) {
       check_scribbles_are_served(port, count)
     })
 
-    with_server(port, "crowded-{points}", "256M", () => check_scribbles_are_served(port, count))
+    with_server(port, "crowded-{points}", "256M", () => {
+      check_scribbles_are_served(port, count)
+      check_deleting_makes_room(port, count)
+    })
   }
 }
 
