@@ -45,6 +45,17 @@ test "a track that mows a field keeps only the ends of its 200 rows" {
   expect RankedPath(subdivided(corners, 50)).at_zoom(20).size == corners.size
 }
 
+test "three sides of a huge, tilted rectangle keep only their corners" {
+  (dx, dy, x, y) = (4_122_908, 7_455_678, 1 << 30, 1 << 30)
+  corners = path([
+    (x, y),
+    (x - 3 * dy, y + 3 * dx),
+    (x - 3 * dy + 100 * dx, y + 3 * dx + 100 * dy),
+    (x + 100 * dx, y + 100 * dy),
+  ])
+  expect RankedPath(subdivided(corners, 100)).at_zoom(20) == corners
+}
+
 // A zigzag, a spiral or a scribble. The first two are too uneven to split at their farthest points.
 fn winding_corners(edit rng: random.Rng) -> List<Point> {
   (kind, count, spread) = (rng.below(3), 2 + rng.below(250), 1 + rng.below(3))
