@@ -58,7 +58,7 @@ test "three sides of a huge, tilted rectangle keep only their corners" {
 
 // A zigzag, a spiral or a scribble. The first two are too uneven to split at their farthest points.
 fn winding_corners(edit rng: random.Rng) -> List<Point> {
-  (kind, count, spread) = (rng.below(3), 2 + rng.below(250), 1 + rng.below(3))
+  (kind, count, spread) = (rng.below(4), 2 + rng.below(250), 1 + rng.below(3))
   List.filled_by(count, i => {
     inset = i + rng.below(spread)
     (x, y) = match kind {
@@ -67,6 +67,7 @@ fn winding_corners(edit rng: random.Rng) -> List<Point> {
         if i % 4 < 2 { inset } else { 512 - inset },
         if (i + 1) % 4 < 2 { inset } else { 512 - inset },
       )
+      2 => (255 * rng.below(3), 255 * rng.below(3))  // Many of this one's stretches are parallel.
       else => (rng.below(512), rng.below(512))
     }
 
@@ -74,11 +75,22 @@ fn winding_corners(edit rng: random.Rng) -> List<Point> {
   })
 }
 
+// The same path, turned by any angle and enlarged to as much as half of the world.
+fn enlarged(edit rng: random.Rng, points: [Point]) -> List<Point> {
+  (a, b) = (rng.below(1 << 18) - (1 << 17), rng.below(1 << 18) - (1 << 17))
+  points.map(point => Point {
+    x: (1 << 31) + a * point.x - b * point.y,
+    y: (1 << 31) + b * point.x + a * point.y,
+  })
+}
+
 test "no point in the middle of a straight stretch is kept, at any zoom" (seed: u64) {
   var rng = random.new(seed)
-  corners = winding_corners(edit rng)
-  ranked = RankedPath(subdivided(corners, 12))
-  expect ranked.vertices.all(vertex => vertex.rank == never_seen or corners.has(vertex.point))
+  small = winding_corners(edit rng)
+  for corners in [small, enlarged(edit rng, small)] {
+    ranked = RankedPath(subdivided(corners, 12))
+    expect ranked.vertices.all(vertex => vertex.rank == never_seen or corners.has(vertex.point))
+  }
 }
 
 // Half a pixel is 4 units. Rounding moves the point and the path by up to 0.71 each.
