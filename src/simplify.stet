@@ -57,9 +57,9 @@ pub fn RankedPath.new(points: [Point], uneven_depth: Size = max_uneven_depth) ->
     if rank == never_seen { continue }
 
     split = if depth < uneven_depth {
-      first + offset
+      first + end_of_straight(stretch, offset)
     } else if depth < 2 * uneven_depth {
-      first + bend_near_middle(stretch, F64(grid.pixel_size(rank) / 2))
+      first + end_of_straight(stretch, bend_near_middle(stretch, F64(grid.pixel_size(rank) / 2)))
     } else {
       (first + last) / 2
     }
@@ -143,6 +143,25 @@ fn bend_near_middle(points: [Point], depth: F64) -> Int {
     if height(points, at) >= top { (peak, top) = (at, height(points, at)) }
     if goes_left { left -= 1 } else { right += 1 }
   }
+}
+
+// All of a stretch that's parallel to the chord is equally far from it, so rounding can make any of
+// its points seem the farthest. This follows the path from `from` for as long as it goes straight.
+fn end_of_straight(points: [Point], from: Int) -> Int {
+  require 0 < from < points.size - 1
+  claim 0 < result < points.size - 1
+
+  var at = from
+  while at < points.size - 2 and goes_straight(points[at - 1], points[at], points[at + 1]) {
+    at += 1
+  }
+
+  at
+}
+
+fn goes_straight(a: Point, b: Point, c: Point) -> Bool {
+  (x, y) = (i128(b.x - a.x), i128(b.y - a.y))
+  x * (c.y - b.y) == y * (c.x - b.x) and x * (c.x - b.x) + y * (c.y - b.y) > 0
 }
 
 // How far a point is from the segment between the first and the last.
