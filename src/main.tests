@@ -40,6 +40,18 @@ test "a request that is empty or isn't UTF-8 is an unknown command" {
   })
 }
 
+test "a name is 1 to 64 visible characters" {
+  with_server(() => {
+    for name in ["!", "~".repeat(64)] {
+      expect send("a", "PUT {name} POINT (1 2)\n") == "OK added\n"
+    }
+
+    for name in ["", "x".repeat(65), "a\tb", "a\rb", "a{Char(127)}"] {
+      expect send("a", "PUT {name} POINT (1 2)\nDELETE {name}\n") == "ERR bad_name\n".repeat(2)
+    }
+  })
+}
+
 test "of the clients that put one name at once, only one adds it" {
   with_server(() => {
     replies = simulate(only: [], () => {
@@ -272,6 +284,14 @@ test "a short request is answered before the next frame, after one that came in 
     seen = Transcript(begun + send("a", "2)\nTILE 3 20 9 9\nCANCEL 3\n"))
     expect seen.answers == ["OK", "OK", "OK added", "OK", "OK"]
     expect seen.canceled == [3] and seen.done.sorted() == [1, 2]
+  })
+}
+
+test "a request may have 4 MiB, and no more" {
+  with_server(() => {
+    (longest, ending) = ("PUT well POINT (1 2)".pad_end(4 << 20), each("\n", "\r\n"))
+    expect send("a", longest + ending) == "OK added\n"
+    expect send("a", longest + " " + ending) == "BYE too_long\n"
   })
 }
 

@@ -130,6 +130,10 @@ test "so does one that is too uneven to split at its farthest points" {
   expect_close_at_every_zoom(zigzag(300))
 }
 
+test "a long path keeps its points in order" {
+  expect RankedPath(zigzag(1000)).at_zoom(20) == zigzag(1000)
+}
+
 test "a long zigzag doesn't take quadratic time" {
   expect RankedPath(zigzag(100_000)).at_zoom(20).size > 99_000
 }
