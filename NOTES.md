@@ -12,6 +12,12 @@ SPEC.md is a short brief. These are the choices that its owner is likeliest to w
   waiting tile keeps its version of the map, so a slow viewer of a map whose large shapes are often
   replaced can fill the memory, and every `PUT` is refused until it catches up or leaves. The
   alternative is to cancel a tile that has waited too long.
+- **Must an uploader read as it sends?** Taken as yes, past 8 MiB. One that doesn't is dropped after a
+  minute, with only the first part of its upload saved. The alternative is to keep reading, and to
+  hold its answers in memory.
+- **Is a long polygon that's thinner than a pixel too small to see?** Taken as yes, once it
+  simplifies to two points, so a narrow river can vanish where a line along it wouldn't. The
+  alternative is to keep a third point of every ring.
 - **Is something that is only rounded onto an edge in both tiles?** Taken as yes, for points as well
   as lines. So a tile's edge can show what was up to half a unit outside it.
 - **Is a crossing that is rounded to a corner in all four tiles?** Taken as no. It's in the two whose

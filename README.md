@@ -48,7 +48,7 @@ pixels wide.
 
 ## Requests
 A request is one line. Each gets one `OK` or `ERR reason` line, in order, and you needn't wait for
-one before you send the next.
+one before you send the next. But read the answers as you go if you send more than 8 MiB.
 
 | Request | What it does |
 |-|-|
