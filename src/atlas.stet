@@ -1,8 +1,9 @@
-// The saved shapes.
+// The saved shapes and layers.
 import server/saved_state
 import server/store
 import ./cells { Cell }
 import ./grid { Tile }
+import ./layers { Layer, Layers, Settings }
 import ./refusal { Refusal }
 import ./shape { Shape }
 
@@ -32,6 +33,7 @@ Indexes is store.Indexes<Text, Shape> {
 
 pub type Atlas {
   shapes: store.Table<Text, Shape, store.InMemory, Indexes> = store.Table(max_rows: max_shapes),
+  pub readonly layers: Layers = Layers(),
 }
 
 pub fn Atlas.new() -> Atlas { Atlas {} }
@@ -46,7 +48,11 @@ pub const database = saved_state.Database<Atlas>.new()
 
 pub spec fn Atlas.shape_named(self, name: Str) -> Shape? { @shapes.row(name) }
 
-pub type Edit = put(name: Name, shape: Shape) | delete(name: Name)
+pub type Edit =
+  | put(name: Name, shape: Shape)
+  | delete(name: Name)
+  | layer(name: Name, settings: Settings)
+
 pub type Outcome = added | replaced | deleted | refused(Refusal)
 
 // An edit that is refused changes nothing.
@@ -63,7 +69,17 @@ pub fn Atlas.apply(edit self, change: Edit) -> Outcome {
       @shapes.remove(name)
       :deleted
     }
+    :layer(name, settings) => {
+      is_new = @layers.id_of(name) is none
+      @layers.set(name, settings) catch reason { return :refused(reason) }
+      if is_new { :added } else { :replaced }
+    }
   }
+}
+
+// Each layer in painting order, with its number of shapes.
+pub fn Atlas.listing(self) -> List<(Layer, Size)> {
+  @layers.all.map(layer => (layer, if layer.name == layers.base { @shapes.size() } else { 0 }))
 }
 
 // The shapes whose homes are in the run, or those of them that follow `after`.

@@ -404,3 +404,51 @@ test "a viewer that stops reading doesn't hold up the others" {
     expect Transcript(viewed).complete(1) is "" | "well POINT (9 904)\n"
   })
 }
+
+// ## Layers
+
+test "layers are listed by order and then by name, after a restart too" {
+  with_server(() => {
+    expect send("a", "LAYERS\n") == "OK base 0 0 20 0\n"
+    edits = "LAYER b 7 3 3\nLAYER a 1000 0 20\nLAYER Z 7 0 0\nLAYER ba 7 20 20\nPUT a POINT (1 2)\n"
+    expect send("a", edits + "LAYER base 7 1 19\n") == "OK added\n".repeat(5) + "OK replaced\n"
+    power_loss()
+    start([])
+    expect send("b", "LAYERS\n")
+      == "OK Z 7 0 0 0 b 7 3 3 0 ba 7 20 20 0 base 7 1 19 1 a 1000 0 20 0\n"
+  })
+}
+
+test "a bad LAYER is refused, and changes nothing" {
+  with_server(() => {
+    for numbers in [
+      "-1 0 20",
+      "1001 0 20",
+      "5 -1 20",
+      "5 0 21",
+      "5 12 11",
+      "{"9".repeat(30)} 0 20",
+    ] {
+      expect send("a", "LAYER base {numbers}\n") == "ERR out_of_range\n"
+    }
+
+    for rest in ["", " a", " a 5 0", " 5 0 20", " a 5 0 20 1", " a 5 0 x", " a - 0 1", "S base"] {
+      expect send("a", "LAYER{rest}\n") == "ERR bad_syntax\n"
+    }
+
+    for name in ["x".repeat(65), "a\tb", "é"] {
+      expect send("a", "LAYER {name} 5 0 20\n") == "ERR bad_name\n"
+    }
+
+    expect send("a", "LAYERS\n") == "OK base 0 0 20 0\n"
+  })
+}
+
+test "there can be 256 layers, and they can still be changed" {
+  with_server(() => {
+    expect send("a", List.filled_by(256, i => "LAYER n{i} 1 0 20\n").join(""))
+      == "OK added\n".repeat(255) + "ERR too_many_layers\n"
+
+    expect send("a", "LAYER n0 2 0 20\n") == "OK replaced\n"
+  })
+}

@@ -1,6 +1,7 @@
 // The requests that clients send, and the text of the replies. README.md describes both.
 import ./atlas { Edit, Name, Outcome }
 import ./grid { Tile }
+import ./layers { Layer, Settings }
 import ./refusal { Refusal }
 import ./schedule { Frame, Id }
 import ./shape { Shape }
@@ -10,7 +11,12 @@ import ./wkt
 // This leaves room for the largest shape, at 24 bytes a point.
 pub const max_line_size = 4 << 20
 
-pub type Request = change(Edit) | tile(id: Id, tile: Tile) | cancel(id: Id) | view(Viewport)
+pub type Request =
+  | change(Edit)
+  | tile(id: Id, tile: Tile)
+  | cancel(id: Id)
+  | view(Viewport)
+  | layers
 
 // ## Requests
 
@@ -23,6 +29,11 @@ pub fn parse(line: [u8]) -> Request fails Refusal {
       :change(:put(parse_name(name), Shape(wkt.parse(text else ""))))
     }
     "DELETE" => :change(:delete(parse_name(arguments)))
+    "LAYER" => {
+      (name, numbers) = cut_word(arguments)
+      :change(:layer(parse_name(name), parse_settings(numbers)))
+    }
+    "LAYERS" => if arguments.is_blank() { :layers } else { fail Refusal.bad_syntax }
     "TILE" => {
       [id, zoom, column, row] = parse_numbers(arguments) else fail Refusal.bad_syntax
       :tile(to_id(id), Tile.of(zoom, column, row) else fail Refusal.out_of_range)
@@ -39,10 +50,30 @@ pub fn parse(line: [u8]) -> Request fails Refusal {
   }
 }
 
+// The first word, and the text after it. Only a space ends a word, as it does a shape's name.
+fn cut_word(text: Str) -> (Str, Str) {
+  (word, rest) = text[text.skip(0, " ")..].cut(' ')
+  if word.is_empty() { fail Refusal.bad_syntax }
+  (word, rest else "")
+}
+
 fn parse_name(text: Str) -> Name { Name.of(text) else fail Refusal.bad_name }
 
 fn parse_numbers(text: Str) -> List<Int> {
   text.words().map(word => word.to_int() else fail Refusal.bad_syntax)
+}
+
+fn parse_settings(text: Str) -> Settings {
+  [order, first, last] = text.words().map(parse_setting) else fail Refusal.bad_syntax
+  Settings.of(order, first, last) else fail Refusal.out_of_range
+}
+
+// A whole number that is too long for an Int is out of range, like any other that is too large.
+fn parse_setting(word: Str) -> Int {
+  if word.to_int() is some(number) { return number }
+  digits = word.trim_prefix("-")
+  is_number = not digits.is_empty() and digits.bytes.all(byte => byte.is_digit())
+  fail if is_number { Refusal.out_of_range } else { Refusal.bad_syntax }
 }
 
 fn to_id(number: Int) -> Id { Id.of(number) else fail Refusal.out_of_range }
@@ -59,6 +90,16 @@ pub fn outcome_line(outcome: Outcome) -> Text {
     :deleted => "OK deleted\n"
     :refused(reason) => refusal_line(reason)
   }
+}
+
+pub fn listing_line(listing: [(Layer, Size)]) -> Text {
+  var line = "OK"
+  for (layer, count) in listing {
+    Settings { order, first, last } = layer.settings
+    line.add(" {layer.name} {order} {first} {last} {count}")
+  }
+
+  line + "\n"
 }
 
 pub fn refusal_line(reason: Refusal) -> Text { "ERR {reason.name}\n" }

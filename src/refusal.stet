@@ -11,6 +11,7 @@ pub type Refusal =
   | no_such_tile  // It has already ended, or was never requested.
   | stale_id
   | too_many_tiles
+  | too_many_layers
   | map_full
   | not_saved    // The edit had no effect, and can be sent again.
   | maybe_saved  // The disk failed partway. Sending the edit again is safe.

@@ -100,6 +100,7 @@ fn Session.answer(
     }
     :cancel(id) => protocol.accepted(@tiles.cancel(id))
     :view(viewport) => protocol.accepted(@tiles.look_at(viewport))
+    :layers => protocol.listing_line(database.state().listing()).into_bytes()
   }
 }
 
