@@ -3,7 +3,7 @@ import server/saved_state
 import server/store
 import ./cells { Cell }
 import ./grid { Tile }
-import ./layers { Layer, Layers, Settings }
+import ./layers { Layer, LayerId, Layers, Settings }
 import ./refusal { Refusal }
 import ./shape { Shape }
 
@@ -12,7 +12,7 @@ const max_shapes = 1_000_000
 // A name is written in tiles as it is, so it has no spaces or control characters.
 pub type Name = Text where 1 <= it.size <= 64 and it.bytes.all(byte => byte is '!'..='~')
 
-// Every tile lists its shapes in the order of their places.
+// Every tile lists a layer's shapes in the order of their places.
 pub type Place = (Cell, Text)
 
 pub fn place_of(name: Str, shape: Shape) -> Place { (cells.home(shape.bounds), name) }
@@ -25,14 +25,28 @@ pub proof fn drawn_shape_is_searched(name: Str, shape: Shape, tile: Tile) {
   if tile.can_show(shape.bounds) { cells.home_is_searched(shape.bounds, tile) }
 }
 
-data Indexes { place: store.Index<Place> }
+// The layer is kept beside the shape, where cutting and simplifying can't see it.
+pub data Entry { layer: LayerId, shape: Shape }
 
-Indexes is store.Indexes<Text, Shape> {
-  fn add_keys(edit self, name: Text, shape: Shape) { @place.add(place_of(name, shape)) }
+// Before there were layers, a row was just its shape.
+pub Entry is store.Row {
+  version = 2
+  fn upgrade(take old: Shape) -> Entry { Entry { layer: layers.first_base_id, shape: old } }
+}
+
+// The layer comes first, so that a search of one never meets the shapes of another.
+type IndexKey = (LayerId, Cell, Text)
+
+data Indexes { place: store.Index<IndexKey> }
+
+Indexes is store.Indexes<Text, Entry> {
+  fn add_keys(edit self, name: Text, entry: Entry) {
+    @place.add((entry.layer, place_of(name, entry.shape).0, name))
+  }
 }
 
 pub type Atlas {
-  shapes: store.Table<Text, Shape, store.InMemory, Indexes> = store.Table(max_rows: max_shapes),
+  shapes: store.Table<Text, Entry, store.InMemory, Indexes> = store.Table(max_rows: max_shapes),
   pub readonly layers: Layers = Layers(),
 }
 
@@ -46,10 +60,10 @@ pub Atlas is saved_state.Stored {
 
 pub const database = saved_state.Database<Atlas>.new()
 
-pub spec fn Atlas.shape_named(self, name: Str) -> Shape? { @shapes.row(name) }
+pub spec fn Atlas.entry_named(self, name: Str) -> Entry? { @shapes.row(name) }
 
 pub type Edit =
-  | put(name: Name, shape: Shape)
+  | put(name: Name, layer: Name, shape: Shape)
   | delete(name: Name)
   | layer(name: Name, settings: Settings)
 
@@ -58,10 +72,11 @@ pub type Outcome = added | replaced | deleted | refused(Refusal)
 // An edit that is refused changes nothing.
 pub fn Atlas.apply(edit self, change: Edit) -> Outcome {
   match change {
-    :put(name, shape) => {
+    :put(name, layer_name, shape) => {
+      layer = @layers.id_of(layer_name) else return :refused(:no_such_layer)
       is_new = not @shapes.has(name)
       if is_new and @shapes.size() >= @shapes.max_rows { return :refused(:map_full) }
-      @shapes.put(name, shape)
+      @shapes.put(name, Entry { layer, shape })
       if is_new { :added } else { :replaced }
     }
     :delete(name) => {
@@ -79,14 +94,20 @@ pub fn Atlas.apply(edit self, change: Edit) -> Outcome {
 
 // Each layer in painting order, with its number of shapes.
 pub fn Atlas.listing(self) -> List<(Layer, Size)> {
-  @layers.all.map(layer => (layer, if layer.name == layers.base { @shapes.size() } else { 0 }))
+  @layers.all.map(layer => (layer, @count_in(layer.id)))
 }
 
-// The shapes whose homes are in the run, or those of them that follow `after`.
+fn Atlas.count_in(self, layer: LayerId) -> Size {
+  @shapes.all_by(it => it.place).under(layer).count()
+}
+
+// The layer's shapes whose homes are in the run, or those of them that follow `after`.
 pub fn Atlas.shapes_in(
   self,
+  layer: LayerId,
   run: cells.Run,
   after: Place?,
-) -> store.Iter<Text, Shape, store.InMemory, store.ByIndex<Place>> {
-  @shapes.all_by(it => it.place).after(after else (run.first, "")).through(run.last)
+) -> store.Iter<Text, Entry, store.InMemory, store.ByIndex<IndexKey>> {
+  (cell, name) = after else (run.first, "")
+  @shapes.all_by(it => it.place).after((layer, cell, name)).through((layer, run.last))
 }

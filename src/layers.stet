@@ -25,6 +25,11 @@ pub const first_base_id = 0
 
 pub data Layer { name: Name, id: LayerId, settings: Settings }
 
+// How a tile's line for one of the layer's shapes begins.
+pub fn Layer.label(self, shape: Str) -> Text {
+  if @name == base { shape } else { "{shape} IN {@name}" }
+}
+
 pub type Layers { pub readonly all: List<Layer>, next_id: LayerId }
 
 pub Layers is store.Row
@@ -36,6 +41,11 @@ pub fn Layers.new() -> Layers {
 
 pub fn Layers.id_of(self, name: Str) -> LayerId? {
   @all.first_where(layer => layer.name == name)?.id
+}
+
+// The layers that a tile of this zoom has, in painting order.
+pub fn Layers.shown_at(self, zoom: Zoom) -> List<Layer> {
+  @all.filter(layer => layer.settings.first <= zoom <= layer.settings.last)
 }
 
 // Makes or changes a layer. One that is changed keeps its id, and so its shapes.

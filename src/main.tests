@@ -452,3 +452,73 @@ test "there can be 256 layers, and they can still be changed" {
     expect send("a", "LAYER n0 2 0 20\n") == "OK replaced\n"
   })
 }
+
+const town_listing = "OK base 0 0 20 1 water 1 0 20 1 roads 5 10 20 1 shops 5 20 20 1\n"
+
+const town_tile = "pin POINT (10 20)\nwell IN water POINT (40 60)\n"
+  + "high IN roads MULTILINESTRING ((4000 100,4096 132))\ncafe IN shops POINT (100 200)\n"
+
+fn put_town() {
+  edits = """
+    LAYER water 1 0 20
+    LAYER shops 5 20 20
+    LAYER roads 5 10 20
+    PUT cafe IN shops POINT (100 200)
+    PUT high IN roads LINESTRING (4000 100, 4300 200)
+    PUT well IN water POINT (40 60)
+    PUT pin IN base POINT (10 20)
+    """
+  expect send("a", edits + "\n") == "OK added\n".repeat(7)
+}
+
+test "a tile has the layers of its zoom, in painting order" {
+  with_server(() => {
+    put_town()
+    expect send("a", "LAYERS\n") == town_listing
+    seen = Transcript(send("a", "TILE 1 20 0 0\nTILE 2 19 0 0\n"))
+    expect seen.complete(1) == town_tile
+    expect seen.complete(2)
+      == "pin POINT (5 10)\nwell IN water POINT (20 30)\n"
+        + "high IN roads MULTILINESTRING ((2000 50,2150 100))\n"
+  })
+}
+
+test "putting a shape in another layer moves it, and DELETE finds it there" {
+  with_server(() => {
+    put_town()
+    expect send("a", "PUT cafe POINT (1 1)\nPUT pin IN roads POINT (2 2)\nDELETE high\nLAYERS\n")
+      == "OK replaced\nOK replaced\nOK deleted\n"
+        + "OK base 0 0 20 1 water 1 0 20 1 roads 5 10 20 1 shops 5 20 20 0\n"
+
+    expect alone(0) == "cafe POINT (1 1)\nwell IN water POINT (40 60)\npin IN roads POINT (2 2)\n"
+  })
+}
+
+test "a bad PUT in a layer is refused, and leaves the shape where it was" {
+  with_server(() => {
+    put_town()
+    expect send("a", "PUT cafe IN rail POINT (1 1)\n") == "ERR no_such_layer\n"
+    expect send("a", "PUT cafe IN é POINT (1 1)\n") == "ERR bad_name\n"
+    for rest in [
+      "IN",
+      "IN ",
+      "IN roads",
+      "IN rail",
+      "IN POINT (1 1)",
+      "IN roads water POINT (1 1)",
+    ] {
+      expect send("a", "PUT cafe {rest}\n") == "ERR bad_syntax\n"
+    }
+
+    expect send("a", "LAYERS\n") == town_listing and alone(0) == town_tile
+  })
+}
+
+test "a shape or a layer may be named like a word of the protocol" {
+  with_server(() => {
+    layers = "LAYER IN 1 0 20\nLAYER POINT 2 0 20\n"
+    puts = "PUT IN IN IN POINT (1 1)\nPUT a IN POINT POINT (2 2)\nPUT POINT POINT (3 3)\n"
+    expect send("a", layers + puts) == "OK added\n".repeat(5)
+    expect alone(0) == "POINT POINT (3 3)\nIN IN IN POINT (1 1)\na IN POINT POINT (2 2)\n"
+  })
+}

@@ -26,7 +26,7 @@ pub fn parse(line: [u8]) -> Request fails Refusal {
   match command {
     "PUT" => {
       (name, text) = arguments.cut(' ')
-      :change(:put(parse_name(name), Shape(wkt.parse(text else ""))))
+      :change(parse_put(parse_name(name), text else ""))
     }
     "DELETE" => :change(:delete(parse_name(arguments)))
     "LAYER" => {
@@ -48,6 +48,11 @@ pub fn parse(line: [u8]) -> Request fails Refusal {
     }
     else => fail Refusal.unknown_command
   }
+}
+
+fn parse_put(name: Name, text: Str) -> Edit {
+  (layer, shape) = if cut_word(text) is ("IN", rest) { cut_word(rest) } else { (layers.base, text) }
+  :put(name, parse_name(layer), Shape(wkt.parse(shape)))
 }
 
 // The first word, and the text after it. Only a space ends a word, as it does a shape's name.

@@ -2,6 +2,7 @@
 import ./atlas { Atlas, Place }
 import ./cells
 import ./grid { Tile }
+import ./layers { Layer }
 import ./shape { Shape }
 
 pub const max_piece_size = 1024
@@ -17,36 +18,41 @@ pub data Piece { bytes: List<u8>, is_last: Bool }
 pub type Reader {
   atlas: Frozen<Atlas>,
   tile: Tile,
-  runs: List<cells.Run>,  // what is left to search, with the current run last
+  layers: List<Layer>,  // those that the tile has, in painting order
+  layers_done: Size = 0,
+  runs: List<cells.Run>,  // what is left to search of the next layer, with the current run last
   place: Place? = none,   // the last shape that was looked at in that run
   drawn: List<u8> = [],
-  sent: Size = 0,                                     // how much of `drawn` has been returned
-  looked_at: ProofOnly<List<Text>> = proof_only([]),  // the names of the shapes so far
-  returned: ProofOnly<List<u8>> = proof_only([]),     // the pieces so far, joined
+  sent: Size = 0,  // how much of `drawn` has been returned
+  looked_at: ProofOnly<List<(Layer, Text)>> = proof_only([]),  // the shapes so far
+  returned: ProofOnly<List<u8>> = proof_only([]),  // the pieces so far, joined
 }
   claim @sent <= @drawn.size
 
   // No byte is lost or repeated: the pieces so far, and what's waiting, are those shapes' lines.
   claim @returned + @drawn[@sent..] == text_of_shapes(@atlas.value, @tile, @looked_at)
 
-spec fn text_of_shapes(map: Atlas, tile: Tile, names: [Text]) -> [u8] {
-  names.flat_map(name => line_of(map, tile, name))
+spec fn text_of_shapes(map: Atlas, tile: Tile, found: [(Layer, Text)]) -> [u8] {
+  found.flat_map(each => line_of(map, tile, each.0, each.1))
 }
 
-spec fn line_of(map: Atlas, tile: Tile, name: Text) -> [u8] {
+spec fn line_of(map: Atlas, tile: Tile, layer: Layer, name: Text) -> [u8] {
   if name.size > Size.max_items() { return [] }  // Only a proof's text can be this long.
-  shape = map.shape_named(name) else return []
-  line = known_line(shape, tile, name) else return []
+  entry = map.entry_named(name) else return []
+  line = known_line(entry.shape, tile, layer, name) else return []
   line.bytes
 }
 
 // To a proof, this is none if the call doesn't return.
-fn known_line(shape: Shape, tile: Tile, name: Str) -> Text? { shape.line_in(tile, name) }
+fn known_line(shape: Shape, tile: Tile, layer: Layer, name: Str) -> Text? {
+  shape.line_in(tile, layer.label(name))
+}
 
 pub fn Reader.new(take atlas: Frozen<Atlas>, tile: Tile) -> Reader {
   claim identical(result.atlas, old atlas) and result.tile == tile and result.returned == []
 
-  Reader { atlas, tile, runs: cells.to_search(tile).reversed() }
+  layers = atlas.layers.shown_at(tile.zoom)
+  Reader { atlas, tile, layers, runs: cells.to_search(tile).reversed() }
 }
 
 pub fn Reader.next_piece(edit self) -> Piece {
@@ -56,7 +62,7 @@ pub fn Reader.next_piece(edit self) -> Piece {
 
   // The last piece comes as soon as the search is over and all that it found has been returned.
   claim result.is_last
-    == (@runs.is_empty() and @returned == text_of_shapes(@atlas.value, @tile, @looked_at))
+    == (@is_search_over() and @returned == text_of_shapes(@atlas.value, @tile, @looked_at))
 
   if @drawn.size - @sent < max_piece_size {
     @drawn = @drawn.split_off(@sent)
@@ -67,25 +73,34 @@ pub fn Reader.next_piece(edit self) -> Piece {
   start = @sent
   @sent = min(start + max_piece_size, @drawn.size)
   @returned = proof_only(@returned + @drawn[start..@sent])
-  Piece { bytes: @drawn[start..@sent], is_last: @runs.is_empty() and @sent == @drawn.size }
+  Piece { bytes: @drawn[start..@sent], is_last: @is_search_over() and @sent == @drawn.size }
 }
+
+fn Reader.is_search_over(self) -> Bool { @layers_done == @layers.size }
 
 fn Reader.draw_more(edit self) {
   var work = 0
-  while @runs.last() is some(run) {
+  while @layers.get(@layers_done) is some(layer) {
     invariant @sent <= @drawn.size
 
-    for row in @atlas.value.shapes_in(run, after: @place) {
+    run = @runs.last() else {
+      @layers_done += 1
+      if not @is_search_over() { @runs = cells.to_search(@tile).reversed() }
+      continue
+    }
+
+    for row in @atlas.value.shapes_in(layer.id, run, after: @place) {
       invariant @returned + @drawn[@sent..] == text_of_shapes(@atlas.value, @tile, @looked_at)
 
-      (name, shape) = (row.key(), row.value())
-      @drawn.extend(shape.line_in(@tile, name))
-      prove identical(@atlas.value.shape_named(name), some(shape))
-      prove line_of(@atlas.value, @tile, name) == shape.line_in(@tile, name).bytes
-      @looked_at = proof_only(@looked_at + [name])
-      work += 1 + shape.point_count()
+      (name, entry) = (row.key(), row.value())
+      line = entry.shape.line_in(@tile, layer.label(name))
+      @drawn.extend(line)
+      prove identical(@atlas.value.entry_named(name), some(entry))
+      prove line_of(@atlas.value, @tile, layer, name) == line.bytes
+      @looked_at = proof_only(@looked_at + [(layer, name)])
+      work += 1 + entry.shape.point_count()
       if work >= work_per_piece or @drawn.size >= max_piece_size {
-        @place = atlas.place_of(name, shape)
+        @place = atlas.place_of(name, entry.shape)
         return
       }
     }

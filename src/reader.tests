@@ -18,7 +18,7 @@ test "an empty tile is one empty piece" {
 test "shapes that share a cell are each listed once, however many pieces they fill" {
   var map = Atlas(), expected = ""
   for i in 100..400 {
-    _ = map.apply(:put("p{i}", Shape(:point(Point { x: 1, y: 1 }))))
+    _ = map.apply(:put("p{i}", "base", Shape(:point(Point { x: 1, y: 1 }))))
     expected.add("p{i} POINT (0 0)\n")
   }
 
@@ -33,7 +33,7 @@ test "a tile that just fills its pieces, or is a byte over or under, arrives who
   while expected.size < size {
     line_size = if size - expected.size < 64 { size - expected.size } else { 32 }
     name = expected.size.zero_pad(4).pad_end(line_size - " POINT (0 0)\n".size, 'x')
-    _ = map.apply(:put(name, Shape(:point(Point { x: 1, y: 1 }))))
+    _ = map.apply(:put(name, "base", Shape(:point(Point { x: 1, y: 1 }))))
     expected.add("{name} POINT (0 0)\n")
   }
 
@@ -50,7 +50,7 @@ test "a search that is resumed many times lists each shape once, in order" (seed
     points =
       List.filled_by(count, _ => Point { x: left + rng.below(size), y: top + rng.below(size) })
     shape = Shape(if count == 1 { :point(points[0]) } else { :line(points) })
-    _ = map.apply(:put("s{i}", shape))
+    _ = map.apply(:put("s{i}", "base", shape))
     shapes.push(("s{i}", shape))
   }
 
@@ -62,7 +62,10 @@ test "a search that is resumed many times lists each shape once, in order" (seed
 
 fn specks(from: Point, to: Point) -> Atlas {
   var map = Atlas()
-  for i in 0..3000 { _ = map.apply(:put("speck{i}", Shape(:line([from, to])))) }
+  for i in 0..3000 {
+    _ = map.apply(:put("speck{i}", "base", Shape(:line([from, to]))))
+  }
+
   map
 }
 
@@ -79,7 +82,7 @@ test "specks that fit inside a pixel aren't looked at" {
 test "points beside the world's center line aren't looked at by distant tiles" {
   var map = Atlas()
   for i in 0..5000 {
-    _ = map.apply(:put("p{i}", Shape(:point(Point { x: (1 << 31) + i, y: 1 }))))
+    _ = map.apply(:put("p{i}", "base", Shape(:point(Point { x: (1 << 31) + i, y: 1 }))))
   }
 
   expect pieces_of(map, Tile { zoom: 10, column: 500, row: 0 }).size == 1
@@ -115,10 +118,54 @@ test "after any edits, the index finds what a look at every shape does" (seed: u
       }
     }
 
-    _ = map.apply(:put(name, shape))
+    _ = map.apply(:put(name, "base", shape))
     model[name] = shape
   }
 
   expected = model.map((name, shape) => shape.line_in(tile, name)).join("")
   expect text_of(pieces_of(map, tile)).lines().sorted() == expected.lines().sorted()
+}
+
+fn set_layer(edit map: Atlas, name: atlas.Name, order: Int, first: Int, last: Int) {
+  _ = map.apply(:layer(name, layers.Settings.of(order, first, last) else panic("bad settings")))
+}
+
+// Each layer has the same shapes under other names, so pieces end in the same cells of several.
+test "each layer is drawn as it would be alone in base, wherever the pieces end" (seed: u64) {
+  var rng = random.new(seed), map = Atlas(), expected = ""
+  shapes = List.filled_by(rng.below(60), i => {
+    points = List.filled_by(3, _ => Point { x: rng.below(world_size), y: rng.below(world_size) })
+    Shape(match i % 3 {
+      0 => :point(points[0])
+      1 => :line(points)
+      else => :polygon([points + [points[0]]])
+    })
+  })
+
+  tile = Tile { zoom: 1, column: rng.below(2), row: 0 }
+  for order, layer in ["water", "roads", "shops"] {
+    var alone = Atlas()
+    set_layer(edit map, layer, order, 0, 20)
+    for i, shape in shapes {
+      _ = map.apply(:put("{layer}{i}", layer, shape))
+      _ = alone.apply(:put("{layer}{i}", "base", shape))
+    }
+
+    for line in text_of(pieces_of(alone, tile)).lines() {
+      (name, drawing) = line.cut(' ')
+      expected.add("{name} IN {layer} {drawing else ""}\n")
+    }
+  }
+
+  expect text_of(pieces_of(map, tile)) == expected
+}
+
+test "the shapes of a layer that isn't shown aren't looked at" {
+  var map = Atlas()
+  set_layer(edit map, "shops", 1, 14, 20)
+  for i in 0..5000 {
+    _ = map.apply(:put("p{i}", "shops", Shape(:point(Point { x: i, y: 1 }))))
+  }
+
+  expect pieces_of(map, whole_world()) == [Piece { bytes: [], is_last: true }]
 }

@@ -8,6 +8,7 @@ pub type Refusal =
   | too_many_points
   | open_ring
   | no_such_shape
+  | no_such_layer
   | no_such_tile  // It has already ended, or was never requested.
   | stale_id
   | too_many_tiles

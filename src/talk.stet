@@ -128,7 +128,8 @@ fn save(edits: [Edit]) -> List<Outcome> {
   has_room = has_room_for_shapes()
   database.change(rules.no_caller(), (atlas, _) => edits.map(each => match each {
     // Even a replacement needs room, since a waiting tile may keep the old shape.
-    :put(_, _) if not has_room => Outcome.refused(:not_saved)
+    :put(_, layer, _) if not has_room and atlas.layers.id_of(layer) is not none =>
+      Outcome.refused(:not_saved)
     else => atlas.apply(each)
   })) catch e {
     Log.line("can't save an edit: {e}")

@@ -2,6 +2,7 @@
 // It runs in an empty folder, with the program's path in PROGRAM and a free port in PORT.
 import error
 import exec
+import io
 import net
 import random
 import settings
@@ -214,6 +215,22 @@ fn check_slow_viewer_spares_others(port: net.Port) {
   check_scribbles_are_served(port, 1)
 }
 
+// The last server without layers wrote these files for `PUT road LINESTRING (4000 100, 4300 200)`.
+const data_before_layers = embed "before_layers/"
+
+fn check_old_data_opens(port: net.Port) {
+  io.make_folders("old")
+  for (name, bytes) in data_before_layers { io.save("old/{name}", bytes) }
+  with_server(port, "old", "256M", () => {
+    var viewer = Client(port)
+    viewer.ask("LAYERS", "OK base 0 0 20 1")
+    viewer.send("TILE 1 20 1 0\n")
+    if viewer.read_until("DONE").bodies.get("1") != "road MULTILINESTRING ((0 132,204 200))\n" {
+      panic("an old shape isn't in base")
+    }
+  })
+}
+
 fn with_server(
   port: net.Port,
   folder: Str,
@@ -242,6 +259,7 @@ fn with_server(
 
 fn main() {
   port = settings.port("PORT") else panic("PORT isn't set")
+  check_old_data_opens(port)
   with_server(port, "data", "2G", () => {
     put_largest_shapes(port)
     check_notice_is_prompt(port)

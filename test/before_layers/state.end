@@ -1,0 +1,2 @@
+
+3807565530 1516 5 2 1374
