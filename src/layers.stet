@@ -43,9 +43,25 @@ pub fn Layers.id_of(self, name: Str) -> LayerId? {
   @all.first_where(layer => layer.name == name)?.id
 }
 
+// The layers that a request is for.
+pub type Choice = every_layer | only(Set<Text>)
+
+fn Choice.has(self, name: Str) -> Bool {
+  match self {
+    :every_layer => true
+    :only(names) => names.has(name)
+  }
+}
+
 // The layers that a tile of this zoom has, in painting order.
-pub fn Layers.shown_at(self, zoom: Zoom) -> List<Layer> {
-  @all.filter(layer => layer.settings.first <= zoom <= layer.settings.last)
+pub fn Layers.shown(self, zoom: Zoom, choice: Choice) -> List<Layer> fails Refusal {
+  if choice is :only(names) and names.any(name => @id_of(name) is none) {
+    fail Refusal.no_such_layer
+  }
+
+  @all.filter(
+    layer => choice.has(layer.name) and layer.settings.first <= zoom <= layer.settings.last
+  )
 }
 
 // Makes or changes a layer. One that is changed keeps its id, and so its shapes.

@@ -520,5 +520,31 @@ test "a shape or a layer may be named like a word of the protocol" {
     puts = "PUT IN IN IN POINT (1 1)\nPUT a IN POINT POINT (2 2)\nPUT POINT POINT (3 3)\n"
     expect send("a", layers + puts) == "OK added\n".repeat(5)
     expect alone(0) == "POINT POINT (3 3)\nIN IN IN POINT (1 1)\na IN POINT POINT (2 2)\n"
+    expect Transcript(send("a", "TILE 1 20 0 0 IN IN\n")).complete(1) == "IN IN IN POINT (1 1)\n"
+  })
+}
+
+test "a tile can be narrowed to some layers, which still keep to their zooms" {
+  with_server(() => {
+    put_town()
+    expect Transcript(send("a", "TILE 3 20 0 0 IN shops base shops\n")).complete(3)
+      == "pin POINT (10 20)\ncafe IN shops POINT (100 200)\n"
+
+    expect send("a", "TILE 4 19 0 0 IN shops\n") == "OK\nDONE 4\n"
+    expect send("a", "TILE 5 20 1 0 IN roads rail\n") == "ERR no_such_layer\n"
+    expect Transcript(send("a", "TILE 5 20 1 0 IN roads\n")).complete(5)
+      == "high IN roads MULTILINESTRING ((0 132,204 200))\n"
+  })
+}
+
+test "a bad list of layers is refused, and doesn't use up the tile's id" {
+  with_server(() => {
+    for rest in ["0 IN", "0 IN  ", "0 base", "0 in base", "IN base", "0 0 IN base"] {
+      expect send("a", "TILE 6 20 0 {rest}\n") == "ERR bad_syntax\n"
+    }
+
+    expect send("a", "TILE 6 20 0 0 IN rail é\n") == "ERR bad_name\n"
+    expect send("a", "TILE 6 21 0 0 IN rail\n") == "ERR out_of_range\n"
+    expect send("a", "TILE 6 20 0 0 IN  base \n") == "OK\nDONE 6\n"
   })
 }

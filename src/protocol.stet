@@ -1,7 +1,7 @@
 // The requests that clients send, and the text of the replies. README.md describes both.
 import ./atlas { Edit, Name, Outcome }
 import ./grid { Tile }
-import ./layers { Layer, Settings }
+import ./layers { Choice, Layer, Settings }
 import ./refusal { Refusal }
 import ./schedule { Frame, Id }
 import ./shape { Shape }
@@ -13,7 +13,7 @@ pub const max_line_size = 4 << 20
 
 pub type Request =
   | change(Edit)
-  | tile(id: Id, tile: Tile)
+  | tile(id: Id, tile: Tile, choice: Choice)
   | cancel(id: Id)
   | view(Viewport)
   | layers
@@ -35,8 +35,10 @@ pub fn parse(line: [u8]) -> Request fails Refusal {
     }
     "LAYERS" => if arguments.is_blank() { :layers } else { fail Refusal.bad_syntax }
     "TILE" => {
-      [id, zoom, column, row] = parse_numbers(arguments) else fail Refusal.bad_syntax
-      :tile(to_id(id), Tile.of(zoom, column, row) else fail Refusal.out_of_range)
+      (numbers, names) = arguments.cut_text(" IN ")
+      [id, zoom, column, row] = parse_numbers(numbers) else fail Refusal.bad_syntax
+      choice: Choice = if names is some(text) { :only(parse_names(text)) } else { :every_layer }
+      :tile(to_id(id), Tile.of(zoom, column, row) else fail Refusal.out_of_range, choice)
     }
     "CANCEL" => {
       [id] = parse_numbers(arguments) else fail Refusal.bad_syntax
@@ -63,6 +65,16 @@ fn cut_word(text: Str) -> (Str, Str) {
 }
 
 fn parse_name(text: Str) -> Name { Name.of(text) else fail Refusal.bad_name }
+
+fn parse_names(text: Str) -> Set<Text> {
+  var names = Set<Text>()
+  for word in text.split(' ') {
+    if not word.is_empty() { names.put(parse_name(word)) }
+  }
+
+  if names.is_empty() { fail Refusal.bad_syntax }
+  names
+}
 
 fn parse_numbers(text: Str) -> List<Int> {
   text.words().map(word => word.to_int() else fail Refusal.bad_syntax)

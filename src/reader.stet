@@ -2,7 +2,8 @@
 import ./atlas { Atlas, Place }
 import ./cells
 import ./grid { Tile }
-import ./layers { Layer }
+import ./layers { Choice, Layer }
+import ./refusal { Refusal }
 import ./shape { Shape }
 
 pub const max_piece_size = 1024
@@ -48,10 +49,12 @@ fn known_line(shape: Shape, tile: Tile, layer: Layer, name: Str) -> Text? {
   shape.line_in(tile, layer.label(name))
 }
 
-pub fn Reader.new(take atlas: Frozen<Atlas>, tile: Tile) -> Reader {
-  claim identical(result.atlas, old atlas) and result.tile == tile and result.returned == []
+pub fn Reader.new(take atlas: Frozen<Atlas>, tile: Tile, choice: Choice) -> Reader fails Refusal {
+  claim if succeeds {
+    identical(result.atlas, old atlas) and result.tile == tile and result.returned == []
+  }
 
-  layers = atlas.layers.shown_at(tile.zoom)
+  layers = atlas.layers.shown(tile.zoom, choice)
   Reader { atlas, tile, layers, runs: cells.to_search(tile).reversed() }
 }
 

@@ -2,7 +2,7 @@ import random
 import ./geometry { Point, world_size }
 
 fn pieces_of(map: Atlas, tile: Tile) -> List<Piece> {
-  var reader = Reader(Frozen.of(copy map), tile), pieces = List<Piece>()
+  var reader = Reader(Frozen.of(copy map), tile, :every_layer), pieces = List<Piece>()
   while pieces.last()?.is_last != true { pieces.push(reader.next_piece()) }
   pieces
 }

@@ -92,10 +92,10 @@ fn Session.answer(
       outcomes = save(gather_edits(edit connection, first))
       outcomes.map(protocol.outcome_line).join("").into_bytes()
     }
-    :tile(id, tile) => {
+    :tile(id, tile, choice) => {
       // The snapshot is taken now. If it were taken at the tile's first turn, its place in line
       // would decide which edits it shows.
-      @tiles.add(id, tile, Reader(database.state(), tile))
+      @tiles.add(id, tile, Reader(database.state(), tile, choice))
       protocol.accepted([])
     }
     :cancel(id) => protocol.accepted(@tiles.cancel(id))
