@@ -45,6 +45,9 @@ Indexes is store.Indexes<Text, Entry> {
   }
 }
 
+// A large layer has too many rows to remove in one change, least of all when memory is short. So a
+// drop only retires the layer's id. Its rows are then leftovers, which are no part of the map and
+// are swept away later.
 pub type Atlas {
   shapes: store.Table<Text, Entry, store.InMemory, Indexes> = store.Table(max_rows: max_shapes),
   pub readonly layers: Layers = Layers(),
@@ -66,21 +69,23 @@ pub type Edit =
   | put(name: Name, layer: Name, shape: Shape)
   | delete(name: Name)
   | layer(name: Name, settings: Settings)
+  | drop(layer: Name)
 
-pub type Outcome = added | replaced | deleted | refused(Refusal)
+pub type Outcome = added | replaced | deleted | dropped(Size) | refused(Refusal)
 
 // An edit that is refused changes nothing.
 pub fn Atlas.apply(edit self, change: Edit) -> Outcome {
   match change {
     :put(name, layer_name, shape) => {
       layer = @layers.id_of(layer_name) else return :refused(:no_such_layer)
-      is_new = not @shapes.has(name)
-      if is_new and @shapes.size() >= @shapes.max_rows { return :refused(:map_full) }
+      is_new = not @has_shape(name)
+      needs_room = @shapes.size() >= @shapes.max_rows and not @shapes.has(name)
+      if needs_room and not @sweep(1) { return :refused(:map_full) }
       @shapes.put(name, Entry { layer, shape })
       if is_new { :added } else { :replaced }
     }
     :delete(name) => {
-      if not @shapes.has(name) { return :refused(:no_such_shape) }
+      if not @has_shape(name) { return :refused(:no_such_shape) }
       @shapes.remove(name)
       :deleted
     }
@@ -89,6 +94,35 @@ pub fn Atlas.apply(edit self, change: Edit) -> Outcome {
       @layers.set(name, settings) catch reason { return :refused(reason) }
       if is_new { :added } else { :replaced }
     }
+    :drop(name) => {
+      retired = @layers.drop(name) catch reason { return :refused(reason) }
+      :dropped(@count_in(retired))
+    }
+  }
+}
+
+fn Atlas.has_shape(self, name: Str) -> Bool {
+  @shapes.read(name, entry => entry.layer) is some(layer) and @layers.has_id(layer)
+}
+
+// Removes up to `limit` leftovers. Returns false if there were none.
+pub fn Atlas.sweep(edit self, limit: Size) -> Bool {
+  layer = @first_with_leftovers() else return false
+  for name in @shapes.all_by(it => it.place).under(layer).limit(limit).keys() {
+    @shapes.remove(name)
+  }
+
+  true
+}
+
+// Looks at one row of each layer.
+fn Atlas.first_with_leftovers(self) -> LayerId? {
+  var from = layers.first_base_id
+  loop {
+    [layer] = @shapes.all_by(it => it.place).from(from).limit(1).map(row => row.walk_key().0)
+      else return none
+    if not @layers.has_id(layer) { return layer }
+    from = layer + 1
   }
 }
 

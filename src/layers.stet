@@ -18,7 +18,7 @@ pub fn Settings.of(order: Int, first: Int, last: Int) -> Settings? {
   Settings { order: try Order.of(order), first: try Zoom.of(first), last: try Zoom.of(last) }
 }
 
-// Shapes refer to their layer by its id.
+// Shapes refer to their layer by its id. No id is used twice, so a dropped shape never comes back.
 pub type LayerId = Int
 
 pub const first_base_id = 0
@@ -42,6 +42,8 @@ pub fn Layers.new() -> Layers {
 pub fn Layers.id_of(self, name: Str) -> LayerId? {
   @all.first_where(layer => layer.name == name)?.id
 }
+
+pub fn Layers.has_id(self, id: LayerId) -> Bool { @all.any(layer => layer.id == id) }
 
 // The layers that a request is for.
 pub type Choice = every_layer | only(Set<Text>)
@@ -75,4 +77,13 @@ pub fn Layers.set(edit self, name: Name, settings: Settings) fails Refusal {
   }
 
   @all.sort_by(layer => (layer.settings.order, layer.name[..]))
+}
+
+// Retires the layer's id, and returns it. Base stays, under a new one.
+pub fn Layers.drop(edit self, name: Str) -> LayerId fails Refusal {
+  at = @all.find_where(layer => layer.name == name) else fail Refusal.no_such_layer
+  if name != base { return @all.remove(at).id }
+  retired = replace(edit @all[at].id, @next_id)
+  @next_id += 1
+  retired
 }

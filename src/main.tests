@@ -548,3 +548,45 @@ test "a bad list of layers is refused, and doesn't use up the tile's id" {
     expect send("a", "TILE 6 20 0 0 IN  base \n") == "OK\nDONE 6\n"
   })
 }
+
+test "a bad DROP is refused, and changes nothing" {
+  with_server(() => {
+    put_town()
+    expect send("a", "DROP rail\nDROP cafe\n") == "ERR no_such_layer\n".repeat(2)
+    expect send("a", "DROP\nDROP roads shops\n") == "ERR bad_name\n".repeat(2)
+    expect send("a", "LAYERS\n") == town_listing
+  })
+}
+
+test "LAYER and DROP take effect in order, spare a waiting tile and outlive the server" {
+  with_server(() => {
+    put_town()
+    seen = Transcript(send("a", "TILE 6 20 0 0\nLAYER shops 0 19 20\nDROP water\nTILE 7 19 0 0\n"))
+    expect seen.answers == ["OK", "OK replaced", "OK dropped 1", "OK"]
+    expect seen.complete(6) == town_tile
+    expect seen.complete(7)
+      == "pin POINT (5 10)\ncafe IN shops POINT (50 100)\n"
+        + "high IN roads MULTILINESTRING ((2000 50,2150 100))\n"
+
+    expect send("a", "PUT cafe POINT (100 200)\nDELETE well\n")
+      == "OK replaced\nERR no_such_shape\n"
+    scenarios.kill()
+    start([])
+    expect send("b", "LAYERS\nDROP base\nLAYERS\n")
+      == "OK base 0 0 20 2 shops 0 19 20 0 roads 5 10 20 1\nOK dropped 2\n"
+        + "OK base 0 0 20 0 shops 0 19 20 0 roads 5 10 20 1\n"
+  })
+}
+
+test "a shape that is put while its layer is dropped is either refused or dropped with it" {
+  with_server(() => {
+    expect send("owner", "LAYER shops 1 0 20\n") == "OK added\n"
+    replies = simulate(only: [], () => {
+      tasks.all(() => send("a", "PUT cafe IN shops POINT (1 2)\n"), () => send("b", "DROP shops\n"))
+    })
+
+    expect replies is ("OK added\n", "OK dropped 1\n") | ("ERR no_such_layer\n", "OK dropped 0\n")
+    expect send("owner", "LAYER shops 1 0 20\nLAYERS\nDELETE cafe\n")
+      == "OK added\nOK base 0 0 20 0 shops 1 0 20 0\nERR no_such_shape\n"
+  })
+}

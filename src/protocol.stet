@@ -33,6 +33,7 @@ pub fn parse(line: [u8]) -> Request fails Refusal {
       (name, numbers) = cut_word(arguments)
       :change(:layer(parse_name(name), parse_settings(numbers)))
     }
+    "DROP" => :change(:drop(parse_name(arguments)))
     "LAYERS" => if arguments.is_blank() { :layers } else { fail Refusal.bad_syntax }
     "TILE" => {
       (numbers, names) = arguments.cut_text(" IN ")
@@ -105,6 +106,7 @@ pub fn outcome_line(outcome: Outcome) -> Text {
     :added => "OK added\n"
     :replaced => "OK replaced\n"
     :deleted => "OK deleted\n"
+    :dropped(count) => "OK dropped {count}\n"
     :refused(reason) => refusal_line(reason)
   }
 }
