@@ -56,10 +56,12 @@ None.
   notice cancels it.
 - A request that has fully arrived is answered before another frame is sent.
 - A refused request changes nothing, and doesn't use up its id. The exception is `ERR maybe_saved`.
-- Edits that arrive together are saved together, so a fault of the disk fails them all. Whether
+- Edits that arrive together are saved together, up to and including a `DROP`, so a fault of the
+  disk fails them all. Whether
   there's memory for a `PUT` is judged before any of them, so a `DELETE` beside it doesn't help it.
 - Dropped shapes stop counting toward the map's limit at once, and their memory is freed afterward.
-  A `PUT` that is short of memory waits for that, even if it arrived together with the `DROP`.
+  A `PUT` that is short of memory waits up to five seconds for that, even if it arrived together with
+  the `DROP`.
 - A layer that is made again after a `DROP` starts empty.
 - `LAYER` works when `PUT`s are refused for lack of memory, and changing a layer works when there
   are 256.

@@ -79,8 +79,11 @@ pub fn Atlas.apply(edit self, change: Edit) -> Outcome {
     :put(name, layer_name, shape) => {
       layer = @layers.id_of(layer_name) else return :refused(:no_such_layer)
       is_new = not @has_shape(name)
-      needs_room = @shapes.size() >= @shapes.max_rows and not @shapes.has(name)
-      if needs_room and not @sweep(1) { return :refused(:map_full) }
+      if @is_full() and not @shapes.has(name) {
+        @sweep(@leftovers(1))
+        if @is_full() { return :refused(:map_full) }
+      }
+
       @shapes.put(name, Entry { layer, shape })
       if is_new { :added } else { :replaced }
     }
@@ -105,25 +108,34 @@ fn Atlas.has_shape(self, name: Str) -> Bool {
   @shapes.read(name, entry => entry.layer) is some(layer) and @layers.has_id(layer)
 }
 
-// Removes up to `limit` leftovers. Returns false if there were none.
-pub fn Atlas.sweep(edit self, limit: Size) -> Bool {
-  layer = @first_with_leftovers() else return false
-  for name in @shapes.all_by(it => it.place).under(layer).limit(limit).keys() {
-    @shapes.remove(name)
-  }
+fn Atlas.is_full(self) -> Bool { @shapes.size() >= @shapes.max_rows }
 
-  true
+// Removes the rows of those names that are leftovers.
+pub fn Atlas.sweep(edit self, names: [Text]) {
+  for name in names {
+    if not @has_shape(name) { @shapes.remove(name) }
+  }
 }
 
-// Looks at one row of each layer.
-fn Atlas.first_with_leftovers(self) -> LayerId? {
+// The names of up to `limit` leftovers, all of one layer. It looks at one row of each other layer.
+pub fn Atlas.leftovers(self, limit: Size) -> List<Text> {
   var from = layers.first_base_id
   loop {
-    [layer] = @shapes.all_by(it => it.place).from(from).limit(1).map(row => row.walk_key().0)
-      else return none
-    if not @layers.has_id(layer) { return layer }
+    [layer] =
+      @shapes.all_by(it => it.place).from(from).limit(1).map(row => row.walk_key().0) else return []
+    if not @layers.has_id(layer) {
+      return @shapes.all_by(it => it.place).under(layer).limit(limit).keys()
+    }
+
     from = layer + 1
   }
+}
+
+pub fn Atlas.has_leftovers(self) -> Bool { not @leftovers(1).is_empty() }
+
+// The names of the next rows, whether or not they're leftovers.
+pub fn Atlas.names_after(self, last: Str, limit: Size) -> List<Text> {
+  @shapes.all().after(last).limit(limit).keys()
 }
 
 // Each layer in painting order, with its number of shapes.

@@ -97,7 +97,7 @@ test "answers, listings and tiles are the model's, whenever leftovers are swept"
   for _ in 0..60 {
     change = random_edit(edit rng)
     expect map.apply(change) == model.apply(change)
-    if rng.below(6) == 0 { _ = map.sweep(2) }
+    if rng.below(6) == 0 { map.sweep(map.names_after(shape_names[rng.below(4)], 3)) }
     expect map.shapes.size() <= capacity
     expect map.listing().map(((layer, count)) => ("{layer.name}", layer.settings, Int(count)))
       == model.listing()
@@ -105,6 +105,6 @@ test "answers, listings and tiles are the model's, whenever leftovers are swept"
     expect map.tile(zoom, names) == model.tile(zoom, names)
   }
 
-  while map.sweep(2) {}
+  while map.has_leftovers() { map.sweep(map.leftovers(2)) }
   expect map.shapes.size() == model.layer_of.size
 }

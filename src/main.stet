@@ -9,6 +9,7 @@ import tasks
 import server/listener
 import server/saved_state
 import ./atlas { database }
+import ./sweeper
 import ./talk
 
 data Options is cli.Cli {
@@ -17,13 +18,15 @@ data Options is cli.Cli {
 }
 
 fn serve(address: net.Address) {
+  drops = tasks.Notify.new()
   has_listened = listener.serve(
     address.host,
     address.port,
     talk.options,
     port => Console.line("listening on {address.line_with_port(port)}"),
-    connection => talk.handle_connection(edit connection),
+    connection => talk.handle_connection(edit connection, drops),
     talk.send_goodbye,
+    background: () => sweeper.run(drops),
   )
   if not has_listened { tasks.quit(1) }
 }

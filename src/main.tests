@@ -1,5 +1,6 @@
 // These tests run the real main on a simulated network, disk and clock.
 import random
+import runtime
 import tasks
 import server/scenarios {
   checkpoint, power_loss, send_sigterm, set_disk_fault, start, write_bytes, write_bytes_until,
@@ -588,5 +589,72 @@ test "a shape that is put while its layer is dropped is either refused or droppe
     expect replies is ("OK added\n", "OK dropped 1\n") | ("ERR no_such_layer\n", "OK dropped 0\n")
     expect send("owner", "LAYER shops 1 0 20\nLAYERS\nDELETE cafe\n")
       == "OK added\nOK base 0 0 20 0 shops 1 0 20 0\nERR no_such_shape\n"
+  })
+}
+
+// This is more than the sweeper removes in one change.
+const crowd = 600
+
+fn put_crowd(layer: Str) {
+  puts = List.filled_by(crowd, i => "PUT p{i} IN {layer} POINT (1 2)\n")
+  expect send("editor", puts.join("")) == "OK added\n".repeat(crowd)
+}
+
+test "whatever fails, a DROP is all or nothing, and a confirmed one is kept" {
+  with_server(() => {
+    expect send("editor", "LAYER shops 1 14 20\n") == "OK added\n"
+    put_crowd("shops")
+    reply = simulate(() => send("before", "DROP shops\n"))
+    power_loss()
+    start([])
+    (whole, gone) = ("OK base 0 0 20 0 shops 1 14 20 {crowd}\n", "OK base 0 0 20 0\n")
+    listing = send("after", "LAYERS\n")
+    expect listing == whole or listing == gone
+    if reply.starts_with("OK") { expect reply == "OK dropped {crowd}\n" and listing == gone }
+    if reply.starts_with("ERR not_saved") { expect listing == whole }
+    expect send("after", "LAYER shops 1 14 20\n").starts_with("OK")
+    expect alone(0).count("\n") == if listing == whole { crowd } else { 0 }
+  })
+}
+
+test "while a layer is swept, nobody sees part of it, and its names can be used again" {
+  with_server(() => {
+    put_crowd("base")
+    set_disk_fault(:slow(1s))
+    (_, viewed) = tasks.all(
+      () => {
+        reply = write_bytes_until(
+          "a",
+          "DROP base\nPUT p999 POINT (3 4)\n",
+          9s,
+          it => it.contains("added"),
+        )
+        expect reply.bytes() == "OK dropped {crowd}\nOK added\n"
+      },
+      () => List.filled_by(12, i => {
+        _ = tasks.sleep(400ms)
+        Transcript(send("viewer-{i}", "LAYERS\nTILE 1 20 0 0\n"))
+      }),
+    )
+
+    for seen in viewed {
+      count = seen.complete(1).count("\n")
+      expect count is 0 | 1 or count == crowd
+      expect seen.answers == ["OK base 0 0 20 {count}", "OK"]
+    }
+
+    expect alone(0) == "p999 POINT (3 4)\n"
+  })
+}
+
+test "LAYER and DROP work when there's no memory for a PUT" {
+  with_server(() => {
+    put_town()
+    runtime.simulate_memory_shortage(true)
+    expect send("a", "PUT inn POINT (1 2)\nLAYER rail 1 0 20\nDROP water\nDROP base\n")
+      == "ERR not_saved\nOK added\nOK dropped 1\nOK dropped 1\n"
+
+    expect send("a", "PUT inn IN water POINT (1 2)\nPUT inn IN rail POINT (1 2)\n")
+      == "ERR no_such_layer\nERR not_saved\n"
   })
 }

@@ -27,16 +27,18 @@ const max_buffered = 2 * protocol.max_line_size
 const max_unsent = 8 << 10
 const max_batch_edits = 1000
 const max_batch_bytes = 1 << 20
+const max_wait_for_room = 5s
 
 type Session {
+  drops: tasks.Notify,  // wakes the sweeper
   tiles: Schedule<Reader> = Schedule(),
   has_input_ended: Bool = false,
   searched: Size = 0,  // how much of the next request is known to have no newline
 }
 
-pub fn handle_connection(edit connection: listener.Connection) {
+pub fn handle_connection(edit connection: listener.Connection, drops: tasks.Notify) {
   limit_unsent(connection.socket)
-  var session = Session {}
+  var session = Session { drops }
   loop {
     // Requests come before frames, since the next one may cancel the tile whose turn it is.
     if session.tiles.is_empty() {
@@ -90,6 +92,7 @@ fn Session.answer(
   match take request {
     :change(first) => {
       outcomes = save(gather_edits(edit connection, first))
+      if outcomes.last() is some(:dropped(_)) { @drops.wake_all() }
       outcomes.map(protocol.outcome_line).join("").into_bytes()
     }
     :tile(id, tile, choice) => {
@@ -114,6 +117,7 @@ fn gather_edits(edit connection: listener.Connection, take first: Edit) -> List<
   var edits: List<Edit> = [first], rest = connection.buffered().first_items(max_batch_bytes)
   available = rest.size
   while edits.size < max_batch_edits and rest.cut('\n') is (line, some(after)) {
+    if edits.last() is some(:drop(_)) { break }  // A later PUT may need the memory that it frees.
     :change(next) = (protocol.parse(line.strip_suffix("\r") else line) catch _ { break }) else break
     edits.push(next)
     rest = after
@@ -125,13 +129,22 @@ fn gather_edits(edit connection: listener.Connection, take first: Edit) -> List<
 
 // Returns once the edits are on disk.
 fn save(edits: [Edit]) -> List<Outcome> {
-  has_room = has_room_for_shapes()
-  database.change(rules.no_caller(), (atlas, _) => edits.map(each => match each {
-    // Even a replacement needs room, since a waiting tile may keep the old shape.
-    :put(_, layer, _) if not has_room and atlas.layers.id_of(layer) is not none =>
-      Outcome.refused(:not_saved)
-    else => atlas.apply(each)
-  })) catch e {
+  has_room = if edits.any(each => each is :put(_, _, _)) {
+    wait_for_room()
+  } else {
+    has_room_for_shapes()
+  }
+
+  database.change(rules.no_caller(), (atlas, tx) => {
+    // No shape will be added, and the layers are small. So don't let the store refuse a DROP.
+    if not has_room { tx.allow_when_full() }
+    edits.map(each => match each {
+      // Even a replacement needs room, since a waiting tile may keep the old shape.
+      :put(_, layer, _) if not has_room and atlas.layers.id_of(layer) is not none =>
+        Outcome.refused(:not_saved)
+      else => atlas.apply(each)
+    })
+  }) catch e {
     Log.line("can't save an edit: {e}")
     reason: Refusal = if e.had_no_effect() { :not_saved } else { :maybe_saved }
     List.filled(edits.size, Outcome.refused(reason))
@@ -144,6 +157,17 @@ fn save(edits: [Edit]) -> List<Outcome> {
 fn has_room_for_shapes() -> Bool {
   limit = runtime.read(:memory_limit) else return true
   config.has_memory_for_growth(limit / 10)
+}
+
+// Gives the sweeper a while to free dropped shapes. Returns false if there's still no room.
+fn wait_for_room() -> Bool {
+  deadline = Clock.monotonic() + max_wait_for_room
+  while not has_room_for_shapes() {
+    is_worth_waiting = database.state().has_leftovers() and Clock.monotonic() < deadline
+    if not is_worth_waiting or tasks.sleep(10ms) is not :woke { return false }
+  }
+
+  true
 }
 
 pub fn send_goodbye(socket: net.Conn, reason: listener.EndReason) {
