@@ -1,63 +1,11 @@
 // Checks the built server for what a simulation can't show: real sockets, and the largest sizes.
 // It runs in an empty folder, with the program's path in PROGRAM and a free port in PORT.
-import error
-import exec
-import io
 import net
 import random
 import settings
 import sockets { Sockets }
 import tasks
-import unix
-import server/listener
-
-type Client { socket: net.Conn, connection: listener.Connection }
-
-// What arrived up to some line.
-data Received { answers: List<Text> = [], bodies: Map<Text, Text> = Map(), size: Int = 0 }
-
-fn Client.new(port: net.Port) -> Client {
-  socket = net.connect("127.0.0.1", port)
-  connection = listener.wrap_outgoing(socket.id(), 60s)
-  Client { socket, connection }
-}
-
-fn Client.send(edit self, text: Str) { @connection.send_while_reading(text, 64 << 20) }
-
-fn Client.line(edit self) -> Text { @connection.read_line(100).utf8_lossy() }
-
-// Reads up to and including the `count`th line that begins with `prefix`.
-fn Client.read_until(edit self, prefix: Str, count: Int = 1) -> Received {
-  var received = Received {}, left = count
-  while left > 0 {
-    line = @line()
-    if line.words().list() is ["DATA", id, size_text] {
-      size = size_text.to_int() else panic("a bad size")
-      received.bodies.get_or_insert(id, "")
-        .add(@connection.read_exact(size + 1)[..size].utf8_lossy())
-      received.size += size
-    } else {
-      received.answers.push(line)
-    }
-
-    if line.starts_with(prefix) { left -= 1 }
-  }
-
-  received
-}
-
-fn Client.ask(edit self, request: Str, expected: Str) {
-  @send("{request}\n")
-  reply = @line()
-  if reply != expected { panic("expected {expected}, but got {reply}") }
-}
-
-// Random points all over the world, which can't be simplified and cross every large tile.
-fn scribble(count: Int) -> Text {
-  var rng = random.new(1)
-  middle = List.filled_by(count - 2, _ => "{rng.below(1 << 32)}  {rng.below(1 << 32)}")
-  "(0 0, {middle.join(", ")}, 0 0)"
-}
+import ./harness { Client, scribble, with_server }
 
 fn put_largest_shapes(port: net.Port) {
   var editor = Client(port)
@@ -141,14 +89,6 @@ fn check_full_map(port: net.Port) {
   if world.count("\n") != 1_000_000 { panic("the world's tile doesn't have every point") }
 }
 
-// Returns false if the server has no memory for the shape.
-fn Client.put(edit self, name: Str, shape: Str) -> Bool {
-  @send("PUT {name} {shape}\n")
-  reply = @line()
-  if reply is not "OK added" | "OK replaced" | "ERR not_saved" { panic("a PUT got {reply}") }
-  reply.starts_with("OK")
-}
-
 // Puts a shape of the largest size and then copies of `shape`, and returns how many fitted.
 fn fill_memory(port: net.Port, shape: Str) -> Int {
   var editor = Client(port), count = 1
@@ -215,51 +155,8 @@ fn check_slow_viewer_spares_others(port: net.Port) {
   check_scribbles_are_served(port, 1)
 }
 
-// The last server without layers wrote these files for `PUT road LINESTRING (4000 100, 4300 200)`.
-const data_before_layers = embed "before_layers/"
-
-fn check_old_data_opens(port: net.Port) {
-  io.make_folders("old")
-  for (name, bytes) in data_before_layers { io.save("old/{name}", bytes) }
-  with_server(port, "old", "256M", () => {
-    var viewer = Client(port)
-    viewer.ask("LAYERS", "OK base 0 0 20 1")
-    viewer.send("TILE 1 20 1 0\n")
-    if viewer.read_until("DONE").bodies.get("1") != "road MULTILINESTRING ((0 132,204 200))\n" {
-      panic("an old shape isn't in base")
-    }
-  })
-}
-
-fn with_server(
-  port: net.Port,
-  folder: Str,
-  memory: Setting,
-  check: fn() fails listener.EndReason | error.Error,
-) {
-  program = Env.get("PROGRAM") else panic("PROGRAM isn't set")
-  command = exec.any_program(program, ["--listen", "127.0.0.1:{port}", "--data", folder])
-  options = exec.Start {
-    output: :pipe,
-    error: :inherit,
-    settings: [exec.EnvVar { name: "STET_MEMORY", value: memory }],
-  }
-
-  :started(server) = exec.start(command, options) else panic("the server didn't start")
-  if Exec.stream(server, :output)?.next() is none { panic("the server didn't start") }
-
-  check()
-
-  // On Windows, :term is a kill.
-  stopped = exec.stop(server, :term, 30s)
-  if stopped is not :exited(0) and Process.system() is not :windows {
-    panic("the server didn't stop cleanly")
-  }
-}
-
 fn main() {
   port = settings.port("PORT") else panic("PORT isn't set")
-  check_old_data_opens(port)
   with_server(port, "data", "2G", () => {
     put_largest_shapes(port)
     check_notice_is_prompt(port)

@@ -1,0 +1,89 @@
+// Starts the built server and talks to it, for the scripts in this folder.
+import error
+import exec
+import net
+import random
+import unix
+import server/listener
+
+pub type Client { pub socket: net.Conn, connection: listener.Connection }
+
+// What arrived up to some line.
+pub data Received { answers: List<Text> = [], bodies: Map<Text, Text> = Map(), size: Int = 0 }
+
+pub fn Client.new(port: net.Port) -> Client {
+  socket = net.connect("127.0.0.1", port)
+  connection = listener.wrap_outgoing(socket.id(), 60s)
+  Client { socket, connection }
+}
+
+pub fn Client.send(edit self, text: Str) { @connection.send_while_reading(text, 64 << 20) }
+
+pub fn Client.line(edit self) -> Text { @connection.read_line(100).utf8_lossy() }
+
+// Reads up to and including the `count`th line that begins with `prefix`.
+pub fn Client.read_until(edit self, prefix: Str, count: Int = 1) -> Received {
+  var received = Received {}, left = count
+  while left > 0 {
+    line = @line()
+    if line.words().list() is ["DATA", id, size_text] {
+      size = size_text.to_int() else panic("a bad size")
+      received.bodies.get_or_insert(id, "")
+        .add(@connection.read_exact(size + 1)[..size].utf8_lossy())
+      received.size += size
+    } else {
+      received.answers.push(line)
+    }
+
+    if line.starts_with(prefix) { left -= 1 }
+  }
+
+  received
+}
+
+pub fn Client.ask(edit self, request: Str, expected: Str) {
+  @send("{request}\n")
+  reply = @line()
+  if reply != expected { panic("expected {expected}, but got {reply}") }
+}
+
+// Random points all over the world, which can't be simplified and cross every large tile.
+pub fn scribble(count: Int) -> Text {
+  var rng = random.new(1)
+  middle = List.filled_by(count - 2, _ => "{rng.below(1 << 32)}  {rng.below(1 << 32)}")
+  "(0 0, {middle.join(", ")}, 0 0)"
+}
+
+// Returns false if the server has no memory for the shape.
+pub fn Client.put(edit self, name: Str, shape: Str) -> Bool {
+  @send("PUT {name} {shape}\n")
+  reply = @line()
+  if reply is not "OK added" | "OK replaced" | "ERR not_saved" { panic("a PUT got {reply}") }
+  reply.starts_with("OK")
+}
+
+pub fn with_server(
+  port: net.Port,
+  folder: Str,
+  memory: Setting,
+  check: fn() fails listener.EndReason | error.Error,
+) {
+  program = Env.get("PROGRAM") else panic("PROGRAM isn't set")
+  command = exec.any_program(program, ["--listen", "127.0.0.1:{port}", "--data", folder])
+  options = exec.Start {
+    output: :pipe,
+    error: :inherit,
+    settings: [exec.EnvVar { name: "STET_MEMORY", value: memory }],
+  }
+
+  :started(server) = exec.start(command, options) else panic("the server didn't start")
+  if Exec.stream(server, :output)?.next() is none { panic("the server didn't start") }
+
+  check()
+
+  // On Windows, :term is a kill.
+  stopped = exec.stop(server, :term, 30s)
+  if stopped is not :exited(0) and Process.system() is not :windows {
+    panic("the server didn't stop cleanly")
+  }
+}
