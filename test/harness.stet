@@ -62,10 +62,31 @@ pub fn Client.put(edit self, name: Str, shape: Str) -> Bool {
   reply.starts_with("OK")
 }
 
+// Puts points with the longest names until there are `most`, or some are refused for lack of
+// memory. Returns how many were added.
+pub fn Client.put_points(edit self, layer: Str, most: Int) -> Int {
+  var rng = random.new(1), added = 0
+  while added < most {
+    puts = List.filled_by(min(10_000, most - added), i => {
+      name = "{added + i}-{layer}".pad_end(64, 'x')
+      "PUT {name} IN {layer} POINT ({rng.below(1 << 32)} {rng.below(1 << 32)})\n"
+    })
+
+    @send(puts.join(""))
+    answers = @read_until("", puts.size).answers
+    if answers.any(line => line is not "OK added" | "ERR not_saved") { panic("a bad answer") }
+    added += answers.count(line => line == "OK added")
+    if answers.has("ERR not_saved") { break }
+  }
+
+  added
+}
+
 pub fn with_server(
   port: net.Port,
   folder: Str,
   memory: Setting,
+  is_killed: Bool = false,
   check: fn() fails listener.EndReason | error.Error,
 ) {
   program = Env.get("PROGRAM") else panic("PROGRAM isn't set")
@@ -80,6 +101,10 @@ pub fn with_server(
   if Exec.stream(server, :output)?.next() is none { panic("the server didn't start") }
 
   check()
+  if is_killed {
+    _ = exec.stop(server, :kill, 30s)
+    return
+  }
 
   // On Windows, :term is a kill.
   stopped = exec.stop(server, :term, 30s)

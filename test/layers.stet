@@ -1,8 +1,10 @@
-// Checks layers on the built server: older data, the largest layer, and a full memory.
+// Checks layers on the built server: older data, and a full memory.
 import io
 import net
 import settings
-import ./harness { Client, with_server }
+import sockets { Sockets }
+import tasks
+import ./harness { Client, scribble, with_server }
 
 // The last server without layers wrote these files for `PUT road LINESTRING (4000 100, 4300 200)`.
 const data_before_layers = embed "before_layers/"
@@ -20,7 +22,59 @@ fn check_old_data_opens(port: net.Port) {
   })
 }
 
+// The store may keep the dropped shapes while it rewrites its log.
+fn refill(port: net.Port, count: Int) {
+  var editor = Client(port), left = count
+  for round in 0..8 {
+    editor.ask("LAYER new{round} 1 0 20", "OK added")
+    left -= editor.put_points("new{round}", left)
+    if left == 0 { return }
+    _ = tasks.sleep(1s)
+  }
+
+  panic("a DROP left no room for {left} of {count} shapes")
+}
+
+// Sweeping a map that a slow viewer keeps takes memory, and mustn't take what the others need.
+fn check_drop_when_memory_is_full(port: net.Port) {
+  var count = 0
+  with_server(port, "crowded", "64M", () => {
+    var editor = Client(port), slow = Client(port), viewer = Client(port)
+    editor.ask("PUT area POLYGON ({scribble(20_000)})", "OK added")
+    editor.ask("LAYER shops 1 0 20", "OK added")
+    count = editor.put_points("shops", 1_000_000)
+    if not 100_000 < count < 1_000_000 { panic("{count} shapes fitted") }
+    _ = Sockets.set_option(slow.socket, :receive_buffer, :number(64 << 10))
+    slow.ask("TILE 1 0 0 0", "OK")
+    editor.ask("DROP shops", "OK dropped {count}")
+    for id in 1..=10 {
+      _ = tasks.sleep(300ms)
+      viewer.send("TILE {id} 0 0 0\n")
+      if viewer.read_until("DONE").bodies.get("{id}")?.count("\n") != 1 { panic("a wrong tile") }
+    }
+
+    if slow.read_until("DONE").bodies.get("1")?.count("\n") != count + 1 {
+      panic("a DROP reached a waiting tile")
+    }
+  })
+
+  // The next server has to finish the sweep.
+  with_server(port, "crowded", "64M", () => refill(port, count * 3 / 4))
+}
+
+// This server is left running, so the DROP has to wake its sweeper.
+fn check_drop_makes_room(port: net.Port) {
+  with_server(port, "emptied", "64M", () => {
+    var editor = Client(port)
+    count = editor.put_points("base", 1_000_000)
+    editor.ask("DROP base", "OK dropped {count}")
+    refill(port, count * 3 / 4)
+  })
+}
+
 fn main() {
   port = settings.port("PORT") else panic("PORT isn't set")
   check_old_data_opens(port)
+  check_drop_when_memory_is_full(port)
+  check_drop_makes_room(port)
 }
