@@ -73,8 +73,48 @@ pub type Edit =
 
 pub type Outcome = added | replaced | deleted | dropped(Size) | refused(Refusal)
 
-// An edit that is refused changes nothing.
+// Whether the map has this shape in this layer. A leftover is in none.
+spec fn Atlas.holds(self, name: Str, layer: Str, shape: Shape) -> Bool {
+  @entry_named(name) is some(entry)
+    and identical(entry.shape, shape)
+    and any each in @layers.all { each.id == entry.layer and each.name == layer }
+}
+
+// No row has an id that a later layer could be given.
+spec fn Atlas.is_valid(self) -> Bool {
+  every name: Text {
+    if @entry_named(name) is some(entry) { entry.layer < @layers.next_id }
+  }
+}
+
+pub proof fn new_atlas_is_valid() { claim Atlas().is_valid() }
+
 pub fn Atlas.apply(edit self, change: Edit) -> Outcome {
+  claim if (old self).is_valid() { @is_valid() }
+
+  // **A drop is all or nothing.** Each edit changes just the shapes that it names, and one that is
+  // refused changes none. In particular, a new layer never gets a dropped one's shapes.
+  claim if (old self).is_valid() {
+    every name: Text, layer: Text, shape: Shape {
+      was_held = (old self).holds(name, layer, shape)
+      @holds(name, layer, shape) == match change {
+        _ if result is :refused(_) => was_held
+        :put(put_name, put_layer, put_shape) if put_name == name =>
+          layer == put_layer and identical(shape, put_shape)
+        :delete(deleted) if deleted == name => false
+        :drop(dropped) if dropped == layer => false
+        else => was_held
+      }
+    }
+  }
+
+  claim if result is :refused(_) or change is :put(_, _, _) | :delete(_) {
+    identical(@layers, old @layers)
+  }
+
+  // However large the layer or full the map, only an unknown layer can't be dropped.
+  claim if change is :drop(layer) { (result is :dropped(_)) == (old @layers).has_name(layer) }
+
   match change {
     :put(name, layer_name, shape) => {
       layer = @layers.id_of(layer_name) else return :refused(:no_such_layer)
@@ -112,6 +152,14 @@ fn Atlas.is_full(self) -> Bool { @shapes.size() >= @shapes.max_rows }
 
 // Removes the rows of those names that are leftovers.
 pub fn Atlas.sweep(edit self, names: [Text]) {
+  claim identical(@layers, old @layers)
+  claim every name: Text {
+    identical(@entry_named(name), (old self).entry_named(name))
+      or (@entry_named(name) is none
+        and (old self).entry_named(name) is some(entry)
+        and not @layers.has_id(entry.layer))
+  }
+
   for name in names {
     if not @has_shape(name) { @shapes.remove(name) }
   }
@@ -155,5 +203,7 @@ pub fn Atlas.shapes_in(
   after: Place?,
 ) -> store.Iter<Text, Entry, store.InMemory, store.ByIndex<IndexKey>> {
   (cell, name) = after else (run.first, "")
-  @shapes.all_by(it => it.place).after((layer, cell, name)).through((layer, run.last))
+
+  // The two ends already keep the walk in the layer, but a proof only knows that from `under`.
+  @shapes.all_by(it => it.place).under(layer).after((layer, cell, name)).through((layer, run.last))
 }

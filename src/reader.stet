@@ -28,7 +28,10 @@ pub type Reader {
   looked_at: ProofOnly<List<(Layer, Text)>> = proof_only([]),  // the shapes so far
   returned: ProofOnly<List<u8>> = proof_only([]),  // the pieces so far, joined
 }
-  claim @sent <= @drawn.size
+  claim @sent <= @drawn.size and @layers_done <= @layers.size
+
+  // Only the tile's layers are searched.
+  claim every found in @looked_at { @layers.has(found.0) }
 
   // No byte is lost or repeated: the pieces so far, and what's waiting, are those shapes' lines.
   claim @returned + @drawn[@sent..] == text_of_shapes(@atlas.value, @tile, @looked_at)
@@ -40,6 +43,7 @@ spec fn text_of_shapes(map: Atlas, tile: Tile, found: [(Layer, Text)]) -> [u8] {
 spec fn line_of(map: Atlas, tile: Tile, layer: Layer, name: Text) -> [u8] {
   if name.size > Size.max_items() { return [] }  // Only a proof's text can be this long.
   entry = map.entry_named(name) else return []
+  if entry.layer != layer.id { return [] }  // So no shape is sent as part of another layer.
   line = known_line(entry.shape, tile, layer, name) else return []
   line.bytes
 }
@@ -51,7 +55,11 @@ fn known_line(shape: Shape, tile: Tile, layer: Layer, name: Str) -> Text? {
 
 pub fn Reader.new(take atlas: Frozen<Atlas>, tile: Tile, choice: Choice) -> Reader fails Refusal {
   claim if succeeds {
-    identical(result.atlas, old atlas) and result.tile == tile and result.returned == []
+    identical(result.atlas, old atlas)
+      and result.tile == tile
+      and result.returned == []
+      and result.layers == (old atlas).layers.shown(tile.zoom, choice)
+      and result.layers_done == 0
   }
 
   layers = atlas.layers.shown(tile.zoom, choice)
@@ -59,7 +67,7 @@ pub fn Reader.new(take atlas: Frozen<Atlas>, tile: Tile, choice: Choice) -> Read
 }
 
 pub fn Reader.next_piece(edit self) -> Piece {
-  claim identical(@atlas, old @atlas) and @tile == old @tile
+  claim identical(@atlas, old @atlas) and @tile == old @tile and @layers == old @layers
   claim @returned == old @returned + result.bytes
   claim result.bytes.size <= 1024
 
@@ -94,11 +102,13 @@ fn Reader.draw_more(edit self) {
 
     for row in @atlas.value.shapes_in(layer.id, run, after: @place) {
       invariant @returned + @drawn[@sent..] == text_of_shapes(@atlas.value, @tile, @looked_at)
+      invariant every found in @looked_at { @layers.has(found.0) }
 
       (name, entry) = (row.key(), row.value())
+      prove identical(@atlas.value.entry_named(name), some(entry))
+      prove entry.layer == layer.id
       line = entry.shape.line_in(@tile, layer.label(name))
       @drawn.extend(line)
-      prove identical(@atlas.value.entry_named(name), some(entry))
       prove line_of(@atlas.value, @tile, layer, name) == line.bytes
       @looked_at = proof_only(@looked_at + [(layer, name)])
       work += 1 + entry.shape.point_count()
