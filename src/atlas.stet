@@ -203,7 +203,5 @@ pub fn Atlas.shapes_in(
   after: Place?,
 ) -> store.Iter<Text, Entry, store.InMemory, store.ByIndex<IndexKey>> {
   (cell, name) = after else (run.first, "")
-
-  // The two ends already keep the walk in the layer, but a proof only knows that from `under`.
-  @shapes.all_by(it => it.place).under(layer).after((layer, cell, name)).through((layer, run.last))
+  @shapes.all_by(it => it.place).after((layer, cell, name)).through((layer, run.last))
 }

@@ -106,7 +106,7 @@ fn Reader.draw_more(edit self) {
 
       (name, entry) = (row.key(), row.value())
       prove identical(@atlas.value.entry_named(name), some(entry))
-      prove entry.layer == layer.id
+      if entry.layer != layer.id { panic("the index gave a shape of another layer") }
       line = entry.shape.line_in(@tile, layer.label(name))
       @drawn.extend(line)
       prove line_of(@atlas.value, @tile, layer, name) == line.bytes

@@ -170,16 +170,17 @@ pub fn Schedule.take_turn(edit self, next_piece: fn(edit Body) -> Piece) -> List
 
   // It sends just the piece that it read, and DONE only with the last. The other tiles are
   // untouched.
-  spec reading = read_from(job.body, next_piece)
-  claim result == frames_for(job.id, reading.0)
-  claim identical(
-    @jobs,
-    if reading.0.is_last {
-      (old @jobs).without(served)
-    } else {
-      (old @jobs).with_item_at(served, Job { ..job, body: reading.1 })
-    },
-  )
+  claim if read_from(job.body, next_piece) returns reading {
+    result == frames_for(job.id, reading.0)
+      and identical(
+        @jobs,
+        if reading.0.is_last {
+          (old @jobs).without(served)
+        } else {
+          (old @jobs).with_item_at(served, Job { ..job, body: reading.1 })
+        },
+      )
+  }
 
   // When a tile ends, the next moves up into its turn. So a round is also over after four turns.
   is_round_over = @turn >= min(interleaved, @jobs.size) or @passed_over >= interleaved - 1
