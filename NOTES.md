@@ -44,8 +44,8 @@ None.
 - What lies on an edge, or is rounded onto it, is in the tiles on both sides. A line that only
   touches a tile appears there as one point, twice. A polygon that only touches one encloses nothing
   there, and doesn't appear. So a tile's edge can show what was up to half a unit outside it.
-- A crossing that is rounded to a corner is in the two tiles whose edge the line crosses. A tile that
-  the line just misses has nothing of it.
+- A crossing that is rounded to a corner is in the two tiles whose edge the line crosses. A tile
+  that the line just misses has nothing of it.
 - A polygon isn't checked for rings that cross, or for holes that stray outside its outline. What a
   tile shows of such a hole is unspecified.
 - A layer's shapes come in the same order in every tile: lines and polygons, roughly from large to
@@ -60,15 +60,15 @@ None.
   disk fails them all. Whether
   there's memory for a `PUT` is judged before any of them, so a `DELETE` beside it doesn't help it.
 - Dropped shapes stop counting toward the map's limit at once, and their memory is freed afterward.
-  A `PUT` that is short of memory waits up to five seconds for that, even if it arrived together with
-  the `DROP`.
+  A `PUT` that is short of memory waits up to five seconds for that, even if it arrived together
+  with the `DROP`.
 - A layer that is made again after a `DROP` starts empty.
 - `LAYER` works when `PUT`s are refused for lack of memory, and changing a layer works when there
   are 256.
 - A layer's name that isn't a valid name gets `ERR bad_name` in any request. Only spaces separate it
   from the words around it.
-- A well-formed request that names an unknown layer gets `ERR no_such_layer` even if its id is stale,
-  or the connection, the map or the memory is full.
+- A well-formed request that names an unknown layer gets `ERR no_such_layer` even if its id is
+  stale, or the connection, the map or the memory is full.
 - A request that is empty or isn't UTF-8 is an unknown command.
 - A client that closes only its sending side still gets its tiles.
 - A client is dropped after 10 minutes of silence with no tile unfinished, 30 seconds of it partway

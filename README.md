@@ -3,12 +3,12 @@
 A TCP server that holds points, lines and polygons, and serves them as square tiles, cut to each
 square and without the detail that is too small to see. Many tiles share one connection in small
 frames. When the viewer says where its screen is, the central tiles move to the front, and those
-that have left the screen are canceled.
+that have left the screen are canceled. Shapes are sorted into layers, each with its own zooms.
 
     stet build
     tmp/main --listen 127.0.0.1:7400 --data data
 
-Shapes are saved in the `--data` folder. There is no sign-in, and anyone who can connect can edit
+Shapes and layers are saved in the `--data` folder. There is no sign-in, and anyone who can connect can edit
 the map, so listen only where you trust the callers.
 
 In another terminal, with bash, this draws a road, asks for three tiles and pans away from the third:
@@ -53,14 +53,43 @@ one before you send the next. But read the answers as you go if you send more th
 | Request | What it does |
 |-|-|
 | `PUT name shape` | Saves a shape, and answers `OK added` or `OK replaced`. A name is 1 to 64 visible ASCII characters. A shape is `POINT (x y)`, `LINESTRING (x y, …)` or `POLYGON ((x y, …), …)`, whose closed rings are its outline and then its holes. |
-| `DELETE name` | Removes a shape, and answers `OK deleted`. |
+| `PUT name IN layer shape` | The same, in that layer. A plain `PUT` is in `base`. |
+| `DELETE name` | Removes a shape from whichever layer has it, and answers `OK deleted`. |
+| `LAYER layer order first last` | Makes or changes a layer, and answers `OK added` or `OK replaced`. A changed layer keeps its shapes. |
+| `DROP layer` | Removes a layer and all its shapes at once, and answers `OK dropped` and their number. `DROP base` keeps the layer and its settings. |
+| `LAYERS` | Answers `OK` and then, on the same line and in painting order, each layer's name, order, first zoom, last zoom and number of shapes. |
 | `TILE id zoom column row` | Asks for a tile of the map as it is now. Ids start from 1, and each must be greater than the last on its connection. |
+| `TILE id zoom column row IN layer layer …` | The same, with only those layers. Their order doesn't matter, and repeats count once. |
 | `VIEW zoom left top right bottom` | Says what the screen shows, in the world's coordinates, which here may be from -2⁴⁰ to 2⁴⁰. Unfinished tiles that are off it, or of another zoom, are canceled. The rest are sent from its center outward. |
 | `CANCEL id` | Cancels one unfinished tile. |
 
 The reasons are listed in src/refusal.stet. After `ERR unknown_command` the server closes the
 connection. When it closes one for a cause of its own, it sends `BYE full`, `BYE idle`,
 `BYE shutdown` or `BYE too_long` if it can.
+
+## Layers
+Every shape is in one layer. Shapes' names are unique across the map, so putting one again in another
+layer moves it. A layer is named like a shape, and may share a name with one. A `PUT`, `TILE` or
+`DROP` that names an unknown layer gets `ERR no_such_layer`.
+
+A layer has an order from 0 to 1000, and is shown from its first zoom to its last, both included.
+Naming it in a request doesn't show it at any other. A tile lists its shapes layer by layer, ready to
+paint: the lowest order first, and ties by the layers' names in byte order. It uses the layers as they
+were when it was requested, and the shapes of those that it leaves out aren't looked at.
+
+The layer `base` always exists, and starts with order 0 and zooms 0 to 20. After
+
+    LAYER shops 5 14 20
+    PUT cafe IN shops POINT (100 200)
+    PUT pin POINT (10 20)
+
+`LAYERS` answers `OK base 0 0 20 1 shops 5 14 20 1`, and `TILE 1 20 0 0` has:
+
+    pin POINT (10 20)
+    cafe IN shops POINT (100 200)
+
+Shapes that were saved before there were layers are in `base`. A server from before then won't start
+on a folder that this one has used, so copy the folder first if you may want to go back.
 
 ## Frames
 These come between the answers. The first four tiles in line take turns, and each round starts again
@@ -75,19 +104,22 @@ from the front after at most four.
 A tile ends with one `DONE` or one `CANCELED`, unless the connection ends first. If its `DONE` was
 already on the way, it's too late to cancel, and `CANCEL` answers `ERR no_such_tile`.
 
-Joined together, a tile's bytes have a line for each shape: its name, and a `POINT`,
-`MULTILINESTRING` or `POLYGON`. Fill polygons by the even-odd rule, and don't stroke the parts of
-their rings that run along the tile's edge.
+Joined together, a tile's bytes have a line for each shape: its name, then `IN layer` unless it's in
+`base`, and a `POINT`, `MULTILINESTRING` or `POLYGON`. Fill polygons by the even-odd rule, and don't
+stroke the parts of their rings that run along the tile's edge.
 
 ## Limits
-A map has up to 1,000,000 shapes, a shape 100,000 points, and a request 4 MiB. A connection may
-have 1,024 unfinished tiles, and is reset if it needs over 256 MiB. That takes more than a hundred
-part-sent tiles of the very largest shapes. It doesn't count the replaced or deleted shapes that are
-kept for a waiting tile.
+A map has up to 1,000,000 shapes and 256 layers, counting `base`. A shape has up to 100,000 points,
+and a request 4 MiB. A connection may have 1,024 unfinished tiles, and is reset if it needs over
+256 MiB. That takes more than a hundred part-sent tiles of the very largest shapes. It doesn't count
+the replaced, deleted or dropped shapes that are kept for a waiting tile.
 
 Once shapes, old ones included, fill 60% of the server's memory, every `PUT` gets `ERR not_saved`.
 That leaves room to draw tiles and to delete shapes, though connections are still reset if together
 they need more than is left. The server's memory is the machine's, unless `STET_MEMORY` sets it.
+
+`LAYER` and `DROP` still work then. A `DROP` is answered at once, however large the layer. Its shapes'
+memory is freed in the background, which takes about 20 seconds for a million.
 
 ## What's proved
 The proofs are about calls that return, and take the store's library on trust.
@@ -111,6 +143,20 @@ drawing is written as text.
   search, and no part is on that list twice. Going through the list, and resuming after each piece
   with no shape skipped or repeated, is only tested.
 
+**Layers** (src/layers.stet, src/atlas.stet and src/reader.stet). These are about the map in memory.
+- There is always a `base`, and there are at most 256 layers, each with its own name. They're kept in
+  painting order. Making, changing or dropping one leaves the others as they were.
+- A tile's list of layers is just those that were asked for and are shown at its zoom, each once and
+  in painting order. Going through that list in order, and skipping none, is only tested.
+- A tile has no shape of a layer that isn't on its list. That rests on a check of each shape's layer
+  as it's drawn.
+- A `DROP` takes all of its layer's shapes off the map, and no others. The map refuses one only for an
+  unknown layer. A layer that is made later never gets a dropped shape, and freeing dropped shapes
+  removes nothing else.
+- A `PUT` or a `DELETE` changes only the shape that it names, a `LAYER` changes none, and an edit that
+  the map refuses changes no shape or layer. When a `PUT` or a `DELETE` is refused, and the numbers of
+  shapes in `LAYERS` and `OK dropped`, are only tested.
+
 **Sending the tiles** (src/reader.stet and src/schedule.stet). These stop before the frames are
 written to the socket.
 - A tile's pieces, joined, are exactly the lines of the shapes that were found, all from one snapshot
@@ -133,11 +179,17 @@ written to the socket.
 - Simplified paths stay within about half a pixel of the given ones, and drop the points along a
   straight stretch. The proofs would allow all of a path's inner points to be kept, or none.
 - A polygon's ring is cut at the same points as a line that follows it.
-- A confirmed edit survives crashes, power failures and disk faults.
+- A confirmed edit survives crashes, power failures and disk faults, and none of those leaves part of
+  a `DROP`.
+- A shape is drawn the same in any layer. The code that cuts and simplifies it isn't given its layer.
 - The timeouts, and shutting down.
 - The largest shapes, a full map and fifty viewers at once work on the built server, and an
   unfinished request doesn't slow a connection's tiles (test/run.stet).
 - A map that fills the memory is still served, after a restart too (test/run.stet).
+- Data from before layers opens, and a `DROP` works and makes room when the memory is full
+  (test/layers.stet).
+- A hidden layer of a million points doesn't slow a tile, and can be dropped (slow/largest_layer.stet,
+  which is run by hand).
 
 ## What's checked at run time
 Cutting a line is proved never to panic. Elsewhere, indexes, sums and the ranges of coordinates are
