@@ -160,6 +160,8 @@ proof fn step_passes(spot: Point, p: Point, q: Point, a: Point, b: Point, square
     near_step_passes(spot, p, q, a, b)
   } else {
     prove has_no_bend_within(from, to, a, b, square) by { step_skips_no_bend(p, q, a, b, square) }
+
+    // Once for each end of the step.
     inner_step_starts_near(p, q, a, b, square)
     inner_step_starts_near(q, p, a, b, square)
 

@@ -101,6 +101,7 @@ fn Reader.draw_more(edit self) {
     }
 
     for row in @atlas.value.shapes_in(layer.id, run, after: @place) {
+      // The reader's claims hold between one shape and the next.
       invariant @returned + @drawn[@sent..] == text_of_shapes(@atlas.value, @tile, @looked_at)
       invariant every found in @looked_at { @layers.has(found.0) }
 
