@@ -57,8 +57,8 @@ None.
 - A request that has fully arrived is answered before another frame is sent.
 - A refused request changes nothing, and doesn't use up its id. The exception is `ERR maybe_saved`.
 - Edits that arrive together are saved together, up to and including a `DROP`, so a fault of the
-  disk fails them all. Whether
-  there's memory for a `PUT` is judged before any of them, so a `DELETE` beside it doesn't help it.
+  disk fails them all. Whether there's memory for a `PUT` is judged before any of them, so a
+  `DELETE` beside it doesn't help it.
 - Dropped shapes stop counting toward the map's limit at once, and their memory is freed afterward.
   A `PUT` that is short of memory waits up to five seconds for that, even if it arrived together
   with the `DROP`.
@@ -67,6 +67,8 @@ None.
   are 256.
 - A layer's name that isn't a valid name gets `ERR bad_name` in any request. Only spaces separate it
   from the words around it.
+- A whole number in `LAYER` is out of range however long it is. In the other requests, one that
+  doesn't fit in 64 bits is bad syntax.
 - A well-formed request that names an unknown layer gets `ERR no_such_layer` even if its id is
   stale, or the connection, the map or the memory is full.
 - A request that is empty or isn't UTF-8 is an unknown command.
