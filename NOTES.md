@@ -5,15 +5,15 @@ None.
 
 ## Rules that always hold
 1. A line that crosses from one tile to the next meets their shared edge at the same whole-number
-   point in both.
+   point in both, whatever their margins.
 2. A canceled tile is never marked complete. Each tile ends once, and nothing of it follows.
 3. Panning and zooming never change what is in a tile, and nor does anything else that happens
    after I ask for it.
 4. A viewport notice cancels just the tiles that are off my screen, and the central ones come next.
    Tiles farther out can't keep a central one waiting, however many there are.
-5. A tile has everything in its square that is large enough to see, of the layers that I asked for
-   and that are shown at its zoom. It has each shape once, nothing outside its square, and nothing
-   of any other layer.
+5. A tile has everything in its square or its margin that is large enough to see, of the layers that
+   I asked for and that are shown at its zoom. It has each shape once, nothing beyond its margin,
+   and nothing of any other layer.
 6. An edit that the server has confirmed is not lost in a crash.
 7. A shape's layer never changes how it's cut or simplified.
 8. A `DROP` is all or nothing. No tile, listing or restart after a crash shows part of one, and no
@@ -46,12 +46,18 @@ None.
   there, and doesn't appear. So a tile's edge can show what was up to half a unit outside it.
 - A crossing that is rounded to a corner is in the two tiles whose edge the line crosses. A tile
   that the line just misses has nothing of it.
+- In a tile with a margin, what these notes say of touching an edge or being rounded onto it goes
+  for the margin's outer edge. A margin stops at the world's edge, which is then its outer edge.
+- With a margin, a line still has a point wherever it crosses the edge of the tile's own square, to
+  keep rule 1. A polygon's ring gets none there, so two tiles with margins may differ by up to a
+  unit on where it passes their shared edge.
 - A polygon isn't checked for rings that cross, or for holes that stray outside its outline. What a
   tile shows of such a hole is unspecified.
 - A layer's shapes come in the same order in every tile: lines and polygons, roughly from large to
   small, and then points.
 - Before any viewport notice, tiles are in line by their ids, which also settle ties after one.
-- A tile that only touches the screen's edge is off the screen. The world doesn't wrap around.
+- A tile whose square only touches the screen's edge is off the screen, whatever its margin. The
+  world doesn't wrap around.
 - A tile that is requested while it's off the screen waits behind those that are on it. Only a later
   notice cancels it.
 - A request that has fully arrived is answered before another frame is sent.
@@ -67,8 +73,8 @@ None.
   are 256.
 - A layer's name that isn't a valid name gets `ERR bad_name` in any request. Only spaces separate it
   from the words around it.
-- A whole number in `LAYER` is out of range however long it is. In the other requests, one that
-  doesn't fit in 64 bits is bad syntax.
+- A whole number in `LAYER` or after `MARGIN` is out of range however long it is. Anywhere else, one
+  that doesn't fit in 64 bits is bad syntax.
 - A well-formed request that names an unknown layer gets `ERR no_such_layer` even if its id is
   stale, or the connection, the map or the memory is full.
 - A request that is empty or isn't UTF-8 is an unknown command.
