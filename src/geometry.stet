@@ -30,6 +30,16 @@ pub fn Bounds.touches(self, other: Bounds) -> Bool {
 // The width or the height, whichever is greater. A point's is 0.
 pub fn Bounds.extent(self) -> Int { max(@right - @left, @bottom - @top) }
 
+// Moves each side outward, as far as there are coordinates.
+pub fn Bounds.grown_by(self, distance: Coordinate) -> Bounds {
+  Bounds {
+    left: max(@left - distance, 0),
+    top: max(@top - distance, 0),
+    right: min(@right + distance, world_size),
+    bottom: min(@bottom + distance, world_size),
+  }
+}
+
 // These swap x and y, so that code for the left and right sides also serves the top and bottom.
 pub fn Point.flipped(self) -> Point { Point { x: @y, y: @x } }
 

@@ -8,7 +8,10 @@ pub const units_per_pixel = 8  // A tile is meant to be drawn 512 pixels wide.
 
 pub type Zoom = Int where 0 <= it <= max_zoom
 
-pub data Tile { zoom: Zoom, column: Coordinate, row: Coordinate }
+// How many of its units a tile shows beyond each side of its square.
+pub type Margin = Int where 0 <= it <= 512
+
+pub data Tile { zoom: Zoom, column: Coordinate, row: Coordinate, margin: Margin = 0 }
   where column < 1 << zoom and row < 1 << zoom
 
 pub fn Tile.of(zoom: Int, column: Int, row: Int) -> Tile? {
@@ -51,11 +54,14 @@ fn Tile.square_of_size(self, size: Int) -> Bounds {
   Bounds { left, top, right: left + size, bottom: top + size }
 }
 
+// The square with its margin, in its zoom's units.
+pub fn Tile.area(self) -> Bounds { @square().grown_by(@margin) }
+
 // Whether a shape with these bounds is large enough to see, and reaches the tile. The bounds are
 // rounded as the shape's points are, so that what is rounded onto an edge reaches both its tiles.
 pub fn Tile.can_show(self, bounds: Bounds) -> Bool {
   (bounds.extent() == 0 or bounds.extent() >= pixel_size(@zoom))
-    and @square().touches(snap_bounds(bounds, @zoom))
+    and @area().touches(snap_bounds(bounds, @zoom))
 }
 
 // The other claims are stated in these sizes, so this ties them to the numbers in README.md.
@@ -63,6 +69,10 @@ pub proof fn sizes_are_as_described(tile: Tile) {
   spec size = 1 << (32 - tile.zoom)
   claim 4096 * unit_size(tile.zoom) == size == 512 * pixel_size(tile.zoom)
   claim is_square_of(tile.square(), tile, 4096), is_square_of(tile.square_in_world(), tile, size)
+  claim every point: Point {
+    (x, y) = (point.x - 4096 * tile.column, point.y - 4096 * tile.row)
+    tile.area().has(point) == (-tile.margin <= min(x, y) and max(x, y) <= 4096 + tile.margin)
+  }
 }
 
 spec fn is_square_of(square: Bounds, tile: Tile, size: Int) -> Bool {

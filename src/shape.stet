@@ -41,13 +41,13 @@ pub fn Shape.line_in(self, tile: Tile, name: Str) -> Text {
 }
 
 fn Shape.drawing_in(self, tile: Tile) -> Drawing? {
-  // **A tile has nothing outside its square.**
-  claim if result is some(drawing) and @has_own_point() { is_inside(drawing, tile.square()) }
+  // **A tile has nothing beyond its margin.**
+  claim if result is some(drawing) and @has_own_point() { is_inside(drawing, tile.area()) }
 
   // Every tile of a zoom cuts the same simplified line. Judging its bounds first changes nothing.
   claim if @form is :line(path) and path.fits(@bounds) {
     every point: Point {
-      line_has(result, point) == clip.belongs_in_cut(point, path.at_zoom(tile.zoom), tile.square())
+      line_has(result, point) == clip.belongs_in_cut(point, path.at_zoom(tile.zoom), tile.area())
     }
   } by {
     if @form is :line(path) { bounds_hide_no_line(path, @bounds, tile) }
@@ -57,7 +57,7 @@ fn Shape.drawing_in(self, tile: Tile) -> Drawing? {
   claim if @form is :polygon(paths) and paths.first() is some(outline) and outline.fits(@bounds) {
     rings = paths.map(path => path.at_zoom(tile.zoom))
     every spot: Point {
-      if clip.is_interior(spot, tile.square()) and clip.is_clear_cut(rings, spot) {
+      if clip.is_interior(spot, tile.area()) and clip.is_clear_cut(rings, spot) {
         polygon_fills(result, spot) == clip.fills(rings, spot)
       }
     }
@@ -69,11 +69,11 @@ fn Shape.drawing_in(self, tile: Tile) -> Drawing? {
   match @form {
     :point(point) => :point(grid.snap(point, tile.zoom))
     :line(path) => {
-      paths = clip.line(path.at_zoom(tile.zoom), tile.square())
+      paths = clip.line(path.at_zoom(tile.zoom), tile.area())
       if paths.is_empty() { none } else { :lines(paths) }
     }
     :polygon(paths) => {
-      rings = clip.polygon(paths.map(path => path.at_zoom(tile.zoom)), tile.square())
+      rings = clip.polygon(paths.map(path => path.at_zoom(tile.zoom)), tile.area())
       if rings.is_empty() { none } else { :polygon(rings) }
     }
   }

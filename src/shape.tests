@@ -2,8 +2,8 @@ import math { tau }
 import random
 import ./drawing as measure
 
-fn drawn(text: Str, zoom: Int, column: Int, row: Int) -> Text {
-  Shape(wkt.parse(text)).line_in(Tile { zoom, column, row }, "a")
+fn drawn(text: Str, zoom: Int, column: Int, row: Int, margin: Int = 0) -> Text {
+  Shape(wkt.parse(text)).line_in(Tile { zoom, column, row, margin }, "a")
 }
 
 test "a point is in every tile that it touches, at any zoom" {
@@ -189,4 +189,49 @@ test "at any zoom, the text of a polygon with a hole fills the right spots" (see
       expect measure.is_filled(Point { x, y }, parts) == measure.is_filled(spot, rings)
     }
   }
+}
+
+// ## Margins
+
+test "a point is in the margin that it's rounded into, on any side" {
+  for (at, shown) in [(8062, ""), (8063, "-64"), (16512, "4160"), (16513, "")] {
+    for (given, written) in [
+      ("{at} 8200", "{shown} 4"),
+      ("8200 {at}", "4 {shown}"),
+      ("{at} {at}", "{shown} {shown}"),
+    ] {
+      expect drawn("POINT ({given})", 19, 1, 1, margin: 64)
+        == if shown.is_empty() { "" } else { "a POINT ({written})\n" }
+    }
+  }
+}
+
+test "a line that is only in the margin is cut at its outer edge, unless it's too small to see" {
+  expect drawn("LINESTRING (4110 100, 4300 200)", 20, 0, 0, margin: 64)
+    == "a MULTILINESTRING ((4110 100,4160 126))\n"
+  expect drawn("LINESTRING (4110 500, 4115 500)", 20, 0, 0, margin: 64) == ""
+}
+
+test "a polygon that is only in the margin is cut at its outer edge" {
+  pond = "POLYGON ((4120 1000, 4400 1000, 4400 1200, 4120 1200, 4120 1000))"
+  expect drawn(pond, 20, 0, 0, margin: 64)
+    == "a POLYGON ((4160 1000,4160 1200,4120 1200,4120 1000,4160 1000))\n"
+}
+
+test "a hole that covers the square leaves the margin around it filled" {
+  frame = "POLYGON ((0 0,9000 0,9000 9000,0 9000,0 0),"
+    + "(4086 4086,8202 4086,8202 8202,4086 8202,4086 4086))"
+  expect drawn(frame, 20, 1, 1, margin: 10) == ""
+  expect drawn(frame, 20, 1, 1, margin: 64)
+    == "a POLYGON ((-64 -64,4160 -64,4160 4160,-64 4160,-64 -64),"
+      + "(4106 -10,4106 4106,-10 4106,-10 -10,4106 -10))\n"
+}
+
+test "a margin stops at the world's edge" {
+  (zoom, far) = (each(1, 19, 20), geometry.world_size)
+  (land, last) = ("POLYGON ((0 0,{far} 0,{far} {far},0 {far},0 0))", (1 << zoom) - 1)
+  expect drawn(land, zoom, 0, 0, margin: 512)
+    == "a POLYGON ((4608 0,4608 4608,0 4608,0 0,4608 0))\n"
+  expect drawn(land, zoom, last, last, margin: 512)
+    == "a POLYGON ((-512 -512,4096 -512,4096 4096,-512 4096,-512 -512))\n"
 }

@@ -25,10 +25,10 @@ spec fn Shape.has_own_point(self) -> Bool {
   if @form is :point(point) { @is_made_from(:point(point)) } else { true }
 }
 
-spec fn is_inside(drawing: Drawing, square: Bounds) -> Bool {
+spec fn is_inside(drawing: Drawing, area: Bounds) -> Bool {
   match drawing {
-    :point(point) => square.has(point)
-    :lines(paths) | :polygon(paths) => paths.all(path => path.all(point => square.has(point)))
+    :point(point) => area.has(point)
+    :lines(paths) | :polygon(paths) => paths.all(path => path.all(point => area.has(point)))
   }
 }
 
@@ -39,13 +39,15 @@ pub proof fn points_are_drawn(shape: Shape, point: Point, tile: Tile) {
   require shape.is_made_from(:point(point))
 
   spec rounded = grid.snap(point, tile.zoom)
-  claim if tile.square().has(rounded) {
+  claim if tile.area().has(rounded) {
     shape.drawing_in(tile) == some(:point(rounded))
   } else {
     shape.drawing_in(tile) is none
   }
 
-  claim if tile.square_in_world().has(point) { tile.square().has(rounded) }
+  claim if tile.square_in_world().has(point) {
+    tile.square().has(rounded) and tile.area().has(rounded)
+  }
 }
 
 // ## Lines
@@ -121,7 +123,7 @@ pub proof fn ends_are_drawn(shape: Shape, points: List<Point>, end: Int, tile: T
   require shape.bounds.extent() >= grid.pixel_size(tile.zoom)
 
   spec point = grid.snap(points[end], tile.zoom)
-  claim if tile.square().has(point) { line_has(shape.drawing_in(tile), point) }
+  claim if tile.area().has(point) { line_has(shape.drawing_in(tile), point) }
 }
 
 // ## Polygons
@@ -141,7 +143,7 @@ pub proof fn rings_stay_closed(path: RankedPath, bounds: Bounds, zoom: grid.Zoom
 proof fn bounds_hide_no_area(outline: RankedPath, bounds: Bounds, tile: Tile) {
   require outline.fits(bounds)
   claim every spot: Point {
-    if tile.square().has(spot) and not tile.can_show(bounds) {
+    if tile.area().has(spot) and not tile.can_show(bounds) {
       not clip.encloses(outline.at_zoom(tile.zoom), spot)
     }
   } by {
@@ -156,14 +158,14 @@ proof fn bounds_hide_no_area(outline: RankedPath, bounds: Bounds, tile: Tile) {
 proof fn bounds_hide_no_line(path: RankedPath, bounds: Bounds, tile: Tile) {
   require path.fits(bounds)
   claim every point: Point {
-    tile.can_show(bounds) or not clip.belongs_in_cut(point, path.at_zoom(tile.zoom), tile.square())
+    tile.can_show(bounds) or not clip.belongs_in_cut(point, path.at_zoom(tile.zoom), tile.area())
   }
 
   stays_in_bounds(path, bounds, tile.zoom)
   clip.distant_line_is_absent(
     path.at_zoom(tile.zoom),
     grid.snap_bounds(bounds, tile.zoom),
-    tile.square(),
+    tile.area(),
   )
 }
 
