@@ -92,16 +92,16 @@ fn segment(a: Point, b: Point, square: Bounds) -> (Point, Point)? {
   }
 }
 
-// Returns a path for each visit that the line makes to the square. If the line only touches the
-// square, that path is one point, twice.
-pub fn line(points: [Point], square: Bounds) -> List<List<Point>> {
+// Returns a path for each visit that the line makes to the square with its margin. If the line only
+// touches that area, the path is one point, twice.
+pub fn line(points: [Point], square: Bounds, margin: Coordinate = 0) -> List<List<Point>> {
   claim never panics
   claim every path in result {
-    path.size >= 2 and every point in path { square.has(point) }
+    path.size >= 2 and every point in path { square.grown_by(margin).has(point) }
   }
 
   claim every point in points {
-    if points.size > 1 and square.has(point) { has_point(result, point) }
+    if points.size > 1 and square.grown_by(margin).has(point) { has_point(result, point) }
   }
 
   claim every i in 1..points.size {
@@ -110,33 +110,52 @@ pub fn line(points: [Point], square: Bounds) -> List<List<Point>> {
     }
   }
 
-  // It has no points but those.
+  // It has just those points, and its crossings of the margin's outer edge.
   claim every point: Point {
-    has_point(result, point) == belongs_in_cut(point, points, square)
+    has_point(result, point) == belongs_in_line(point, points, square, square.grown_by(margin))
   }
 
+  area = square.grown_by(margin)
   var paths = List<List<Point>>()
   for i in 1..points.size {
     invariant every path in paths {
-      path.size >= 2 and every point in path { belongs_in_cut(point, points, square) }
+      path.size >= 2 and every point in path { belongs_in_line(point, points, square, area) }
     }
 
     invariant every k in 0..i {
-      if i > 1 and square.has(points[k]) { has_point(paths, points[k]) }
+      if i > 1 and area.has(points[k]) { has_point(paths, points[k]) }
     }
 
     invariant every k in 1..i {
       every point: Point {
-        if crosses_edge_at(points[k - 1], points[k], point, square) { has_point(paths, point) }
+        if crosses_edge_at(points[k - 1], points[k], point, square)
+            or crosses_edge_at(points[k - 1], points[k], point, area) {
+          has_point(paths, point)
+        }
       }
     }
 
     (a, b) = (points[i - 1], points[i])
-    (start, end) = segment(a, b, square) else continue
-    if i > 1 and square.has(a) { paths[paths.size - 1].push(end) } else { paths.push([start, end]) }
+    (start, end) = segment(a, b, area) else continue
+    if i > 1 and area.has(a) { paths[paths.size - 1].push(end) } else { paths.push([start, end]) }
+
+    // The rounded cuts tilt the segment a little, and differently in each square. So it's pinned
+    // where it crosses the square's own edge, or it wouldn't meet its neighbor there.
+    if margin > 0 and segment(a, b, square) is some((first, last)) {
+      pin(edit paths[paths.size - 1], first)
+      pin(edit paths[paths.size - 1], last)
+    }
   }
 
   paths
+}
+
+// Makes the path's last segment go through the point.
+fn pin(edit path: List<Point>, point: Point) {
+  require path.size >= 2
+
+  last = path.size - 1
+  if point != path[last - 1] and point != path[last] { path.insert(last, point) }
 }
 
 // ## Polygons

@@ -49,6 +49,44 @@ test "every small segment is cut where a walk along it enters and leaves" {
   }
 }
 
+test "with a margin, every small segment also has the points where the walk meets the square" {
+  points = List.filled_by(49, i => Point { x: i % 7, y: i / 7 })
+  for (square, area) in [
+    (square_at(2, 2, 2), square_at(1, 1, 4)),
+    (square_at(0, 0, 2), square_at(0, 0, 3)),
+  ] {
+    for a in points {
+      for b in points {
+        expected = walked(a, b, area).map(ends => {
+          var visit = ends[..1] + walked(a, b, square).flatten() + ends[1..]
+          visit.dedup()
+          if visit.size == 1 { ends } else { visit }
+        })
+
+        expect line([a, b], square, margin: 1) == expected
+      }
+    }
+  }
+}
+
+test "a line that turns back in the margin stays one path" {
+  zigzag = path([(0, 12), (15, 12), (15, 22), (18, 22), (18, 20), (18, 15), (30, 15)])
+  expect line(zigzag, middle(), margin: 3) == [
+    path([
+      (7, 12),
+      (10, 12),
+      (15, 12),
+      (15, 20),
+      (15, 22),
+      (18, 22),
+      (18, 20),
+      (18, 15),
+      (20, 15),
+      (23, 15),
+    ]),
+  ]
+}
+
 type Small = Int where 0 <= it <= 40
 
 // The corners are left out, since a line can be rounded to one from another edge.

@@ -57,6 +57,11 @@ pub spec fn belongs_in_cut(point: Point, points: [Point], square: Bounds) -> Boo
     or any i in 1..points.size { crosses_edge_at(points[i - 1], points[i], point, square) }
 }
 
+// `area` is the square with its margin.
+pub spec fn belongs_in_line(point: Point, points: [Point], square: Bounds, area: Bounds) -> Bool {
+  belongs_in_cut(point, points, square) or belongs_in_cut(point, points, area)
+}
+
 pub proof fn cuts_agree_along_edge(points: [Point], point: Point, first: Bounds, second: Bounds) {
   require is_along_shared_edge(point, first, second)
   claim belongs_in_cut(point, points, first) == belongs_in_cut(point, points, second)

@@ -47,7 +47,8 @@ fn Shape.drawing_in(self, tile: Tile) -> Drawing? {
   // Every tile of a zoom cuts the same simplified line. Judging its bounds first changes nothing.
   claim if @form is :line(path) and path.fits(@bounds) {
     every point: Point {
-      line_has(result, point) == clip.belongs_in_cut(point, path.at_zoom(tile.zoom), tile.area())
+      line_has(result, point)
+        == clip.belongs_in_line(point, path.at_zoom(tile.zoom), tile.square(), tile.area())
     }
   } by {
     if @form is :line(path) { bounds_hide_no_line(path, @bounds, tile) }
@@ -69,7 +70,7 @@ fn Shape.drawing_in(self, tile: Tile) -> Drawing? {
   match @form {
     :point(point) => :point(grid.snap(point, tile.zoom))
     :line(path) => {
-      paths = clip.line(path.at_zoom(tile.zoom), tile.area())
+      paths = clip.line(path.at_zoom(tile.zoom), tile.square(), tile.margin)
       if paths.is_empty() { none } else { :lines(paths) }
     }
     :polygon(paths) => {

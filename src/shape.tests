@@ -56,7 +56,9 @@ fn places_on_edge(text: Str, axis: Int, edge: Str) -> Set<Text> {
   var places = Set<Text>()
   for pair in text.split_in(ascii_set("(),")) {
     numbers = pair.words().list()
-    if numbers.size == 2 and numbers[axis] == edge and numbers[1 - axis] is not "0" | "4096" {
+    if numbers.size == 2
+        and numbers[axis] == edge
+        and numbers[1 - axis].to_int() is some(1..=4095) {
       places.add(numbers[1 - axis])
     }
   }
@@ -81,11 +83,13 @@ test "at any zoom, neighbors write the same places where a line crosses their ed
   // This makes it reach all four. The next test has the lines that only just reach an edge.
   pairs += ["{column * size} {row * size}", "{(column + 2) * size} {(row + 2) * size}"]
   road = "LINESTRING ({pairs.join(",")})"
-  here = drawn(road, zoom, column, row)
-  expect places_on_edge(here, 0, "4096")
-    == places_on_edge(drawn(road, zoom, column + 1, row), 0, "0")
-  expect places_on_edge(here, 1, "4096")
-    == places_on_edge(drawn(road, zoom, column, row + 1), 1, "0")
+  for (margin, other) in [(0, 0), (rng.below(513), 0), (rng.below(513), rng.below(513))] {
+    here = drawn(road, zoom, column, row, margin)
+    expect places_on_edge(here, 0, "4096")
+      == places_on_edge(drawn(road, zoom, column + 1, row, other), 0, "0")
+    expect places_on_edge(here, 1, "4096")
+      == places_on_edge(drawn(road, zoom, column, row + 1, other), 1, "0")
+  }
 }
 
 // The points that a tile's text has on its four edges, corners included, from the world's corner.
@@ -210,6 +214,13 @@ test "a line that is only in the margin is cut at its outer edge, unless it's to
   expect drawn("LINESTRING (4110 100, 4300 200)", 20, 0, 0, margin: 64)
     == "a MULTILINESTRING ((4110 100,4160 126))\n"
   expect drawn("LINESTRING (4110 500, 4115 500)", 20, 0, 0, margin: 64) == ""
+}
+
+test "with margins, a line meets the edge between two tiles at the same point in both" {
+  road = "LINESTRING (4000 100, 4300 200)"
+  expect drawn(road, 20, 0, 0, margin: 64) == "a MULTILINESTRING ((4000 100,4096 132,4160 153))\n"
+  expect drawn(road, 20, 1, 0, margin: 64) == "a MULTILINESTRING ((-64 111,0 132,204 200))\n"
+  expect drawn(road, 20, 1, 0, margin: 512) == "a MULTILINESTRING ((-96 100,0 132,204 200))\n"
 }
 
 test "a polygon that is only in the margin is cut at its outer edge" {
