@@ -22,7 +22,10 @@ pub proof fn home_is_searched(bounds: Bounds, tile: Tile) {
 spec fn Run.has(self, cell: Int) -> Bool { @first <= cell <= @last }
 
 spec fn is_near(a: Tile, b: Tile) -> Bool {
-  a.zoom == b.zoom and (a.column - b.column).abs() <= 1 and (a.row - b.row).abs() <= 1
+  a.zoom == b.zoom
+    and a.margin == 0
+    and (a.column - b.column).abs() <= 1
+    and (a.row - b.row).abs() <= 1
 }
 
 spec fn is_searched_for_paths(cell: Int, tile: Tile) -> Bool {
@@ -119,19 +122,19 @@ spec fn first_shared(first: Int, column: Int, zoom: Zoom) -> Int {
   max(first, column << (max_zoom - zoom))
 }
 
-proof fn margin_reaches_column(
+proof fn slack_reaches_column(
   left: Coordinate,
   right: Coordinate,
-  margin: Int,
+  slack: Int,
   column: Coordinate,
   zoom: Zoom,
 ) {
-  require left <= right, column < 1 << zoom, margin >= grid.unit_size(zoom) / 2
+  require left <= right, column < 1 << zoom, slack >= grid.unit_size(zoom) / 2
   require snapped(left, zoom) <= (column + 1) * units_per_tile
   require snapped(right, zoom) >= column * units_per_tile
 
-  spec both = first_shared(deepest_column(left - margin - 1), column, zoom)
-  claim both <= deepest_column(right + margin) and both >> (max_zoom - zoom) == column
+  spec both = first_shared(deepest_column(left - slack - 1), column, zoom)
+  claim both <= deepest_column(right + slack) and both >> (max_zoom - zoom) == column
 }
 
 proof fn shift_keeps_order(low: Coordinate, middle: Coordinate, high: Coordinate, count: Zoom) {
@@ -140,14 +143,14 @@ proof fn shift_keeps_order(low: Coordinate, middle: Coordinate, high: Coordinate
 }
 
 spec fn are_corners(first: Tile, last: Tile, bounds: Bounds) -> Bool {
-  margin = bounds.extent() / 16
-  first.column == deepest_column(bounds.left - margin - 1)
-    and first.row == deepest_column(bounds.top - margin - 1)
-    and last.column == deepest_column(bounds.right + margin)
-    and last.row == deepest_column(bounds.bottom + margin)
+  slack = bounds.extent() / 16
+  first.column == deepest_column(bounds.left - slack - 1)
+    and first.row == deepest_column(bounds.top - slack - 1)
+    and last.column == deepest_column(bounds.right + slack)
+    and last.row == deepest_column(bounds.bottom + slack)
 }
 
-proof fn margin_is_enough(bounds: Bounds, first: Tile, last: Tile) {
+proof fn slack_is_enough(bounds: Bounds, first: Tile, last: Tile) {
   require are_corners(first, last, bounds)
   claim every tile: Tile {
     every level in 0..=max_zoom {
@@ -169,9 +172,9 @@ proof fn path_is_found(bounds: Bounds, first: Tile, last: Tile, tile: Tile, leve
   claim overlapping(tile, level).has(ancestor(first, level))
 
   // Some tile of the deepest zoom is both inside `tile` and between the corners.
-  margin = bounds.extent() / 16
-  margin_reaches_column(bounds.left, bounds.right, margin, tile.column, tile.zoom)
-  margin_reaches_column(bounds.top, bounds.bottom, margin, tile.row, tile.zoom)
+  slack = bounds.extent() / 16
+  slack_reaches_column(bounds.left, bounds.right, slack, tile.column, tile.zoom)
+  slack_reaches_column(bounds.top, bounds.bottom, slack, tile.row, tile.zoom)
   deep = Tile {
     zoom: max_zoom,
     column: first_shared(first.column, tile.column, tile.zoom),

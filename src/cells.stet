@@ -13,6 +13,9 @@ pub data Run { first: Cell, last: Cell }
 // A cell that is this many levels below a tile is one of its pixels.
 const pixel_depth = 9
 
+// A margin is searched in patches that are this many levels below its tile.
+const patch_depth = 2
+
 // Points are seen at every zoom, so they have a tree of their own, whose numbers start here.
 const point_tree = 4 << (2 * max_zoom)
 
@@ -51,12 +54,12 @@ fn path_home(bounds: Bounds) -> Cell {
   }
 
   // Rounding moves a point by up to half a unit, and a path is only seen while it spans a pixel.
-  margin = bounds.extent() / (2 * grid.units_per_pixel)
+  slack = bounds.extent() / (2 * grid.units_per_pixel)
 
   // What lies on a tile's edge also touches the tile on the other side.
-  first = deepest_tile(bounds.left - margin - 1, bounds.top - margin - 1)
-  last = deepest_tile(bounds.right + margin, bounds.bottom + margin)
-  proof margin_is_enough(bounds, first, last)
+  first = deepest_tile(bounds.left - slack - 1, bounds.top - slack - 1)
+  last = deepest_tile(bounds.right + slack, bounds.bottom + slack)
+  proof slack_is_enough(bounds, first, last)
   common_ancestor(first, last)
 }
 
@@ -108,14 +111,31 @@ pub fn to_search(tile: Tile) -> List<Run> {
 
   // A line or a polygon that fits in a cell smaller than a pixel can't be seen.
   deepest_seen = min(tile.zoom + pixel_depth, max_zoom)
-  paths = List.filled_by(deepest_seen + 1, level => overlapping(tile, level))
+  var runs = List<Run>()
+  for level in 0..deepest_seen + 1 { runs.append(runs_at(tile, level)) }
+  for run in runs_at(tile, max_zoom) { runs.push(run.in_tree(point_tree)) }
 
-  paths + [points_in(tile, point_tree)] + seams_around(tile)
+  runs + seams_around(tile)
+}
+
+// The cells at one level of the tree that hold the tile's square and its margin, in order.
+fn runs_at(tile: Tile, level: Zoom) -> List<Run> {
+  if tile.margin == 0 { return [overlapping(tile, level)] }
+  patches = patches_of(tile, min(level, tile.zoom + patch_depth))
+  patches.map(patch => overlapping(patch, level)).sorted_by(run => run.first)
+}
+
+// The tiles of this zoom that cover the tile's area, and all that can be rounded into it.
+fn patches_of(tile: Tile, zoom: Zoom) -> List<Tile> {
+  reach = tile.square_in_world().grown_by((tile.margin + 1) * grid.unit_size(tile.zoom))
+  (first, last) = (deepest_tile(reach.left, reach.top), deepest_tile(reach.right, reach.bottom))
+  up = max_zoom - zoom
+  tiles_between(zoom, first.column >> up, first.row >> up, last.column >> up, last.row >> up)
 }
 
 fn seams_around(tile: Tile) -> List<Run> {
   claim every near: Tile {
-    if is_near(near, tile) { result.has(points_in(near, seam_tree)) }
+    if is_near(near, tile) { result.has(seams_in(near)) }
   }
 
   claim every run in result { run.first >= seam_tree }
@@ -123,8 +143,8 @@ fn seams_around(tile: Tile) -> List<Run> {
     every j in 0..i { result[j].last < result[i].first }
   }
 
-  tiles = neighborhood(tile)
-  runs = tiles.map(near => points_in(near, seam_tree))
+  tiles = tiles_between(tile.zoom, tile.column - 1, tile.row - 1, tile.column + 1, tile.row + 1)
+  runs = tiles.map(near => seams_in(near))
   prove every i in 0..runs.size {
     every j in 0..i { runs[j].last < runs[i].first or runs[i].last < runs[j].first }
   } by {
@@ -134,25 +154,31 @@ fn seams_around(tile: Tile) -> List<Run> {
   runs.sorted_by(run => run.first)
 }
 
-// The tile, and the eight around it where the world has them.
-fn neighborhood(tile: Tile) -> List<Tile> {
-  claim every near: Tile { result.has(near) == is_near(near, tile) }
-  claim result.all_distinct(near => near)
+// The tiles from one corner to the other, both included, where the world has them.
+fn tiles_between(zoom: Zoom, left: Int, top: Int, right: Int, bottom: Int) -> List<Tile> {
+  claim every tile: Tile {
+    result.has(tile)
+      == (tile.zoom == zoom
+        and tile.margin == 0
+        and left <= tile.column <= right
+        and top <= tile.row <= bottom)
+  }
+
+  claim result.all_distinct(tile => tile)
 
   var tiles = List<Tile>()
-  for row in tile.row - 1..tile.row + 2 {
-    for column in tile.column - 1..tile.column + 2 {
-      if Tile.of(tile.zoom, column, row) is some(near) { tiles.push(near) }
+  for row in top..bottom + 1 {
+    for column in left..right + 1 {
+      if Tile.of(zoom, column, row) is some(tile) { tiles.push(tile) }
     }
   }
 
   tiles
 }
 
-fn points_in(tile: Tile, tree: Cell) -> Run {
-  Run { first, last } = overlapping(tile, max_zoom)
-  Run { first: tree + first, last: tree + last }
-}
+fn seams_in(tile: Tile) -> Run { overlapping(tile, max_zoom).in_tree(seam_tree) }
+
+fn Run.in_tree(self, tree: Cell) -> Run { Run { first: tree + @first, last: tree + @last } }
 
 // The tile's ancestor or its descendants at one level of the tree.
 fn overlapping(tile: Tile, level: Zoom) -> Run {

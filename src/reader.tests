@@ -54,7 +54,12 @@ test "a search that is resumed many times lists each shape once, in order" (seed
     shapes.push(("s{i}", shape))
   }
 
-  tile = if seed % 2 == 0 { whole_world() } else { Tile { zoom: 1, column: 1, row: 0 } }
+  tile = match seed % 3 {
+    0 => whole_world()
+    1 => Tile { zoom: 1, column: 1, row: 0 }
+    else => Tile { zoom: 1, column: 1, row: 0, margin: 512 }
+  }
+
   shapes.sort_by(((name, shape)) => atlas.place_of(name, shape))
   expect text_of(pieces_of(map, tile))
     == shapes.map(((name, shape)) => shape.line_in(tile, name)).join("")
@@ -124,6 +129,72 @@ test "after any edits, the index finds what a look at every shape does" (seed: u
 
   expected = model.map((name, shape) => shape.line_in(tile, name)).join("")
   expect text_of(pieces_of(map, tile)).lines().sorted() == expected.lines().sorted()
+}
+
+// A column or a row, which is often beside a seam of a lower zoom or the world's edge.
+fn beside_seam(edit rng: random.Rng, zoom: Int) -> Int {
+  step = 1 << rng.below(zoom + 1)
+  (rng.below(1 << zoom) / step * step - rng.below(2)).floor_mod(1 << zoom)
+}
+
+// A coordinate that's in the square, in its margin, or within two units of the margin's outer edge.
+fn around(edit rng: random.Rng, column: Int, margin: Int, unit: Int) -> Int {
+  beyond = match rng.below(3) {
+    0 => -rng.below(2048 * unit)
+    1 => rng.below(margin * unit + 1)
+    else => (margin - 2) * unit + rng.below(8) * unit / 2 - rng.below(2)
+  }
+
+  if rng.below(2) == 0 {
+    4096 * unit * column - beyond
+  } else {
+    4096 * unit * (column + 1) + beyond
+  }
+}
+
+test "with a margin, the index finds what a look at every shape does, in order" (seed: u64) {
+  var rng = random.new(seed), map = Atlas(), shapes = List<(Text, Shape)>()
+  (zoom, margin) = (rng.below(21), (1 << rng.below(10)) - rng.below(2))
+  tile = Tile {
+    zoom,
+    column: beside_seam(edit rng, zoom),
+    row: beside_seam(edit rng, zoom),
+    margin,
+  }
+
+  unit = 1 << (20 - zoom)
+  for i in 0..90 {
+    (x, y) = (around(edit rng, tile.column, margin, unit), around(edit rng, tile.row, margin, unit))
+    size = unit << (3 + rng.below(10))
+    points = List.filled_by(3, k => Point {
+      x: (x + k * (rng.below(2 * size) - size)).clamp(0, world_size),
+      y: (y + k * (rng.below(2 * size) - size)).clamp(0, world_size),
+    })
+
+    shape = Shape(match i % 3 {
+      0 => :point(points[0])
+      1 => :line(points[..2])
+      else => :polygon([points + [points[0]]])
+    })
+
+    _ = map.apply(:put("s{i}", "base", shape))
+    shapes.push(("s{i}", shape))
+  }
+
+  shapes.sort_by(((name, shape)) => atlas.place_of(name, shape))
+  expect text_of(pieces_of(map, tile))
+    == shapes.map(((name, shape)) => shape.line_in(tile, name)).join("")
+}
+
+test "a margin doesn't look at the shapes in the middle of the next tile" {
+  var map = Atlas()
+  for i in 0..5000 {
+    (from, to) = (Point { x: 6_000_000, y: 2_200_000 + i }, Point { x: 6_100_000, y: 2_200_000 })
+    _ = map.apply(:put("p{i}", "base", Shape(:point(from))))
+    _ = map.apply(:put("l{i}", "base", Shape(:line([from, to]))))
+  }
+
+  expect pieces_of(map, Tile { zoom: 10, column: 0, row: 0, margin: 512 }).size == 1
 }
 
 fn set_layer(edit map: Atlas, name: atlas.Name, order: Int, first: Int, last: Int) {
