@@ -658,3 +658,120 @@ test "LAYER and DROP work when there's no memory for a PUT" {
       == "ERR no_such_layer\nERR not_saved\n"
   })
 }
+
+// ## Margins
+
+fn put(shape: Str) { expect send("editor", "PUT {shape}\n") == "OK added\n" }
+
+// The texts of tiles that are requested together, on one connection.
+fn tiles(requests: [Str]) -> List<Text> {
+  lines = List.filled_by(requests.size, i => "TILE {i + 1} {requests[i]}\n")
+  seen = Transcript(send("viewer-{Random.below(1 << 40)}", lines.join("")))
+  List.filled_by(requests.size, i => seen.complete(i + 1))
+}
+
+test "a margin brings in a point from over the edge, for its own request alone" {
+  with_server(() => {
+    put("cafe POINT (4100 200)")
+    expect tiles([
+      "20 0 0", "20 0 0 MARGIN 0", "20 0 0 MARGIN 3", "20 0 0 MARGIN 4", "20 1 0 MARGIN 64",
+      "20 0 0",
+    ]) == ["", "", "", "cafe POINT (4100 200)\n", "cafe POINT (4 200)\n", ""]
+  })
+}
+
+test "a margin goes round the corner, and is negative to the west and north" {
+  with_server(() => {
+    put("inn POINT (4090 4080)")
+    expect tiles(["20 1 1 MARGIN 16", "20 1 1 MARGIN 15"]) == ["inn POINT (-6 -16)\n", ""]
+  })
+}
+
+test "a margin has the points that are rounded into it" {
+  with_server(() => {
+    put("near POINT (8063 200)")
+    put("far POINT (8062 200)")
+    expect tiles(["19 1 0 MARGIN 64"]) == ["near POINT (-64 100)\n"]
+  })
+}
+
+test "a line that is only in the margin is served, if it's large enough to see" {
+  with_server(() => {
+    put("lane LINESTRING (4110 100, 4300 200)")
+    put("speck LINESTRING (4110 500, 4115 500)")
+    expect tiles(["20 0 0 MARGIN 64"]) == ["lane MULTILINESTRING ((4110 100,4160 126))\n"]
+  })
+}
+
+test "a polygon that is only in the margin is served" {
+  with_server(() => {
+    put("pond POLYGON ((4120 1000, 4400 1000, 4400 1200, 4120 1200, 4120 1000))")
+    expect tiles(["20 0 0 MARGIN 64"])
+      == ["pond POLYGON ((4160 1000,4160 1200,4120 1200,4120 1000,4160 1000))\n"]
+  })
+}
+
+test "a margin brings in no layer that is hidden or wasn't asked for" {
+  with_server(() => {
+    expect send("editor", "LAYER shops 5 20 20\n") == "OK added\n"
+    put("cafe IN shops POINT (4100 200)")
+    put("pin POINT (4110 20)")
+    (pin, cafe) = ("pin POINT (4110 20)\n", "cafe IN shops POINT (4100 200)\n")
+    expect tiles(["20 0 0 MARGIN 64", "20 0 0 MARGIN 64 IN shops", "19 0 0 MARGIN 64 IN shops"])
+      == [pin + cafe, cafe, ""]
+    expect send("a", "TILE 4 20 0 0 IN shops MARGIN 64\n") == "ERR no_such_layer\n"
+
+    // At zoom 19, this one is only in the margin.
+    put("inn IN shops POINT (8200 200)")
+    expect tiles(["19 0 0 MARGIN 64"]) == ["pin POINT (2055 10)\n"]
+  })
+}
+
+test "after IN, MARGIN is a layer's name" {
+  with_server(() => {
+    expect send("editor", "LAYER MARGIN 1 0 20\nLAYER 64 1 0 20\n") == "OK added\n".repeat(2)
+    put("cafe IN MARGIN POINT (4100 200)")
+    put("inn IN 64 POINT (1 2)")
+    expect tiles(["20 0 0 IN MARGIN 64", "20 0 0  MARGIN  64  IN MARGIN"])
+      == ["inn IN 64 POINT (1 2)\n", "cafe IN MARGIN POINT (4100 200)\n"]
+  })
+}
+
+test "a bad margin is refused without using up its id, and the world doesn't wrap around" {
+  with_server(() => {
+    put("end POINT (4294967296 0)")
+    long = "9".repeat(30)
+    for rest in ["513", "-1", long, "-{long}", "513 IN rail"] {
+      expect send("a", "TILE 1 20 0 0 MARGIN {rest}\n") == "ERR out_of_range\n"
+    }
+
+    for rest in [
+      "",
+      " ",
+      "4",
+      " 1.5",
+      " 4 4",
+      " 4 MARGIN 4",
+      " {long} MARGIN 4",
+      " IN base",
+      " 4 IN",
+    ] {
+      expect send("a", "TILE 1 20 0 0 MARGIN{rest}\n") == "ERR bad_syntax\n"
+    }
+
+    for rest in ["20 0 MARGIN 4", "20 0 0 margin 4", "21 0 0 MARGIN x"] {
+      expect send("a", "TILE 1 {rest}\n") == "ERR bad_syntax\n"
+    }
+
+    expect send("a", "TILE 1 20 0 0 MARGIN 513 IN é\n") == "ERR bad_name\n"
+    seen = Transcript(send("a", "TILE 1 0 0 0 MARGIN 512\nTILE 2 1 0 0 MARGIN 512\n"))
+    expect seen.complete(1) == "end POINT (4096 0)\n" and seen.complete(2) == ""
+  })
+}
+
+test "a notice judges a tile by its square, without its margin" {
+  with_server(() => {
+    requests = "TILE 1 20 0 0 MARGIN 512\nTILE 2 20 1 0 MARGIN 512\nVIEW 20 4100 0 8000 4000\n"
+    expect send("a", requests) == "OK\nOK\nCANCELED 1\nOK\nDONE 2\n"
+  })
+}

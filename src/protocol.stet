@@ -1,6 +1,6 @@
 // The requests that clients send, and the text of the replies. README.md describes both.
 import ./atlas { Edit, Name, Outcome }
-import ./grid { Tile }
+import ./grid { Margin, Tile }
 import ./layers { Choice, Layer, Settings }
 import ./refusal { Refusal }
 import ./schedule { Frame, Id }
@@ -35,12 +35,7 @@ pub fn parse(line: [u8]) -> Request fails Refusal {
     }
     "DROP" => :change(:drop(parse_name(arguments)))
     "LAYERS" => if arguments.is_blank() { :layers } else { fail Refusal.bad_syntax }
-    "TILE" => {
-      (numbers, names) = arguments.cut_text(" IN ")
-      [id, zoom, column, row] = parse_numbers(numbers) else fail Refusal.bad_syntax
-      choice: Choice = if names is some(text) { :only(parse_names(text)) } else { :every_layer }
-      :tile(to_id(id), Tile.of(zoom, column, row) else fail Refusal.out_of_range, choice)
-    }
+    "TILE" => parse_tile(arguments)
     "CANCEL" => {
       [id] = parse_numbers(arguments) else fail Refusal.bad_syntax
       :cancel(to_id(id))
@@ -56,6 +51,23 @@ pub fn parse(line: [u8]) -> Request fails Refusal {
 fn parse_put(name: Name, text: Str) -> Edit {
   (layer, shape) = if cut_word(text) is ("IN", rest) { cut_word(rest) } else { (layers.base, text) }
   :put(name, parse_name(layer), Shape(wkt.parse(shape)))
+}
+
+// Bad syntax is reported before a bad name, and that before a number that is out of range.
+fn parse_tile(text: Str) -> Request {
+  (before_names, names) = text.cut_text(" IN ")
+  (numbers, margin_text) = before_names.cut_text(" MARGIN ")
+  [id, zoom, column, row] = parse_numbers(numbers) else fail Refusal.bad_syntax
+  margin: Margin? = if margin_text is some(given) { parse_margin(given) } else { 0 }
+  choice: Choice = if names is some(given) { :only(parse_names(given)) } else { :every_layer }
+  tile = Tile.of(zoom, column, row) else fail Refusal.out_of_range
+  :tile(to_id(id), Tile { ..tile, margin: margin else fail Refusal.out_of_range }, choice)
+}
+
+// Returns none for a whole number that is out of range, however long it is.
+fn parse_margin(text: Str) -> Margin? {
+  [word] = text.words().list() else fail Refusal.bad_syntax
+  Margin.of(parse_setting(word)) catch :out_of_range { none }
 }
 
 // The first word, and the text after it. Only a space ends a word, as it does a shape's name.
