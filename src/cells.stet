@@ -54,11 +54,11 @@ fn path_home(bounds: Bounds) -> Cell {
   }
 
   // Rounding moves a point by up to half a unit, and a path is only seen while it spans a pixel.
-  slack = bounds.extent() / (2 * grid.units_per_pixel)
+  margin = bounds.extent() / (2 * grid.units_per_pixel)
 
   // What lies on a tile's edge also touches the tile on the other side.
-  first = deepest_tile(bounds.left - slack - 1, bounds.top - slack - 1)
-  last = deepest_tile(bounds.right + slack, bounds.bottom + slack)
+  first = deepest_tile(bounds.left - margin - 1, bounds.top - margin - 1)
+  last = deepest_tile(bounds.right + margin, bounds.bottom + margin)
   proof slack_is_enough(bounds, first, last)
   common_ancestor(first, last)
 }
