@@ -205,3 +205,9 @@ pub fn Atlas.shapes_in(
   (cell, name) = after else (run.first, "")
   @shapes.all_by(it => it.place).after((layer, cell, name)).through((layer, run.last))
 }
+
+// The first cell after this one that is home to a shape of the layer.
+pub fn Atlas.next_home(self, layer: LayerId, after: Cell) -> Cell? {
+  rest = @shapes.all_by(it => it.place).after((layer, after)).through(layer)
+  rest.limit(1).map(row => row.walk_key().1).first()
+}

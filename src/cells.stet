@@ -5,16 +5,13 @@
 part cell_rules
 
 import ./geometry { Bounds, Coordinate, Point, world_size }
-import ./grid { max_zoom, Tile, units_per_tile, Zoom }
+import ./grid { Margin, max_zoom, Tile, units_per_tile, Zoom }
 
 pub type Cell = Int
 pub data Run { first: Cell, last: Cell }
 
 // A cell that is this many levels below a tile is one of its pixels.
 const pixel_depth = 9
-
-// A margin is searched in patches that are this many levels below its tile.
-const patch_depth = 2
 
 // Points are seen at every zoom, so they have a tree of their own, whose numbers start here.
 const point_tree = 4 << (2 * max_zoom)
@@ -111,26 +108,52 @@ pub fn to_search(tile: Tile) -> List<Run> {
 
   // A line or a polygon that fits in a cell smaller than a pixel can't be seen.
   deepest_seen = min(tile.zoom + pixel_depth, max_zoom)
+  finest = min(tile.zoom + patch_depth(tile.margin), max_zoom)
+  patches = runs_at(tile, finest)
   var runs = List<Run>()
-  for level in 0..deepest_seen + 1 { runs.append(runs_at(tile, level)) }
-  for run in runs_at(tile, max_zoom) { runs.push(run.in_tree(point_tree)) }
+  for level in 0..deepest_seen + 1 {
+    runs.append(
+      if level < finest { runs_at(tile, level) } else { descendants(patches, level - finest) }
+    )
+  }
 
-  runs + seams_around(tile)
+  points = descendants(patches, max_zoom - finest).map(run => run.in_tree(point_tree))
+  runs + points + seams_around(tile)
+}
+
+// A margin is covered by patches, which are cells this many levels below its tile: 128 or 256 of
+// its units wide. Smaller ones would leave out more of the neighbors' shapes, but take more runs.
+fn patch_depth(margin: Margin) -> Int {
+  if margin <= 128 { 5 } else { 4 }
 }
 
 // The cells at one level of the tree that hold the tile's square and its margin, in order.
 fn runs_at(tile: Tile, level: Zoom) -> List<Run> {
   if tile.margin == 0 { return [overlapping(tile, level)] }
-  patches = patches_of(tile, min(level, tile.zoom + patch_depth))
-  patches.map(patch => overlapping(patch, level)).sorted_by(run => run.first)
+  parts = patches_around(tile, level) + [tile]
+  parts.map(part => overlapping(part, level)).sorted_by(run => run.first)
 }
 
-// The tiles of this zoom that cover the tile's area, and all that can be rounded into it.
-fn patches_of(tile: Tile, zoom: Zoom) -> List<Tile> {
+// The tiles of this zoom that cover the margin and all that can be rounded into it, apart from
+// those that overlap the square.
+fn patches_around(tile: Tile, zoom: Zoom) -> List<Tile> {
   reach = tile.square_in_world().grown_by((tile.margin + 1) * grid.unit_size(tile.zoom))
   (first, last) = (deepest_tile(reach.left, reach.top), deepest_tile(reach.right, reach.bottom))
   up = max_zoom - zoom
   tiles_between(zoom, first.column >> up, first.row >> up, last.column >> up, last.row >> up)
+    .filter(patch => not are_nested(patch, tile))
+}
+
+// Whether either tile is inside the other.
+fn are_nested(a: Tile, b: Tile) -> Bool {
+  (a_up, b_up) = (max(a.zoom - b.zoom, 0), max(b.zoom - a.zoom, 0))
+  a.column >> a_up == b.column >> b_up and a.row >> a_up == b.row >> b_up
+}
+
+// The cells that are this many levels below those of the runs.
+fn descendants(runs: [Run], depth: Zoom) -> List<Run> {
+  count = 1 << (2 * depth)
+  runs.map(run => Run { first: run.first * count, last: (run.last + 1) * count - 1 })
 }
 
 fn seams_around(tile: Tile) -> List<Run> {

@@ -9,7 +9,7 @@ import ./shape { Shape }
 pub const max_piece_size = 1024
 
 // A piece is cut short after about this much work, so that a viewport notice never waits long.
-// Looking at a shape costs 1, and so does each of its points.
+// Looking at a shape costs 1, and so does each of its points, and each skip over empty runs.
 const work_per_piece = 4096
 
 // A piece may be empty even if it isn't the last.
@@ -21,8 +21,9 @@ pub type Reader {
   tile: Tile,
   layers: List<Layer>,  // those that the tile has, in painting order
   layers_done: Size = 0,
-  runs: List<cells.Run>,  // what is left to search of the next layer, with the current run last
-  place: Place? = none,   // the last shape that was looked at in that run
+  runs: List<cells.Run> = [],  // what to search of each layer, from the first piece on
+  runs_done: Size = 0,         // in the next layer
+  place: Place? = none,        // the last shape that was looked at in the next run
   drawn: List<u8> = [],
   sent: Size = 0,  // how much of `drawn` has been returned
   looked_at: ProofOnly<List<(Layer, Text)>> = proof_only([]),  // the shapes so far
@@ -63,7 +64,7 @@ pub fn Reader.new(take atlas: Frozen<Atlas>, tile: Tile, choice: Choice) -> Read
   }
 
   layers = atlas.layers.shown(tile.zoom, choice)
-  Reader { atlas, tile, layers, runs: cells.to_search(tile).reversed() }
+  Reader { atlas, tile, layers }
 }
 
 pub fn Reader.next_piece(edit self) -> Piece {
@@ -90,16 +91,18 @@ pub fn Reader.next_piece(edit self) -> Piece {
 fn Reader.is_search_over(self) -> Bool { @layers_done == @layers.size }
 
 fn Reader.draw_more(edit self) {
+  if @runs.is_empty() { @runs = cells.to_search(@tile) }
   var work = 0
-  while @layers.get(@layers_done) is some(layer) {
+  while work < work_per_piece and @layers.get(@layers_done) is some(layer) {
     invariant @sent <= @drawn.size
 
-    run = @runs.last() else {
+    run = @runs.get(@runs_done) else {
       @layers_done += 1
-      if not @is_search_over() { @runs = cells.to_search(@tile).reversed() }
+      @runs_done = 0
       continue
     }
 
+    work_before = work
     for row in @atlas.value.shapes_in(layer.id, run, after: @place) {
       // The reader's claims hold between one shape and the next.
       invariant @returned + @drawn[@sent..] == text_of_shapes(@atlas.value, @tile, @looked_at)
@@ -119,7 +122,17 @@ fn Reader.draw_more(edit self) {
       }
     }
 
-    _ = @runs.pop()
+    @runs_done += 1
     @place = none
+
+    // A margin has hundreds of runs, and in most layers nearly all of them are empty.
+    if @tile.margin > 0 and work == work_before {
+      @runs_done = match @atlas.value.next_home(layer.id, after: run.last) {
+        some(home) => @runs.partition_point(each => each.last < home)
+        none => @runs.size
+      }
+
+      work += 1
+    }
   }
 }

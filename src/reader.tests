@@ -197,6 +197,15 @@ test "a margin doesn't look at the shapes in the middle of the next tile" {
   expect pieces_of(map, Tile { zoom: 10, column: 0, row: 0, margin: 512 }).size == 1
 }
 
+test "a margin of 64 doesn't look at the points that are 130 units away" {
+  var map = Atlas()
+  for i in 0..5000 {
+    _ = map.apply(:put("p{i}", "base", Shape(:point(Point { x: (4096 + 130) << 10, y: 800 * i }))))
+  }
+
+  expect pieces_of(map, Tile { zoom: 10, column: 0, row: 0, margin: 64 }).size == 1
+}
+
 fn set_layer(edit map: Atlas, name: atlas.Name, order: Int, first: Int, last: Int) {
   _ = map.apply(:layer(name, layers.Settings.of(order, first, last) else panic("bad settings")))
 }
@@ -239,4 +248,24 @@ test "the shapes of a layer that isn't shown aren't looked at" {
   }
 
   expect pieces_of(map, whole_world()) == [Piece { bytes: [], is_last: true }]
+}
+
+// Each layer has a point between most of the margin's runs, so no skip goes far.
+test "a search that only skips empty runs is broken into pieces, and loses nothing" {
+  var map = Atlas()
+  for order in 0..200 {
+    set_layer(edit map, "n{order}", order, 0, 20)
+    for i in 0..32 {
+      for k, (x, y) in [(4096 + 128, 128 * i), (128 * i, 4096 + 128)] {
+        _ = map.apply(:put("p{order}-{i}-{k}", "n{order}", Shape(:point(Point {
+          x: (x << 10) + 2000,
+          y: (y << 10) + 2000,
+        }))))
+      }
+    }
+  }
+
+  _ = map.apply(:put("last", "n199", Shape(:point(Point { x: 4100 << 10, y: 4100 << 10 }))))
+  pieces = pieces_of(map, Tile { zoom: 10, column: 0, row: 0, margin: 64 })
+  expect pieces.size > 1 and text_of(pieces) == "last IN n199 POINT (4100 4100)\n"
 }
