@@ -11,11 +11,11 @@ pub proof fn home_is_searched(bounds: Bounds, tile: Tile) {
     deep = deepest_tile(point.x, point.y)
     up = max_zoom - tile.zoom
     own = Tile { zoom: tile.zoom, column: deep.column >> up, row: deep.row >> up }
-    rounding_stays_near(point.x, tile.column, tile.zoom)
-    rounding_stays_near(point.y, tile.row, tile.zoom)
+    rounding_stays_near(point.x, tile.column, tile.zoom, tile.margin)
+    rounding_stays_near(point.y, tile.row, tile.zoom, tile.margin)
     overlaps_ancestors(own, deep, max_zoom)
     prove is_near(own, tile)
-    prove own == tile or is_ever_on_seam(point)
+    prove is_reached(deep, tile) or is_ever_on_seam(point)
   }
 }
 
@@ -29,7 +29,98 @@ spec fn is_near(a: Tile, b: Tile) -> Bool {
 }
 
 spec fn is_searched_for_paths(cell: Int, tile: Tile) -> Bool {
-  any level in 0..=min(tile.zoom + pixel_depth, max_zoom) { overlapping(tile, level).has(cell) }
+  any level in 0..=min(tile.zoom + pixel_depth, max_zoom) {
+    any deep: Tile { is_reached(deep, tile) and ancestor(deep, level) == cell }
+  }
+}
+
+// ## A tile's reach
+//
+// That is the tiles of the deepest zoom that it searches: its own, and those under its margin.
+
+spec fn first_reached(column: Int, zoom: Zoom, margin: Margin) -> Int {
+  if margin == 0 { return column << (max_zoom - zoom) }
+  deepest_column((column * units_per_tile - margin - 1) * grid.unit_size(zoom))
+}
+
+spec fn last_reached(column: Int, zoom: Zoom, margin: Margin) -> Int {
+  if margin == 0 { return ((column + 1) << (max_zoom - zoom)) - 1 }
+  deepest_column(((column + 1) * units_per_tile + margin + 1) * grid.unit_size(zoom))
+}
+
+spec fn is_column_reached(deep: Int, column: Int, zoom: Zoom, margin: Margin) -> Bool {
+  first_reached(column, zoom, margin) <= deep <= last_reached(column, zoom, margin)
+}
+
+spec fn is_reached(deep: Tile, tile: Tile) -> Bool {
+  is_column_reached(deep.column, tile.column, tile.zoom, tile.margin)
+    and is_column_reached(deep.row, tile.row, tile.zoom, tile.margin)
+}
+
+spec fn has_cell(runs: [Run], cell: Int) -> Bool {
+  any run in runs { run.has(cell) }
+}
+
+// The runs have each cell, at this level of this tree, that holds any of the tile's reach.
+spec fn has_reach(runs: [Run], tile: Tile, level: Zoom, tree: Cell) -> Bool {
+  every deep: Tile {
+    if is_reached(deep, tile) { has_cell(runs, tree + ancestor(deep, level)) }
+  }
+}
+
+spec fn are_in_order(runs: [Run]) -> Bool {
+  every i in 0..runs.size {
+    every j in 0..i { runs[j].last < runs[i].first }
+  }
+}
+
+// The runs are all of one level, and have the tile's reach with no cell twice.
+spec fn is_cover(runs: [Run], tile: Tile, level: Zoom) -> Bool {
+  are_in_order(runs)
+    and has_reach(runs, tile, level, 0)
+    and every run in runs { 1 << (2 * level) <= run.first <= run.last < 2 << (2 * level) }
+}
+
+spec fn patch_at(deep: Tile, zoom: Zoom) -> Tile {
+  Tile { zoom, column: deep.column >> (max_zoom - zoom), row: deep.row >> (max_zoom - zoom) }
+}
+
+proof fn overlaps_if_nested(patch: Tile, tile: Tile) {
+  claim overlapping(tile, patch.zoom).has(cell_of(patch)) == are_nested(patch, tile)
+
+  (large, small) = if patch.zoom < tile.zoom { (patch, tile) } else { (tile, patch) }
+  up = small.zoom - large.zoom
+  number_of_ancestor(small, up)
+  descends_from(cell_of(small), cell_of(large), up)
+  numbers_differ(large.zoom, (large.column, large.row), (small.column >> up, small.row >> up))
+}
+
+proof fn descends_from(cell: Size, above: Size, depth: Zoom) {
+  spec count = 1 << (2 * depth)
+  claim (cell >> (2 * depth) == above) == (above * count <= cell < (above + 1) * count)
+}
+
+proof fn number_of_ancestor(tile: Tile, up: Zoom) {
+  require up <= tile.zoom
+  claim number(tile.zoom, tile.column, tile.row) >> (2 * up)
+    == number(tile.zoom - up, tile.column >> up, tile.row >> up)
+
+  if up > 0 {
+    number_of_ancestor(tile, up - 1)
+    halves(tile.column, up - 1)
+    halves(tile.row, up - 1)
+  }
+}
+
+proof fn descendants_cover(runs: List<Run>, tile: Tile, level: Zoom, below: Zoom) {
+  require is_cover(runs, tile, level), level <= below
+  claim is_cover(descendants(runs, below - level), tile, below)
+
+  prove every deep: Tile {
+    ancestor(deep, below) >> (2 * (below - level)) == ancestor(deep, level)
+  } by {
+    has_ancestor(deep, below, below - level)
+  }
 }
 
 // ## The tree
@@ -81,7 +172,7 @@ proof fn numbers_differ(zoom: Zoom, a: (Int, Int), b: (Int, Int)) {
 }
 
 proof fn tiles_share_no_cell(a: Tile, b: Tile) {
-  require a.zoom == b.zoom, a != b
+  require a.zoom == b.zoom, a.column != b.column or a.row != b.row
   claim overlapping(a, max_zoom).last < overlapping(b, max_zoom).first
     or overlapping(b, max_zoom).last < overlapping(a, max_zoom).first
 
@@ -108,18 +199,19 @@ spec fn deepest_column(x: Int) -> Int { min(max(x, 0), world_size - 1) / units_p
 
 spec fn snapped(x: Coordinate, zoom: Zoom) -> Coordinate { grid.snap(Point { x, y: x }, zoom).x }
 
-// Rounding only takes a point out of its own column by putting it on the seam with the next.
-proof fn rounding_stays_near(x: Coordinate, column: Coordinate, zoom: Zoom) {
+// Rounding only brings in a point from beyond the reach by putting it on the seam with the next
+// column.
+proof fn rounding_stays_near(x: Coordinate, column: Coordinate, zoom: Zoom, margin: Margin) {
   require column < 1 << zoom
-  require column * units_per_tile <= snapped(x, zoom) <= (column + 1) * units_per_tile
-
-  spec own = deepest_column(x) >> (max_zoom - zoom)
-  claim own == column or ((own - column).abs() == 1 and is_seam(snapped(x, zoom), zoom))
+  require -margin <= snapped(x, zoom) - column * units_per_tile <= units_per_tile + margin
+  claim ((deepest_column(x) >> (max_zoom - zoom)) - column).abs() <= 1
+  claim is_column_reached(deepest_column(x), column, zoom, margin)
+    or is_seam(snapped(x, zoom), zoom)
 }
 
-// The first of the deepest columns that is both in `column` and at or after `first`.
-spec fn first_shared(first: Int, column: Int, zoom: Zoom) -> Int {
-  max(first, column << (max_zoom - zoom))
+// The first of the deepest columns that is both reached from `column` and at or after `first`.
+spec fn first_shared(first: Int, column: Int, zoom: Zoom, margin: Margin) -> Int {
+  max(first, first_reached(column, zoom, margin))
 }
 
 proof fn slack_reaches_column(
@@ -128,13 +220,14 @@ proof fn slack_reaches_column(
   slack: Int,
   column: Coordinate,
   zoom: Zoom,
+  margin: Margin,
 ) {
   require left <= right, column < 1 << zoom, slack >= grid.unit_size(zoom) / 2
-  require snapped(left, zoom) <= (column + 1) * units_per_tile
-  require snapped(right, zoom) >= column * units_per_tile
+  require snapped(left, zoom) <= (column + 1) * units_per_tile + margin
+  require snapped(right, zoom) >= column * units_per_tile - margin
 
-  spec both = first_shared(deepest_column(left - slack - 1), column, zoom)
-  claim both <= deepest_column(right + slack) and both >> (max_zoom - zoom) == column
+  spec both = first_shared(deepest_column(left - slack - 1), column, zoom, margin)
+  claim both <= deepest_column(right + slack) and is_column_reached(both, column, zoom, margin)
 }
 
 proof fn shift_keeps_order(low: Coordinate, middle: Coordinate, high: Coordinate, count: Zoom) {
@@ -169,16 +262,18 @@ proof fn path_is_found(bounds: Bounds, first: Tile, last: Tile, tile: Tile, leve
   require are_corners(first, last, bounds), bounds.extent() > 0, tile.can_show(bounds)
   require ancestor(first, level) == ancestor(last, level)
   claim level <= tile.zoom + pixel_depth
-  claim overlapping(tile, level).has(ancestor(first, level))
+  claim any deep: Tile {
+    is_reached(deep, tile) and ancestor(deep, level) == ancestor(first, level)
+  }
 
-  // Some tile of the deepest zoom is both inside `tile` and between the corners.
+  // Some tile of the deepest zoom is both in the reach of `tile` and between the corners.
   slack = bounds.extent() / 16
-  slack_reaches_column(bounds.left, bounds.right, slack, tile.column, tile.zoom)
-  slack_reaches_column(bounds.top, bounds.bottom, slack, tile.row, tile.zoom)
+  slack_reaches_column(bounds.left, bounds.right, slack, tile.column, tile.zoom, tile.margin)
+  slack_reaches_column(bounds.top, bounds.bottom, slack, tile.row, tile.zoom, tile.margin)
   deep = Tile {
     zoom: max_zoom,
-    column: first_shared(first.column, tile.column, tile.zoom),
-    row: first_shared(first.row, tile.row, tile.zoom),
+    column: first_shared(first.column, tile.column, tile.zoom, tile.margin),
+    row: first_shared(first.row, tile.row, tile.zoom, tile.margin),
   }
 
   // So the corners' ancestor is its ancestor too.
@@ -186,7 +281,6 @@ proof fn path_is_found(bounds: Bounds, first: Tile, last: Tile, tile: Tile, leve
   numbers_differ(level, (first.column >> up, first.row >> up), (last.column >> up, last.row >> up))
   shift_keeps_order(first.column, deep.column, last.column, up)
   shift_keeps_order(first.row, deep.row, last.row, up)
-  overlaps_ancestors(tile, deep, level)
 
   // That cell holds the bounds, which span a pixel.
   prove bounds.extent() <= units_per_tile << up

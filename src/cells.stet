@@ -106,17 +106,33 @@ pub fn to_search(tile: Tile) -> List<Run> {
     every j in 0..i { result[j].last < result[i].first }
   }
 
+  claim every level in 0..=min(tile.zoom + pixel_depth, max_zoom) {
+    has_reach(result, tile, level, 0)
+  }
+
+  claim has_reach(result, tile, max_zoom, point_tree)
+  claim every near: Tile {
+    if is_near(near, tile) { result.has(seams_in(near)) }
+  }
+
   // A line or a polygon that fits in a cell smaller than a pixel can't be seen.
   deepest_seen = min(tile.zoom + pixel_depth, max_zoom)
   finest = min(tile.zoom + patch_depth(tile.margin), max_zoom)
   patches = runs_at(tile, finest)
   var runs = List<Run>()
   for level in 0..deepest_seen + 1 {
-    runs.append(
-      if level < finest { runs_at(tile, level) } else { descendants(patches, level - finest) }
-    )
+    invariant are_in_order(runs) and every run in runs { run.last < 1 << (2 * level) }
+    invariant every above in 0..level { has_reach(runs, tile, above, 0) }
+
+    next = if level < finest { runs_at(tile, level) } else { descendants(patches, level - finest) }
+    prove is_cover(next, tile, level) by {
+      if level >= finest { descendants_cover(patches, tile, finest, level) }
+    }
+
+    runs.append(next)
   }
 
+  proof descendants_cover(patches, tile, finest, max_zoom)
   points = descendants(patches, max_zoom - finest).map(run => run.in_tree(point_tree))
   runs + points + seams_around(tile)
 }
@@ -129,14 +145,42 @@ fn patch_depth(margin: Margin) -> Int {
 
 // The cells at one level of the tree that hold the tile's square and its margin, in order.
 fn runs_at(tile: Tile, level: Zoom) -> List<Run> {
-  if tile.margin == 0 { return [overlapping(tile, level)] }
+  claim is_cover(result, tile, level)
+
   parts = patches_around(tile, level) + [tile]
-  parts.map(part => overlapping(part, level)).sorted_by(run => run.first)
+  runs = parts.map(part => overlapping(part, level))
+  prove every i in 0..runs.size {
+    every j in 0..i { runs[j].last < runs[i].first or runs[i].last < runs[j].first }
+  } by {
+    overlaps_if_nested(parts[j], parts[i])
+  }
+
+  prove every deep: Tile {
+    if is_reached(deep, tile) { has_cell(runs, ancestor(deep, level)) }
+  } by {
+    patch = patch_at(deep, level)
+    overlaps_if_nested(patch, tile)
+    prove are_nested(patch, tile) or parts.has(patch)
+  }
+
+  runs.sorted_by(run => run.first)
 }
 
 // The tiles of this zoom that cover the margin and all that can be rounded into it, apart from
 // those that overlap the square.
 fn patches_around(tile: Tile, zoom: Zoom) -> List<Tile> {
+  claim result.all_distinct(patch => patch)
+  claim every patch in result {
+    patch.zoom == zoom and patch.margin == 0 and not are_nested(patch, tile)
+  }
+
+  claim every deep: Tile {
+    if is_reached(deep, tile) {
+      are_nested(patch_at(deep, zoom), tile) or result.has(patch_at(deep, zoom))
+    }
+  }
+
+  if tile.margin == 0 { return [] }
   reach = tile.square_in_world().grown_by((tile.margin + 1) * grid.unit_size(tile.zoom))
   (first, last) = (deepest_tile(reach.left, reach.top), deepest_tile(reach.right, reach.bottom))
   up = max_zoom - zoom
@@ -152,6 +196,11 @@ fn are_nested(a: Tile, b: Tile) -> Bool {
 
 // The cells that are this many levels below those of the runs.
 fn descendants(runs: [Run], depth: Zoom) -> List<Run> {
+  claim if are_in_order(runs) { are_in_order(result) }
+  claim every cell: Size {
+    if has_cell(runs, cell >> (2 * depth)) { has_cell(result, cell) }
+  }
+
   count = 1 << (2 * depth)
   runs.map(run => Run { first: run.first * count, last: (run.last + 1) * count - 1 })
 }

@@ -70,6 +70,7 @@ fn entry(a: Point, b: Point, square: Bounds) -> Point? {
 // The ends of the segment's part of the square.
 fn segment(a: Point, b: Point, square: Bounds) -> (Point, Point)? {
   claim never panics
+  claim (result is not none) == meets(a, b, square)
   claim if result is some((start, end)) { square.has(start) and square.has(end) }
   claim if square.has(a) { result is some((start, _)) and start == a }
   claim if square.has(b) { result is some((_, end)) and end == b }
@@ -136,24 +137,30 @@ pub fn line(points: [Point], square: Bounds, margin: Coordinate = 0) -> List<Lis
     }
 
     (a, b) = (points[i - 1], points[i])
+    proof crossing_meets_area(a, b, square, area)
     (start, end) = segment(a, b, area) else continue
     if i > 1 and area.has(a) { paths[paths.size - 1].push(end) } else { paths.push([start, end]) }
 
     // The rounded cuts tilt the segment a little, and differently in each square. So it's pinned
     // where it crosses the square's own edge, or it wouldn't meet its neighbor there.
     if margin > 0 and segment(a, b, square) is some((first, last)) {
-      pin(edit paths[paths.size - 1], first)
-      pin(edit paths[paths.size - 1], last)
+      pin(edit paths, first)
+      pin(edit paths, last)
     }
   }
 
   paths
 }
 
-// Makes the path's last segment go through the point.
-fn pin(edit path: List<Point>, point: Point) {
-  require path.size >= 2
+// Makes the last segment of the last path go through the point.
+fn pin(edit paths: List<List<Point>>, point: Point) {
+  proved require paths.size > 0 and every path in paths { path.size >= 2 }
+  claim paths.size == old paths.size and every path in paths { path.size >= 2 }
+  claim every other: Point {
+    has_point(paths, other) == (other == point or has_point(old paths, other))
+  }
 
+  edit path = paths[paths.size - 1]
   last = path.size - 1
   if point != path[last - 1] and point != path[last] { path.insert(last, point) }
 }

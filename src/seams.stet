@@ -190,6 +190,27 @@ proof fn ways_to_meet(a: Point, b: Point, square: Bounds) {
   scaling_orders(dx, top - a.y, bottom - a.y, dy)
 }
 
+// A segment that crosses a square's edge meets any area around that square.
+proof fn crossing_meets_area(a: Point, b: Point, square: Bounds, area: Bounds) {
+  require area.left <= square.left, square.right <= area.right
+  require area.top <= square.top, square.bottom <= area.bottom
+  claim every point: Point {
+    if crosses_edge_at(a, b, point, square) { meets(a, b, area) }
+  }
+
+  every_crossing_is_an_end(a, b, square)
+  ways_to_meet(a, b, square)
+  ways_to_meet(b, a, square)
+  prove meets(a, b, square) == meets(b, a, square)
+  prove if meets(a, b, square) { meets(a, b, area) } by {
+    (dx, dy) = (b.x - a.x, b.y - a.y)
+    scaling_orders(dy, area.left - a.x, area.right - a.x, square.left - a.x)
+    scaling_orders(dy, area.left - a.x, area.right - a.x, square.right - a.x)
+    scaling_orders(dx, area.top - a.y, area.bottom - a.y, square.top - a.y)
+    scaling_orders(dx, area.top - a.y, area.bottom - a.y, square.bottom - a.y)
+  }
+}
+
 spec fn keeps_order(factor: Int, u: Int, v: Int) -> Bool {
   (factor * u < factor * v) == ((factor > 0 and u < v) or (factor < 0 and u > v))
     and (factor * u == factor * v) == (factor == 0 or u == v)

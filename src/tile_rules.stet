@@ -57,7 +57,8 @@ spec fn line_has(drawing: Drawing?, point: Point) -> Bool {
 }
 
 // **A line crossing between two tiles meets their shared edge at the same whole-number point.**
-// That includes a line that only touches the edge, and one that crosses at a corner.
+// That includes a line that only touches the edge, and one that crosses at a corner. The tiles
+// may have any margins.
 pub proof fn west_and_east_tiles_agree(
   shape: Shape,
   path: RankedPath,
@@ -117,6 +118,17 @@ pub proof fn no_loose_ends(
   clip.cuts_agree_along_edge(path.at_zoom(first.zoom), point, first.square(), second.square())
 }
 
+// A margin takes no point from a line, and adds none inside the square.
+pub proof fn margin_spares_the_square(shape: Shape, path: RankedPath, point: Point, tile: Tile) {
+  require shape.form == :line(path), path.fits(shape.bounds)
+
+  spec bare = Tile { ..tile, margin: 0 }
+  claim if line_has(shape.drawing_in(bare), point) { line_has(shape.drawing_in(tile), point) }
+  claim if clip.is_interior(point, tile.square()) and line_has(shape.drawing_in(tile), point) {
+    line_has(shape.drawing_in(bare), point)
+  }
+}
+
 // Once a line is a pixel wide or high, each of its ends is in every tile that it's rounded into.
 pub proof fn ends_are_drawn(shape: Shape, points: List<Point>, end: Int, tile: Tile) {
   require shape.is_made_from(:line(points)), points.size >= 2, end == 0 or end == points.size - 1
@@ -158,15 +170,14 @@ proof fn bounds_hide_no_area(outline: RankedPath, bounds: Bounds, tile: Tile) {
 proof fn bounds_hide_no_line(path: RankedPath, bounds: Bounds, tile: Tile) {
   require path.fits(bounds)
   claim every point: Point {
-    tile.can_show(bounds) or not clip.belongs_in_cut(point, path.at_zoom(tile.zoom), tile.area())
+    tile.can_show(bounds)
+      or not clip.belongs_in_line(point, path.at_zoom(tile.zoom), tile.square(), tile.area())
   }
 
   stays_in_bounds(path, bounds, tile.zoom)
-  clip.distant_line_is_absent(
-    path.at_zoom(tile.zoom),
-    grid.snap_bounds(bounds, tile.zoom),
-    tile.area(),
-  )
+  (points, rounded) = (path.at_zoom(tile.zoom), grid.snap_bounds(bounds, tile.zoom))
+  clip.distant_line_is_absent(points, rounded, tile.square())
+  clip.distant_line_is_absent(points, rounded, tile.area())
 }
 
 proof fn stays_in_bounds(path: RankedPath, bounds: Bounds, zoom: grid.Zoom) {
