@@ -201,7 +201,6 @@ proof fn crossing_meets_area(a: Point, b: Point, square: Bounds, area: Bounds) {
   every_crossing_is_an_end(a, b, square)
   ways_to_meet(a, b, square)
   ways_to_meet(b, a, square)
-  prove meets(a, b, square) == meets(b, a, square)
   prove if meets(a, b, square) { meets(a, b, area) } by {
     (dx, dy) = (b.x - a.x, b.y - a.y)
     scaling_orders(dy, area.left - a.x, area.right - a.x, square.left - a.x)
