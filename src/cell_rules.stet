@@ -81,6 +81,15 @@ spec fn is_cover(runs: [Run], tile: Tile, level: Zoom) -> Bool {
     and every run in runs { 1 << (2 * level) <= run.first <= run.last < 2 << (2 * level) }
 }
 
+proof fn overlaps_own_reach(tile: Tile, level: Zoom) {
+  require tile.margin == 0
+  claim every deep: Tile {
+    if is_reached(deep, tile) { overlapping(tile, level).has(ancestor(deep, level)) }
+  } by {
+    overlaps_ancestors(tile, deep, level)
+  }
+}
+
 spec fn patch_at(deep: Tile, zoom: Zoom) -> Tile {
   Tile { zoom, column: deep.column >> (max_zoom - zoom), row: deep.row >> (max_zoom - zoom) }
 }

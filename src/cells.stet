@@ -147,6 +147,11 @@ fn patch_depth(margin: Margin) -> Int {
 fn runs_at(tile: Tile, level: Zoom) -> List<Run> {
   claim is_cover(result, tile, level)
 
+  if tile.margin == 0 {
+    proof overlaps_own_reach(tile, level)
+    return [overlapping(tile, level)]
+  }
+
   parts = patches_around(tile, level) + [tile]
   runs = parts.map(part => overlapping(part, level))
   prove every i in 0..runs.size {
@@ -169,6 +174,7 @@ fn runs_at(tile: Tile, level: Zoom) -> List<Run> {
 // The tiles of this zoom that cover the margin and all that can be rounded into it, apart from
 // those that overlap the square.
 fn patches_around(tile: Tile, zoom: Zoom) -> List<Tile> {
+  require tile.margin > 0
   claim result.all_distinct(patch => patch)
   claim every patch in result {
     patch.zoom == zoom and patch.margin == 0 and not are_nested(patch, tile)
@@ -180,7 +186,6 @@ fn patches_around(tile: Tile, zoom: Zoom) -> List<Tile> {
     }
   }
 
-  if tile.margin == 0 { return [] }
   reach = tile.square_in_world().grown_by((tile.margin + 1) * grid.unit_size(tile.zoom))
   (first, last) = (deepest_tile(reach.left, reach.top), deepest_tile(reach.right, reach.bottom))
   up = max_zoom - zoom
