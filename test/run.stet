@@ -69,6 +69,17 @@ fn check_many_viewers(port: net.Port) {
   if tiles[0].lines().size != 2 or tiles.any(tile => tile != tiles[0]) { panic("wrong tiles") }
 }
 
+fn check_widest_margin(port: net.Port) {
+  var viewer = Client(port)
+  viewer.send("TILE 1 2 1 1 MARGIN 512\n")
+  tile = viewer.read_until("DONE").bodies.get("1") else panic("an empty tile")
+  if tile.lines().size != 2 { panic("a margin lost or repeated a shape") }
+  for line in tile.lines() {
+    numbers = line.split_in(ascii_set("(), ")).filter_map(word => word.to_int())
+    if numbers.min() != -512 or numbers.max() != 4608 { panic("a shape is cut in the wrong place") }
+  }
+}
+
 fn check_full_map(port: net.Port) {
   var editor = Client(port), rng = random.new(2)
   editor.ask("DELETE line", "OK deleted")
@@ -87,6 +98,8 @@ fn check_full_map(port: net.Port) {
   editor.send("TILE 1 0 0 0\n")
   world = editor.read_until("DONE").bodies.get("1") else panic("an empty world")
   if world.count("\n") != 1_000_000 { panic("the world's tile doesn't have every point") }
+  editor.send("TILE 2 0 0 0 MARGIN 512\n")
+  if editor.read_until("DONE").bodies.get("2") != world { panic("a margin changed the world") }
 }
 
 // Puts a shape of the largest size and then copies of `shape`, and returns how many fitted.
@@ -162,6 +175,7 @@ fn main() {
     check_notice_is_prompt(port)
     check_backlog_spares_tiles(port)
     check_many_viewers(port)
+    check_widest_margin(port)
     check_full_map(port)
   })
 
