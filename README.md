@@ -43,8 +43,8 @@ Tile 2 is the more central, so it comes first. The road meets the shared edge at
 ## Coordinates
 The world is a square of whole numbers from 0 to 2³², with x running east and y south. The client
 chooses the projection. Zoom z, from 0 to 20, divides the world into 2ᶻ columns and rows of tiles.
-Inside a tile, coordinates run from 0 to 4096, edges included. A tile is meant to be drawn 512
-pixels wide.
+Inside a tile's square, coordinates run from 0 to 4096, edges included. It's meant to be drawn
+512 pixels wide.
 
 ## Requests
 A request is one line. Each gets one `OK` or `ERR reason` line, in order, and you needn't wait for
@@ -60,6 +60,7 @@ one before you send the next. But read the answers as you go if you send more th
 | `LAYERS` | Answers `OK` and then, on the same line and in painting order, each layer's name, order, first zoom, last zoom and number of shapes. |
 | `TILE id zoom column row` | Asks for a tile of the map as it is now. Ids start from 1, and each must be greater than the last on its connection. |
 | `TILE id zoom column row IN layer layer …` | The same, with only those layers. Their order doesn't matter, and repeats count once. |
+| `TILE id zoom column row MARGIN m` | Asks for a tile with a margin of 0 to 512 of its units on all four sides. `IN layer layer …` may follow. |
 | `VIEW zoom left top right bottom` | Says what the screen shows, in the world's coordinates, which here may be from -2⁴⁰ to 2⁴⁰. Unfinished tiles that are off it, or of another zoom, are canceled. The rest are sent from its center outward. |
 | `CANCEL id` | Cancels one unfinished tile. |
 
@@ -91,6 +92,29 @@ The layer `base` always exists, and starts with order 0 and zooms 0 to 20. After
 Shapes that were saved before there were layers are in `base`. A server from before then won't start
 on a folder that this one has used, so copy the folder first if you may want to go back.
 
+## Margins
+An icon or a wide road that is just over a tile's edge still reaches into the tile. To paint that
+part, ask for a margin. With `MARGIN m`, coordinates run from -m to 4096 + m, both included, and 0 0 is
+still the corner of the square. The tile has the points that are rounded into that area, and lines and
+polygons carry on to its outer edge, even those that are only in the margin. A pixel is 8 units, so
+`MARGIN 64` suits icons that are 16 pixels wide. The world doesn't wrap around.
+
+Shapes are simplified, rounded, ordered and left out for their size as they are without a margin. A
+line keeps the point where it crosses the square's edge, so neighbors meet there whatever their
+margins. With the road above, `TILE 1 20 0 0 MARGIN 64` and `TILE 2 20 1 0 MARGIN 64` have:
+
+    road MULTILINESTRING ((4000 100,4096 132,4160 153))
+    road MULTILINESTRING ((-64 111,0 132,204 200))
+
+A margin belongs to its one request, and `MARGIN 0` is the same as none. A `VIEW` judges a tile by its
+square alone. A whole number outside 0 to 512 gets `ERR out_of_range`, and a missing number, a
+fraction or a second `MARGIN` gets `ERR bad_syntax`. Every word after `IN` is a layer's name, even
+`MARGIN`.
+
+On a city's map of 300,000 shapes, a screen of tiles with `MARGIN 64` took 1.1 to 1.9 times as long as
+one without, depending on the zoom. The index has nothing finer than a tile of zoom 20, so where each
+of those holds a thousand shapes, it took about three times as long at zoom 19, and six at zoom 20.
+
 ## Frames
 These come between the answers. The first four tiles in line take turns, and each round starts again
 from the front after at most four.
@@ -106,7 +130,7 @@ already on the way, it's too late to cancel, and `CANCEL` answers `ERR no_such_t
 
 Joined together, a tile's bytes have a line for each shape: its name, then `IN layer` unless it's in
 `base`, and a `POINT`, `MULTILINESTRING` or `POLYGON`. Fill polygons by the even-odd rule, and don't
-stroke the parts of their rings that run along the tile's edge.
+stroke the parts of their rings that run along the tile's edge, or with a margin, its outer edge.
 
 ## Limits
 A map has up to 1,000,000 shapes and 256 layers, counting `base`. A shape has up to 100,000 points,
@@ -126,30 +150,34 @@ The proofs are about calls that return, and take the store's library on trust.
 
 **What a tile draws of a shape** (src/shape.stet and src/tile_rules.stet). These start from the shape
 as it's simplified and rounded for the zoom, which is the same for every tile. They stop before the
-drawing is written as text.
+drawing is written as text, and hold for any margins.
 - Where a line crosses or touches the edge between two tiles, both have the same whole-number point,
   and it's the nearest one to the crossing. Between that edge's two corners, neither tile has a
   point of the line that the other lacks.
-- A tile has just the line's points that are in its square, and its crossings. Once a line is a pixel
-  wide or high, its ends are among its points. The order in which they're joined is only tested.
-- A point is in just the tiles that it's rounded into, which include every tile that it lies in.
-- A tile fills the same whole-number spots as the polygon does, holes included. That leaves out spots
-  on the tile's edge, those within half a unit of a ring, and those where holes overlap or stray
-  outside the outline.
-- Nothing is drawn outside the tile's square.
+- A tile has just the line's points that are in its square or its margin, and its crossings of the
+  edges of both. Once a line is a pixel wide or high, its ends are among its points. The order in which
+  they're joined is only tested.
+- A margin takes no point from a line, and adds none inside the square's edges.
+- A point is in just the tiles whose square or margin it's rounded into, which include every tile that
+  it lies in.
+- In its square and its margin, a tile fills the same whole-number spots as the polygon does, holes
+  included. That leaves out spots on the outer edge, those within half a unit of a ring, and those
+  where holes overlap or stray outside the outline.
+- Nothing is drawn beyond the tile's margin, or outside its square if it has none.
 
 **Finding the shapes** (src/atlas.stet and src/cells.stet).
-- Every shape that a tile would draw is filed in a part of the index that's on the tile's list to
-  search, and no part is on that list twice. Going through the list, and resuming after each piece
-  with no shape skipped or repeated, is only tested.
+- Every shape that a tile would draw, in its square or its margin, is filed in a part of the index
+  that's on the tile's list to search, and no part is on that list twice. Going through the list,
+  passing over its empty parts, and resuming after each piece with no shape skipped or repeated, is
+  only tested.
 
 **Layers** (src/layers.stet, src/atlas.stet and src/reader.stet). These are about the map in memory.
 - There is always a `base`, and there are at most 256 layers, each with its own name. They're kept in
   painting order. Making, changing or dropping one leaves the others as they were.
 - A tile's list of layers is just those that were asked for and are shown at its zoom, each once and
   in painting order. Going through that list in order, and skipping none, is only tested.
-- A tile has no shape of a layer that isn't on its list. That rests on a check of each shape's layer
-  as it's drawn.
+- A tile has no shape of a layer that isn't on its list, whatever its margin. That rests on a check
+  of each shape's layer as it's drawn.
 - A `DROP` takes all of its layer's shapes off the map, and no others. The map refuses one only for an
   unknown layer. A layer that is made later never gets a dropped shape, and freeing dropped shapes
   removes nothing else.
@@ -185,6 +213,7 @@ written to the socket.
 - The timeouts, and shutting down.
 - The largest shapes, a full map and fifty viewers at once work on the built server, and an
   unfinished request doesn't slow a connection's tiles (test/run.stet).
+- A margin of 64 takes at most 2.5 times as long as none, on a city at zoom 14 (test/margins.stet).
 - A map that fills the memory is still served, after a restart too (test/run.stet).
 - Data from before layers opens, and a `DROP` works and makes room when the memory is full
   (test/layers.stet).
