@@ -94,6 +94,15 @@ spec fn patch_at(deep: Tile, zoom: Zoom) -> Tile {
   Tile { zoom, column: deep.column >> (max_zoom - zoom), row: deep.row >> (max_zoom - zoom) }
 }
 
+spec fn is_between(tile: Tile, first: Tile, last: Tile) -> Bool {
+  first.column <= tile.column <= last.column and first.row <= tile.row <= last.row
+}
+
+proof fn patch_stays_between(deep: Tile, first: Tile, last: Tile, zoom: Zoom) {
+  require is_between(deep, first, last)
+  claim is_between(patch_at(deep, zoom), patch_at(first, zoom), patch_at(last, zoom))
+}
+
 proof fn overlaps_if_nested(patch: Tile, tile: Tile) {
   claim overlapping(tile, patch.zoom).has(cell_of(patch)) == are_nested(patch, tile)
 

@@ -188,6 +188,16 @@ fn patches_around(tile: Tile, zoom: Zoom) -> List<Tile> {
 
   reach = tile.square_in_world().grown_by((tile.margin + 1) * grid.unit_size(tile.zoom))
   (first, last) = (deepest_tile(reach.left, reach.top), deepest_tile(reach.right, reach.bottom))
+
+  // Without this step, the proof takes a long search.
+  prove every deep: Tile {
+    if is_reached(deep, tile) {
+      is_between(patch_at(deep, zoom), patch_at(first, zoom), patch_at(last, zoom))
+    }
+  } by {
+    patch_stays_between(deep, first, last, zoom)
+  }
+
   up = max_zoom - zoom
   tiles_between(zoom, first.column >> up, first.row >> up, last.column >> up, last.row >> up)
     .filter(patch => not are_nested(patch, tile))
