@@ -146,17 +146,19 @@ they need more than is left. The server's memory is the machine's, unless `STET_
 memory is freed in the background, which takes about 20 seconds for a million.
 
 ## What's proved
-The proofs are about calls that return, and take the store's library on trust.
+The proofs are about calls that return, and take the store's library on trust. They leave out the code
+that runs a connection: reading its requests, acting on each, and writing the answers as text.
 
 **What a tile draws of a shape** (src/shape.stet and src/tile_rules.stet). These start from the shape
-as it's simplified and rounded for the zoom, which is the same for every tile. They stop before the
-drawing is written as text, and hold for any margins.
+as it's simplified and rounded for the zoom, which is the same for every tile. They hold for any
+margins.
 - Where a line crosses or touches the edge between two tiles, both have the same whole-number point,
   and it's the nearest one to the crossing. Between that edge's two corners, neither tile has a
-  point of the line that the other lacks.
+  point of the line that the other lacks. This isn't proved of a polygon's rings, which get no such
+  point in a tile with a margin.
 - A tile has just the line's points that are in its square or its margin, and its crossings of the
-  edges of both. Once a line is a pixel wide or high, its ends are among its points. The order in which
-  they're joined is only tested.
+  edges of both. Once a line is a pixel wide or high, its ends are among its points. Which points are
+  joined, and in what order, is only tested.
 - A margin takes no point from a line, and adds none inside the square's edges.
 - A point is in just the tiles whose square or margin it's rounded into, which include every tile that
   it lies in.
@@ -167,46 +169,47 @@ drawing is written as text, and hold for any margins.
 
 **Finding the shapes** (src/atlas.stet and src/cells.stet).
 - Every shape that a tile would draw, in its square or its margin, is filed in a part of the index
-  that's on the tile's list to search, and no part is on that list twice. Going through the list,
-  passing over its empty parts, and resuming after each piece with no shape skipped or repeated, is
-  only tested.
+  that's on the tile's list to search, and no part is on that list twice. Going through the list is
+  only tested, so it isn't proved that a tile gets each of its shapes, or gets it only once.
 
 **Layers** (src/layers.stet, src/atlas.stet and src/reader.stet). These are about the map in memory.
 - There is always a `base`, and there are at most 256 layers, each with its own name. They're kept in
   painting order. Making, changing or dropping one leaves the others as they were.
 - A tile's list of layers is just those that were asked for and are shown at its zoom, each once and
   in painting order. Going through that list in order, and skipping none, is only tested.
-- A tile has no shape of a layer that isn't on its list, whatever its margin. That rests on a check
-  of each shape's layer as it's drawn.
+- A tile has no shape of a layer that isn't on its list, whatever its margin. That is checked on
+  every shape as it's drawn, and a failed check would end the connection.
 - A `DROP` takes all of its layer's shapes off the map, and no others. The map refuses one only for an
   unknown layer. A layer that is made later never gets a dropped shape, and freeing dropped shapes
   removes nothing else.
 - A `PUT` or a `DELETE` changes only the shape that it names, a `LAYER` changes none, and an edit that
-  the map refuses changes no shape or layer. When a `PUT` or a `DELETE` is refused, and the numbers of
-  shapes in `LAYERS` and `OK dropped`, are only tested.
+  the map refuses changes no shape or layer. Deciding whether to refuse a `PUT` or a `DELETE` is only
+  tested, as are the numbers of shapes in `LAYERS` and `OK dropped`.
 
-**Sending the tiles** (src/reader.stet and src/schedule.stet). These stop before the frames are
-written to the socket.
-- A tile's pieces, joined, are exactly the lines of the shapes that were found, all from one snapshot
-  of the map. A piece is the last just if the search is over and no byte is left.
-- Changing priorities never changes a tile's contents. A turn sends just the piece that it read,
-  gives `DONE` only with the last, and leaves the other tiles alone. A request, a notice or a cancel
-  changes no tile that stays in line.
+**Sending the tiles** (src/reader.stet and src/schedule.stet). A connection's unfinished tiles wait in
+a queue. At each turn, one of them is sent its next piece.
+- A tile's pieces, joined, are exactly the text of the shapes that were found, all from one snapshot
+  of the map. It gets `DONE` just when the search is over and no byte is left.
+- Changing priorities never changes a tile's contents. Once a tile is in the queue, no `VIEW` changes
+  what it holds, and nor does another tile's request, turn or cancel. When its snapshot is taken is
+  only tested.
 - A canceled tile is never marked complete. No tile gets a frame after its `DONE` or `CANCELED`, and
-  none is dropped without one.
-- The line is always in the order of the latest notice, even for tiles that are requested after it:
+  none leaves the queue without one while its connection lasts.
+- The queue is always in the order of the latest `VIEW`, even for tiles that are requested after it:
   those on the screen first, then the more central, and then by id.
-- Turns go round the first four, and at least one in every four goes to the tile that is first in
-  line. How long the other three can wait is only tested.
-- A notice cancels just the tiles that are judged off the screen, and gives the next turn to the
-  first in line. Judging what's on the screen, and how central it is, are only tested.
+- Turns go round the first four, and at least one in every four goes to the tile at the front. How
+  long the other three can wait is only tested.
+- A `VIEW` cancels just the tiles that are judged off the screen, and gives the next turn to the tile
+  at the front. Judging what's on the screen, and how central it is, are only tested.
 
 ## What's only tested
 - Reading requests, and writing drawings and frames as text.
-- A tile's snapshot is taken when it's requested, so later edits don't reach it.
+- A tile's snapshot is taken when it's requested, so later edits don't reach it. It can be taken late
+  for a viewer that is behind with its reading (REVIEWS.md).
 - Simplified paths stay within about half a pixel of the given ones, and drop the points along a
   straight stretch. The proofs would allow all of a path's inner points to be kept, or none.
-- A polygon's ring is cut at the same points as a line that follows it.
+- A polygon's ring is cut at the same points as a line that follows it. With a margin, that is only
+  at the margin's outer edge.
 - A confirmed edit survives crashes, power failures and disk faults, and none of those leaves part of
   a `DROP`.
 - A shape is drawn the same in any layer. The code that cuts and simplifies it isn't given its layer.
