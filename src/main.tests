@@ -775,3 +775,25 @@ test "a notice judges a tile by its square, without its margin" {
     expect send("a", requests) == "OK\nOK\nCANCELED 1\nOK\nDONE 2\n"
   })
 }
+
+// ## Numbers
+
+test "a long number with a plus sign is out of range in LAYER and after MARGIN" {
+  with_server(() => {
+    long = "+99999999999999999999"
+    for request in [
+      "TILE 1 20 0 0 MARGIN {long}",
+      "LAYER x {long} 0 20",
+      "LAYER x 1 {long} 20",
+      "LAYER x 1 0 {long}",
+    ] {
+      expect send("a", "{request}\n") == "ERR out_of_range\n"
+    }
+
+    for rest in ["20 0 0 MARGIN ++4", "20 0 0 MARGIN +", "{long} 0 0"] {
+      expect send("a", "TILE 1 {rest}\n") == "ERR bad_syntax\n"
+    }
+
+    expect send("a", "TILE 1 20 0 0 MARGIN +4\n") == "OK\nDONE 1\n"
+  })
+}
