@@ -1,0 +1,23 @@
+fn refusal_of(request: Str) -> Refusal? {
+  _ = parse(request) catch reason { return reason }
+  none
+}
+
+// Four nines are too many for any of these places, and nineteen don't fit in 64 bits.
+test "a setting that is too large gets the same refusal, however long it is" {
+  marks = ["", "+", "-", ".", "x"]
+  (sign, tail) = ("{marks[each(0..5)]}{marks[each(0..5)]}", marks[each(0..5)])
+  is_whole = sign is "" | "+" | "-" and tail == ""
+  expected: Refusal = if is_whole { :out_of_range } else { :bad_syntax }
+  for length in 4..=40 {
+    word = "{sign}{"9".repeat(length)}{tail}"
+    for request in [
+      "TILE 1 20 0 0 MARGIN {word}",
+      "LAYER x {word} 0 20",
+      "LAYER x 1 {word} 20",
+      "LAYER x 1 0 {word}",
+    ] {
+      expect refusal_of(request) == expected
+    }
+  }
+}
