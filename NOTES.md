@@ -73,8 +73,8 @@ None.
   are 256.
 - A layer's name that isn't a valid name gets `ERR bad_name` in any request. Only spaces separate it
   from the words around it.
-- A whole number in `LAYER` or after `MARGIN` is out of range however long it is. Anywhere else, one
-  that doesn't fit in 64 bits is bad syntax.
+- A whole number in `LAYER` or after `MARGIN` may have one sign, `+` or `-`, and is out of range
+  however long it is. Anywhere else, one that doesn't fit in 64 bits is bad syntax.
 - A well-formed request that names an unknown layer gets `ERR no_such_layer` even if its id is
   stale, or the connection, the map or the memory is full.
 - A request that is empty or isn't UTF-8 is an unknown command.

@@ -101,7 +101,7 @@ fn parse_settings(text: Str) -> Settings {
 // A whole number that is too long for an Int is out of range, like any other that is too large.
 fn parse_setting(word: Str) -> Int {
   if word.to_int() is some(number) { return number }
-  digits = word.trim_prefix("-")
+  digits = word.strip_prefix("+") else word.trim_prefix("-")
   is_number = not digits.is_empty() and digits.bytes.all(byte => byte.is_digit())
   fail if is_number { Refusal.out_of_range } else { Refusal.bad_syntax }
 }
