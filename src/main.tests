@@ -776,6 +776,52 @@ test "a notice judges a tile by its square, without its margin" {
   })
 }
 
+// ## Painting order
+
+const park = "POLYGON ((3000 1000, 6000 1000, 6000 3000, 3000 3000, 3000 1000))"
+
+// The names in each tile, in the order that they're painted.
+fn painted(requests: [Str]) -> List<Text> {
+  tiles(requests).map(tile => tile.lines().map(line => line.cut(' ').0).join(" "))
+}
+
+test "a park is painted before what's inside it, unless its layer comes later" {
+  with_server(() => {
+    shapes = [
+      "park {park}",
+      "lane LINESTRING (3500 1000, 4500 2500)",
+      "hut POLYGON ((4050 2000, 4150 2000, 4150 2100, 4050 2100, 4050 2000))",
+      "ant POINT (4000 2000)",
+    ]
+
+    for shape in if each(true, false) { shapes.sorted() } else { shapes.sorted().reversed() } {
+      put(shape)
+    }
+
+    requests = ["19 0 0", "20 0 0", "20 1 0", "20 1 0 MARGIN 64"]
+    expected: List<Text> = [
+      "park lane hut ant", "park lane hut ant", "park lane hut", "park lane hut",
+    ]
+    expect painted(requests) == expected
+    power_loss()
+    start([])
+    expect painted(requests) == expected
+    expect send("a", "LAYER top 5 0 20\nPUT park IN top {park}\n") == "OK added\nOK replaced\n"
+    expect painted(["19 0 0"]) == ["lane hut ant park"]
+  })
+}
+
+test "a shape that grows past its neighbor by one unit is then painted first" {
+  with_server(() => {
+    put("park POLYGON ((100 100, 3000 100, 3000 3000, 100 3000, 100 100))")
+    put("hut POLYGON ((2000 2000, 2100 2000, 2100 2100, 2000 2100, 2000 2000))")
+    expect painted(["20 0 0"]) == ["park hut"]
+    expect send("a", "PUT hut POLYGON ((100 100, 3001 100, 3001 3000, 100 3000, 100 100))\n")
+      == "OK replaced\n"
+    expect painted(["20 0 0"]) == ["hut park"]
+  })
+}
+
 // ## Numbers
 
 test "a long number with a plus sign is out of range in LAYER and after MARGIN" {

@@ -22,6 +22,21 @@ fn check_old_data_opens(port: net.Port) {
   })
 }
 
+// The server that wrote these painted a hut first, then the lane around it, and then their park.
+const data_before_nesting = embed "before_nesting/"
+
+fn check_old_data_is_reordered(port: net.Port) {
+  io.make_folders("park")
+  for (name, bytes) in data_before_nesting { io.save("park/{name}", bytes) }
+  with_server(port, "park", "256M", () => {
+    var viewer = Client(port)
+    viewer.send("TILE 1 19 0 0\n")
+    tile = viewer.read_until("DONE").bodies.get("1") else panic("an empty tile")
+    names = tile.lines().map(line => line.cut(' ').0).join(" ")
+    if names != "park lane hut ant" { panic("an old map is painted as {names}") }
+  })
+}
+
 // The store may keep the dropped shapes while it rewrites its log.
 fn refill(port: net.Port, count: Int) {
   var editor = Client(port), left = count
@@ -75,6 +90,7 @@ fn check_drop_makes_room(port: net.Port) {
 fn main() {
   port = settings.port("PORT") else panic("PORT isn't set")
   check_old_data_opens(port)
+  check_old_data_is_reordered(port)
   check_drop_when_memory_is_full(port)
   check_drop_makes_room(port)
 }

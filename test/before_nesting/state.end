@@ -1,0 +1,2 @@
+
+2692493183 2171 5 2 1734
