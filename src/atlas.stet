@@ -25,6 +25,12 @@ pub proof fn drawn_shape_is_searched(name: Str, shape: Shape, tile: Tile) {
   if tile.can_show(shape.bounds) { cells.home_is_searched(shape.bounds, tile) }
 }
 
+// **No shape is hidden by a larger one around it,** whatever their names.
+pub proof fn outer_shape_comes_first(outer: (Text, Shape), inner: (Text, Shape)) {
+  require outer.1.bounds.holds(inner.1.bounds), outer.1.bounds != inner.1.bounds
+  claim place_of(outer.0, outer.1) < place_of(inner.0, inner.1)
+}
+
 // The layer is kept beside the shape, where cutting and simplifying can't see it.
 pub data Entry { layer: LayerId, shape: Shape }
 

@@ -27,6 +27,11 @@ pub fn Bounds.touches(self, other: Bounds) -> Bool {
   @left <= other.right and other.left <= @right and @top <= other.bottom and other.top <= @bottom
 }
 
+// Whether the other lies within these bounds. Their edges may touch.
+pub spec fn Bounds.holds(self, other: Bounds) -> Bool {
+  @left <= other.left and other.right <= @right and @top <= other.top and other.bottom <= @bottom
+}
+
 // The width or the height, whichever is greater. A point's is 0.
 pub fn Bounds.extent(self) -> Int { max(@right - @left, @bottom - @top) }
 

@@ -1,5 +1,6 @@
 import random
-import ./geometry { Point, world_size }
+import ./drawing { outline_of }
+import ./geometry { Bounds, Point, world_size }
 
 fn pieces_of(map: Atlas, tile: Tile) -> List<Piece> {
   var reader = Reader(Frozen.of(copy map), tile, :every_layer), pieces = List<Piece>()
@@ -184,6 +185,57 @@ test "with a margin, the index finds what a look at every shape does, in order" 
   shapes.sort_by(((name, shape)) => atlas.place_of(name, shape))
   expect text_of(pieces_of(map, tile))
     == shapes.map(((name, shape)) => shape.line_in(tile, name)).join("")
+}
+
+// Two of the ends, in order. Either may be one unit off.
+fn span_among(edit rng: random.Rng, ends: [Int]) -> (Int, Int) {
+  two = List.filled_by(2, _ => {
+    (ends[rng.below(ends.size)] + rng.below(4) / 3).clamp(0, world_size)
+  })
+
+  (min(two[0], two[1]), max(two[0], two[1]))
+}
+
+fn lies_within(inner: Bounds, outer: Bounds) -> Bool {
+  outer.has(Point { x: inner.left, y: inner.top })
+    and outer.has(Point { x: inner.right, y: inner.bottom })
+}
+
+// The boxes share a few edges, so they're often nested, touching, equal or flat.
+test "a shape comes after any larger one whose box holds its own, and before points" (seed: u64) {
+  var rng = random.new(seed), map = Atlas(), boxes = Map<Text, Bounds>()
+  zoom = rng.below(21)
+  tile = Tile {
+    zoom,
+    column: beside_seam(edit rng, zoom),
+    row: beside_seam(edit rng, zoom),
+    margin: rng.below(2) * 64,
+  }
+
+  square = tile.square_in_world()
+  xs = List.filled_by(5, _ => near(edit rng, square.left, square.right)) + [square.left + 9]
+  ys = List.filled_by(5, _ => near(edit rng, square.top, square.bottom)) + [square.top + 9]
+  for _ in 0..60 {
+    ((left, right), (top, bottom)) = (span_among(edit rng, xs), span_among(edit rng, ys))
+    (name, box, kind) = ("s{rng.below(99)}", Bounds { left, top, right, bottom }, rng.below(5))
+    corners = outline_of(box)
+    _ = map.apply(:put(name, "base", Shape(match kind {
+      0 => :point(corners[0])
+      1 | 2 => :line([corners[0], corners[2]])
+      else => :polygon([corners])
+    })))
+
+    if kind == 0 { _ = boxes.swap_remove(name) } else { boxes[name] = box }
+  }
+
+  names = text_of(pieces_of(map, tile)).lines().map(line => "{line.cut(' ').0}")
+  painted = names.map(name => boxes.get(name))
+  for i, later in painted {
+    outer = later else continue
+    for earlier in painted[..i] {
+      expect earlier is some(inner) and (inner == outer or not lies_within(inner, outer))
+    }
+  }
 }
 
 test "a margin doesn't look at the shapes in the middle of the next tile" {
