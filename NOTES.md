@@ -18,6 +18,7 @@ None.
 7. A shape's layer never changes how it's cut or simplified.
 8. A `DROP` is all or nothing. No tile, listing or restart after a crash shows part of one, and no
    shape is ever in a layer that doesn't exist.
+9. A line or polygon is never painted before a larger one of its layer whose box holds its own.
 
 ## Other rules
 - There is one map, and whoever can connect may edit it.
@@ -53,8 +54,7 @@ None.
   unit on where it passes their shared edge.
 - A polygon isn't checked for rings that cross, or for holes that stray outside its outline. What a
   tile shows of such a hole is unspecified.
-- A layer's shapes come in the same order in every tile: lines and polygons, roughly from large to
-  small, and then points.
+- For the painting order, a polygon's box is its outline's, even if a hole strays outside it.
 - Before any viewport notice, tiles are in line by their ids, which also settle ties after one.
 - A tile whose square only touches the screen's edge is off the screen, whatever its margin. The
   world doesn't wrap around.

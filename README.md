@@ -78,6 +78,11 @@ Naming it in a request doesn't show it at any other. A tile lists its shapes lay
 paint: the lowest order first, and ties by the layers' names in byte order. It uses the layers as they
 were when it was requested, and the shapes of those that it leaves out aren't looked at.
 
+Within a layer, lines and polygons come first, and then points. A line or polygon comes after any
+other whose bounding box holds its own, unless the boxes are equal, so a park never hides its huts.
+The boxes are those of the whole shapes as they were put, and their edges may touch. Other pairs may
+come in either order, but it's the same in every tile.
+
 The layer `base` always exists, and starts with order 0 and zooms 0 to 20. After
 
     LAYER shops 5 14 20
@@ -171,6 +176,8 @@ margins.
 - Every shape that a tile would draw, in its square or its margin, is filed in a part of the index
   that's on the tile's list to search, and no part is on that list twice. Going through the list is
   only tested, so it isn't proved that a tile gets each of its shapes, or gets it only once.
+- A shape's place in the index is after that of any larger one whose box holds its own. That a tile
+  lists its shapes in the order of their places, with points last, is only tested.
 
 **Layers** (src/layers.stet, src/atlas.stet and src/reader.stet). These are about the map in memory.
 - There is always a `base`, and there are at most 256 layers, each with its own name. They're kept in
@@ -218,8 +225,8 @@ a queue. At each turn, one of them is sent its next piece.
   unfinished request doesn't slow a connection's tiles (test/run.stet).
 - A margin of 64 takes at most 2.5 times as long as none, on a city at zoom 14 (test/margins.stet).
 - A map that fills the memory is still served, after a restart too (test/run.stet).
-- Data from before layers opens, and a `DROP` works and makes room when the memory is full
-  (test/layers.stet).
+- Older servers' data opens and is painted in order, and a `DROP` works and makes room when the
+  memory is full (test/layers.stet).
 - A hidden layer of a million points doesn't slow a tile, and can be dropped (slow/largest_layer.stet,
   which is run by hand).
 

@@ -12,10 +12,13 @@ const max_shapes = 1_000_000
 // A name is written in tiles as it is, so it has no spaces or control characters.
 pub type Name = Text where 1 <= it.size <= 64 and it.bytes.all(byte => byte is '!'..='~')
 
-// Every tile lists a layer's shapes in the order of their places.
-pub type Place = (Cell, Text)
+// Every tile lists a layer's shapes in the order of their places: by cell, then from large to
+// small, and then by name.
+pub type Place = (Cell, Int, Text)
 
-pub fn place_of(name: Str, shape: Shape) -> Place { (cells.home(shape.bounds), name) }
+pub fn place_of(name: Str, shape: Shape) -> Place {
+  (cells.home(shape.bounds), -shape.bounds.half_perimeter(), name)
+}
 
 // **The index misses nothing.** A tile searches the place of every shape that it would draw.
 pub proof fn drawn_shape_is_searched(name: Str, shape: Shape, tile: Tile) {
@@ -29,6 +32,8 @@ pub proof fn drawn_shape_is_searched(name: Str, shape: Shape, tile: Tile) {
 pub proof fn outer_shape_comes_first(outer: (Text, Shape), inner: (Text, Shape)) {
   require outer.1.bounds.holds(inner.1.bounds), outer.1.bounds != inner.1.bounds
   claim place_of(outer.0, outer.1) < place_of(inner.0, inner.1)
+
+  cells.outer_home_is_no_later(outer.1.bounds, inner.1.bounds)
 }
 
 // The layer is kept beside the shape, where cutting and simplifying can't see it.
@@ -41,13 +46,14 @@ pub Entry is store.Row {
 }
 
 // The layer comes first, so that a search of one never meets the shapes of another.
-type IndexKey = (LayerId, Cell, Text)
+type IndexKey = (LayerId, Cell, Int, Text)
 
 data Indexes { place: store.Index<IndexKey> }
 
 Indexes is store.Indexes<Text, Entry> {
   fn add_keys(edit self, name: Text, entry: Entry) {
-    @place.add((entry.layer, place_of(name, entry.shape).0, name))
+    (cell, size, _) = place_of(name, entry.shape)
+    @place.add((entry.layer, cell, size, name))
   }
 }
 
@@ -208,8 +214,8 @@ pub fn Atlas.shapes_in(
   run: cells.Run,
   after: Place?,
 ) -> store.Iter<Text, Entry, store.InMemory, store.ByIndex<IndexKey>> {
-  (cell, name) = after else (run.first, "")
-  @shapes.all_by(it => it.place).after((layer, cell, name)).through((layer, run.last))
+  (cell, size, name) = after else (run.first, Int.min_value(), "")
+  @shapes.all_by(it => it.place).after((layer, cell, size, name)).through((layer, run.last))
 }
 
 // The first cell after this one that is home to a shape of the layer.

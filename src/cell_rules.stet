@@ -1,4 +1,4 @@
-// The rule that the index has to keep, and its proof.
+// The rules that the index has to keep, and their proofs.
 part of cells
 
 // A tile searches the home of every shape that it can show.
@@ -17,6 +17,44 @@ pub proof fn home_is_searched(bounds: Bounds, tile: Tile) {
     prove is_near(own, tile)
     prove is_reached(deep, tile) or is_ever_on_seam(point)
   }
+}
+
+// A shape is never filed after one that lies within its bounds.
+pub proof fn outer_home_is_no_later(outer: Bounds, inner: Bounds) {
+  require outer.holds(inner)
+  claim home(outer) <= home(inner)
+
+  if inner.extent() > 0 {
+    (first, last) = corners(outer)
+    (inner_first, inner_last) = corners(inner)
+    prove every level in 0..=max_zoom {
+      if ancestor(first, level) == ancestor(last, level) {
+        ancestor(inner_first, level) == ancestor(first, level) == ancestor(inner_last, level)
+      }
+    } by {
+      shares_ancestor(inner_first, first, last, level)
+      shares_ancestor(inner_last, first, last, level)
+    }
+  }
+}
+
+spec fn corners(bounds: Bounds) -> (Tile, Tile) {
+  slack = bounds.extent() / 16
+  (
+    deepest_tile(bounds.left - slack - 1, bounds.top - slack - 1),
+    deepest_tile(bounds.right + slack, bounds.bottom + slack),
+  )
+}
+
+proof fn shares_ancestor(deep: Tile, first: Tile, last: Tile, level: Zoom) {
+  require first.zoom == max_zoom, last.zoom == max_zoom
+  require is_between(deep, first, last), ancestor(first, level) == ancestor(last, level)
+  claim ancestor(deep, level) == ancestor(first, level)
+
+  up = max_zoom - level
+  numbers_differ(level, (first.column >> up, first.row >> up), (last.column >> up, last.row >> up))
+  shift_keeps_order(first.column, deep.column, last.column, up)
+  shift_keeps_order(first.row, deep.row, last.row, up)
 }
 
 spec fn Run.has(self, cell: Int) -> Bool { @first <= cell <= @last }

@@ -64,10 +64,16 @@ fn common_ancestor(a: Tile, b: Tile) -> Cell {
   require a.zoom == max_zoom, b.zoom == max_zoom
   claim any level in 0..=max_zoom { result == ancestor(a, level) == ancestor(b, level) }
 
+  // It's the deepest.
+  claim every level in 0..=max_zoom {
+    if ancestor(a, level) == ancestor(b, level) { ancestor(a, level) <= result }
+  }
+
   var first = cell_of(a), last = cell_of(b)
   spec var level = max_zoom
   while first != last {
     invariant 0 <= level <= max_zoom and first == ancestor(a, level) and last == ancestor(b, level)
+    invariant every below in level + 1..=max_zoom { ancestor(a, below) != ancestor(b, below) }
     decreases level
 
     proof has_parent(a, level)

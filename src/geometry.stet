@@ -35,6 +35,9 @@ pub spec fn Bounds.holds(self, other: Bounds) -> Bool {
 // The width or the height, whichever is greater. A point's is 0.
 pub fn Bounds.extent(self) -> Int { max(@right - @left, @bottom - @top) }
 
+// Unlike the extent or the area, this grows whenever any side moves outward.
+pub fn Bounds.half_perimeter(self) -> Int { (@right - @left) + (@bottom - @top) }
+
 // Moves each side outward, as far as there are coordinates.
 pub fn Bounds.grown_by(self, distance: Coordinate) -> Bounds {
   Bounds {
