@@ -7,8 +7,9 @@ None.
 1. A line that crosses from one tile to the next meets their shared edge at the same whole-number
    point in both, whatever their margins.
 2. A canceled tile is never marked complete. Each tile ends once, and nothing of it follows.
-3. Panning and zooming never change what is in a tile, and nor does anything else that happens
-   after I ask for it.
+3. A tile shows the map at one moment between my sending its request and its `OK`. It has every
+   edit that was confirmed before I asked, none that was sent after I read its `OK`, and none that
+   follows it on my own connection. Panning and zooming never change a tile.
 4. A viewport notice cancels just the tiles that are off my screen, and the central ones come next.
    Tiles farther out can't keep a central one waiting, however many there are.
 5. A tile has everything in its square or its margin that is large enough to see, of the layers that
@@ -22,8 +23,8 @@ None.
 
 ## Other rules
 - There is one map, and whoever can connect may edit it.
-- A tile shows the map and its layers as they were when it was requested. So two tiles that were
-  requested on either side of an edit can disagree about the edited shape.
+- Each tile has its own moment. So two tiles, even if they were requested together, can disagree
+  about a shape that was edited between their moments.
 - Each waiting tile keeps its version of the map, with no limit but the server's memory. So a slow
   viewer of a map whose shapes are replaced or dropped can fill the memory, and every `PUT` is
   refused until it catches up or leaves.

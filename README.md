@@ -58,11 +58,16 @@ one before you send the next. But read the answers as you go if you send more th
 | `LAYER layer order first last` | Makes or changes a layer, and answers `OK added` or `OK replaced`. A changed layer keeps its shapes. |
 | `DROP layer` | Removes a layer and all its shapes at once, and answers `OK dropped` and their number. `DROP base` keeps the layer and its settings. |
 | `LAYERS` | Answers `OK` and then, on the same line and in painting order, each layer's name, order, first zoom, last zoom and number of shapes. |
-| `TILE id zoom column row` | Asks for a tile of the map as it is now. Ids start from 1, and each must be greater than the last on its connection. |
+| `TILE id zoom column row` | Asks for a tile of the map, at one moment no later than its `OK`. Ids start from 1, and each must be greater than the last on its connection. |
 | `TILE id zoom column row IN layer layer …` | The same, with only those layers. Their order doesn't matter, and repeats count once. |
 | `TILE id zoom column row MARGIN m` | Asks for a tile with a margin of 0 to 512 of its units on all four sides. `IN layer layer …` may follow. |
 | `VIEW zoom left top right bottom` | Says what the screen shows, in the world's coordinates, which here may be from -2⁴⁰ to 2⁴⁰. Unfinished tiles that are off it, or of another zoom, are canceled. The rest are sent from its center outward. |
 | `CANCEL id` | Cancels one unfinished tile. |
+
+A tile shows the map at one moment between your sending its request and its `OK`. It has every edit
+that was confirmed before you asked, none that was sent after you read its `OK`, and none that follows
+it on your own connection. If you're behind with your reading, that moment may be well after you
+asked. Panning and zooming never change a tile.
 
 The reasons are listed in src/refusal.stet. After `ERR unknown_command` the server closes the
 connection. When it closes one for a cause of its own, it sends `BYE full`, `BYE idle`,
@@ -76,7 +81,7 @@ layer moves it. A layer is named like a shape, and may share a name with one. A 
 A layer has an order from 0 to 1000, and is shown from its first zoom to its last, both included.
 Naming it in a request doesn't show it at any other. A tile lists its shapes layer by layer, ready to
 paint: the lowest order first, and ties by the layers' names in byte order. It uses the layers as they
-were when it was requested, and the shapes of those that it leaves out aren't looked at.
+were at the moment that it shows, and the shapes of those that it leaves out aren't looked at.
 
 Within a layer, lines and polygons come first, and then points. A line or polygon comes after any
 other whose bounding box holds its own, unless the boxes are equal, so a park never hides its huts.
@@ -211,8 +216,8 @@ a queue. At each turn, one of them is sent its next piece.
 
 ## What's only tested
 - Reading requests, and writing drawings and frames as text.
-- A tile's snapshot is taken when it's requested, so later edits don't reach it. It can be taken late
-  for a viewer that is behind with its reading (REVIEWS.md).
+- The moment that a tile shows is between its request and its `OK`, even for a viewer that is behind
+  with its reading (test/moments.stet).
 - Simplified paths stay within about half a pixel of the given ones, and drop the points along a
   straight stretch. The proofs would allow all of a path's inner points to be kept, or none.
 - A polygon's ring is cut at the same points as a line that follows it. With a margin, that is only

@@ -96,8 +96,8 @@ fn Session.answer(
       outcomes.map(protocol.outcome_line).join("").into_bytes()
     }
     :tile(id, tile, choice) => {
-      // The snapshot is taken now. If it were taken at the tile's first turn, its place in line
-      // would decide which edits it shows.
+      // The snapshot is taken before the OK is sent. If it were taken at the tile's first turn, its
+      // place in line would decide which edits it shows.
       @tiles.add(id, tile, Reader(database.state(), tile, choice))
       protocol.accepted([])
     }

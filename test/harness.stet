@@ -11,6 +11,15 @@ pub type Client { pub socket: net.Conn, connection: listener.Connection }
 // What arrived up to some line.
 pub data Received { answers: List<Text> = [], bodies: Map<Text, Text> = Map(), size: Int = 0 }
 
+pub fn Received.add(edit self, later: Received) {
+  @answers.extend(later.answers)
+  for id, body in later.bodies { @bodies.get_or_insert(id, "").add(body) }
+  @size += later.size
+}
+
+// How many tiles were finished.
+pub fn Received.done(self) -> Int { @answers.count(line => line.starts_with("DONE")) }
+
 pub fn Client.new(port: net.Port) -> Client {
   socket = net.connect("127.0.0.1", port)
   connection = listener.wrap_outgoing(socket.id(), 60s)
