@@ -659,6 +659,15 @@ test "LAYER and DROP work when there's no memory for a PUT" {
   })
 }
 
+test "a tile is finished while its connection's PUT waits for dropped shapes' memory" {
+  with_server(() => {
+    put_town()
+    runtime.simulate_memory_shortage(true)
+    expect send("a", "TILE 1 20 9 9\nDROP base\nPUT inn POINT (1 2)\nDELETE inn\n")
+      == "OK\nOK dropped 1\nDONE 1\nERR not_saved\nERR no_such_shape\n"
+  })
+}
+
 // ## Margins
 
 fn put(shape: Str) { expect send("editor", "PUT {shape}\n") == "OK added\n" }

@@ -20,6 +20,11 @@ pub fn Received.add(edit self, later: Received) {
 // How many tiles were finished.
 pub fn Received.done(self) -> Int { @answers.count(line => line.starts_with("DONE")) }
 
+// The lines that answer requests.
+pub fn Received.replies(self) -> List<Text> {
+  @answers.filter(line => line.starts_with("OK") or line.starts_with("ERR"))
+}
+
 pub fn Client.new(port: net.Port) -> Client {
   socket = net.connect("127.0.0.1", port)
   connection = listener.wrap_outgoing(socket.id(), 60s)
@@ -45,6 +50,18 @@ pub fn Client.read_until(edit self, prefix: Str, count: Int = 1) -> Received {
     }
 
     if line.starts_with(prefix) { left -= 1 }
+  }
+
+  received
+}
+
+// Reads up to and including the answer to the `count`th request.
+pub fn Client.read_answers(edit self, count: Int) -> Received {
+  var received = Received {}, left = count
+  while left > 0 {
+    more = @read_until("")
+    left -= more.replies().size
+    received.add(more)
   }
 
   received
@@ -90,6 +107,41 @@ pub fn Client.put_points(edit self, layer: Str, most: Int) -> Int {
 
   added
 }
+
+// Names of 64 random hex digits.
+pub fn random_names(edit rng: random.Rng, count: Int) -> List<Text> {
+  List.filled_by(count, _ => List.filled_by(8, _ => rng.below(1 << 32).hex(8)).join(""))
+}
+
+// A PUT for each name, of a point at random, or of a scribble if a shape has several points.
+pub fn puts_for(edit rng: random.Rng, names: [Text], points: Int) -> List<Text> {
+  if points > 1 {
+    shape = scribble(points)
+    return names.map(name => "PUT {name} LINESTRING {shape}\n")
+  }
+
+  names.map(name => "PUT {name} POINT ({rng.below(1 << 32)} {rng.below(1 << 32)})\n")
+}
+
+// Puts shapes until there are `most`, or some are refused. Returns the names that were saved.
+pub fn Client.fill(edit self, edit rng: random.Rng, most: Int, points: Int = 1) -> List<Text> {
+  var saved = List<Text>()
+  while saved.size < most {
+    names = random_names(edit rng, min(5000.ceil_div(points), most - saved.size))
+    @send(puts_for(edit rng, names, points).join(""))
+    answers = @read_until("", names.size).answers
+    for i, name in names {
+      if answers[i] == "OK added" { saved.push(name) }
+    }
+
+    if answers.any(line => line != "OK added") { break }
+  }
+
+  saved
+}
+
+// The names of a tile's shapes, sorted.
+pub fn names_in(tile: Str) -> List<Text> { tile.lines().map(line => "{line.cut(' ').0}").sorted() }
 
 pub fn with_server(
   port: net.Port,

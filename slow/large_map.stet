@@ -1,0 +1,14 @@
+// Reloads a map of 600,000 points in 256 MB. It's too slow for the gate, so run it in an empty
+// folder, with the built program's path in PROGRAM and a free port in PORT.
+import settings
+import ../test/harness { with_server }
+import ../test/reloads { check_reload, Reload }
+
+fn main() {
+  port = settings.port("PORT") else panic("PORT isn't set")
+  for tile in ["20 0 0", "0 0 0"] {
+    with_server(port, "reloaded-{tile}", "256M", () => {
+      check_reload(port, Reload { tile }, 600_000, 40_000)
+    })
+  }
+}

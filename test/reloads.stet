@@ -1,0 +1,45 @@
+// Checks on the built server that a client's own tiles don't spoil its reload of a crowded map.
+import net
+import random
+import settings
+import ./harness { Client, names_in, puts_for, random_names, with_server }
+
+// The tile is requested either just before the DROP, or just after it.
+pub data Reload { tile: Text, is_tile_first: Bool = true, points_per_shape: Int = 1 }
+
+// Puts up to `most` shapes, and then sends the tile's request, a DROP and `count` PUTs together.
+pub fn check_reload(port: net.Port, reload: Reload, most: Int, count: Int) {
+  var client = Client(port), rng = random.new(1)
+  dropped = client.fill(edit rng, most, reload.points_per_shape)
+  var steps: List<(Text, Text)> = [
+    ("TILE 1 {reload.tile}\n", "OK"),
+    ("DROP base\n", "OK dropped {dropped.size}"),
+  ]
+  if not reload.is_tile_first { steps.reverse() }
+  puts = puts_for(edit rng, random_names(edit rng, count), reload.points_per_shape)
+  steps.append(puts.map(put => (put, "OK added")))
+
+  client.send(steps.map(step => step.0).join(""))
+  var seen = client.read_answers(steps.size)
+  if seen.replies() != steps.map(step => step.1) {
+    panic("{seen.answers.count(line => line.starts_with("ERR"))} were refused in {reload}")
+  }
+
+  seen.add(client.read_until("DONE", 1 - seen.done()))
+  is_whole_map = reload.is_tile_first and reload.tile == "0 0 0"
+  if is_whole_map and names_in(seen.bodies.get("1") else "") != dropped.sorted() {
+    panic("the tile isn't of the old map")
+  }
+
+  client.ask("LAYERS", "OK base 0 0 20 {count}")
+}
+
+fn main() {
+  port = settings.port("PORT") else panic("PORT isn't set")
+  with_server(
+    port,
+    "empty",
+    "64M",
+    () => check_reload(port, Reload { tile: "20 0 0" }, 140_000, 10_000),
+  )
+}
