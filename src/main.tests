@@ -668,6 +668,52 @@ test "a tile is finished while its connection's PUT waits for dropped shapes' me
   })
 }
 
+// Here the memory stays short, so the PUT is refused in the end.
+test "no PUT is refused while its own tiles keep dropped shapes, however long they take" {
+  with_server(() => {
+    put_scribble(3)
+    expected = alone(2)
+    runtime.simulate_memory_shortage(true)
+    (is_own_drop, pause) = (each(true, false), each(0s, 20s))
+    rest = "PUT inn POINT (1 2)\nCANCEL 3\n"
+    var text =
+      send_and_stall("a", row_requests(3) + if is_own_drop { "DROP base\n{rest}" } else { "" })
+    if not is_own_drop {
+      expect send("b", "DROP base\n") == "OK dropped 1\n"
+      text += send_and_stall("a", rest)
+    }
+
+    scenarios.wait(pause)
+    text += send("a", "")
+    expect text.ends_with("ERR not_saved\nERR no_such_tile\n")
+    seen = Transcript(text)
+    expect seen.done.sorted() == [1, 2, 3] and seen.complete(3) == expected
+  })
+}
+
+// A large tile can leave the sweeper far behind.
+test "a PUT waits for as long as dropped shapes are being swept" {
+  with_server(() => {
+    put_crowd("base")
+    runtime.simulate_memory_shortage(true)
+    set_disk_fault(:slow(3s))
+    begun = send_and_stall("a", "DROP base\nPUT inn POINT (1 2)\n")
+    scenarios.wait(9s)
+    runtime.simulate_memory_shortage(false)
+    set_disk_fault(:ok)
+    rest = write_bytes_until("a", "", 20s, reply => reply.contains("added")).bytes().utf8_lossy()
+    expect begun + rest == "OK dropped {crowd}\nOK added\n"
+  })
+}
+
+test "with nothing dropped, a PUT that has no memory is refused ahead of the tiles" {
+  with_server(() => {
+    runtime.simulate_memory_shortage(true)
+    expect send("a", "TILE 1 0 0 0\nPUT inn POINT (1 2)\nCANCEL 1\n")
+      == "OK\nERR not_saved\nCANCELED 1\nOK\n"
+  })
+}
+
 // ## Margins
 
 fn put(shape: Str) { expect send("editor", "PUT {shape}\n") == "OK added\n" }

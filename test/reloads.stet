@@ -36,10 +36,15 @@ pub fn check_reload(port: net.Port, reload: Reload, most: Int, count: Int) {
 
 fn main() {
   port = settings.port("PORT") else panic("PORT isn't set")
-  with_server(
-    port,
-    "empty",
-    "64M",
-    () => check_reload(port, Reload { tile: "20 0 0" }, 140_000, 10_000),
-  )
+  var round = 0
+
+  // Large shapes are swept at once, and then only the tile keeps them.
+  for (points_per_shape, most, count) in [(1, 140_000, 10_000), (2000, 750, 400)] {
+    for (tile, is_tile_first) in [("20 0 0", true), ("0 0 0", true), ("20 0 0", false)] {
+      round += 1
+      with_server(port, "map-{round}", "64M", () => {
+        check_reload(port, Reload { tile, is_tile_first, points_per_shape }, most, count)
+      })
+    }
+  }
 }
