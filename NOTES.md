@@ -26,8 +26,8 @@ None.
 - Each tile has its own moment. So two tiles, even if they were requested together, can disagree
   about a shape that was edited between their moments.
 - Each waiting tile keeps its version of the map, with no limit but the server's memory. So a slow
-  viewer of a map whose shapes are replaced or dropped can fill the memory, and every `PUT` is
-  refused until it catches up or leaves.
+  viewer of a map whose shapes are replaced or dropped can fill the memory, and others' `PUT`s are
+  refused until it catches up or leaves. So are its own, if nothing was dropped.
 - An uploader that sends over 8 MiB without reading is dropped after a minute, with only the first
   part of its upload saved.
 - A tile of another zoom is off the screen, so a viewport notice cancels it. A viewer that wants one
@@ -61,14 +61,15 @@ None.
   world doesn't wrap around.
 - A tile that is requested while it's off the screen waits behind those that are on it. Only a later
   notice cancels it.
-- A request that has fully arrived is answered before another frame is sent.
+- A request that has fully arrived is answered before another frame is sent, unless it or an earlier
+  one is waiting for memory. So a `VIEW` or a `CANCEL` behind such an edit may come too late.
 - A refused request changes nothing, and doesn't use up its id. The exception is `ERR maybe_saved`.
 - Edits that arrive together are saved together, up to and including a `DROP`, so a fault of the
   disk fails them all. Whether there's memory for a `PUT` is judged before any of them, so a
   `DELETE` beside it doesn't help it.
 - Dropped shapes stop counting toward the map's limit at once, and their memory is freed afterward.
-  A `PUT` that is short of memory waits up to five seconds for that, even if it arrived together
-  with the `DROP`.
+  A `PUT` that is short of memory waits for that, even if it arrived together with the `DROP`. Once
+  its connection's tiles are finished, it gives up if five seconds pass with none being freed.
 - A layer that is made again after a `DROP` starts empty.
 - `LAYER` works when `PUT`s are refused for lack of memory, and changing a layer works when there
   are 256.

@@ -153,7 +153,10 @@ That leaves room to draw tiles and to delete shapes, though connections are stil
 they need more than is left. The server's memory is the machine's, unless `STET_MEMORY` sets it.
 
 `LAYER` and `DROP` still work then. A `DROP` is answered at once, however large the layer. Its shapes'
-memory is freed in the background, which takes about 20 seconds for a million.
+memory is freed in the background, which takes about 20 seconds for a million. A `PUT` waits for
+that memory if it needs it, and its connection's tiles carry on meanwhile. So a client that keeps
+reading never has such a `PUT` refused because of its own tiles, though it may because of another
+connection's slow viewer.
 
 ## What's proved
 The proofs are about calls that return, and take the store's library on trust. They leave out the code
@@ -232,6 +235,7 @@ a queue. At each turn, one of them is sent its next piece.
 - A map that fills the memory is still served, after a restart too (test/run.stet).
 - Older servers' data opens and is painted in order, and a `DROP` works and makes room when the
   memory is full (test/layers.stet).
+- A client's own tiles don't get its `PUT`s refused after a `DROP` (test/reloads.stet).
 - A hidden layer of a million points doesn't slow a tile, and can be dropped (slow/largest_layer.stet,
   which is run by hand).
 

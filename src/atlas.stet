@@ -193,6 +193,10 @@ pub fn Atlas.leftovers(self, limit: Size) -> List<Text> {
 
 pub fn Atlas.has_leftovers(self) -> Bool { not @leftovers(1).is_empty() }
 
+pub fn Atlas.leftover_count(self) -> Int {
+  @shapes.size() - @layers.all.sum(layer => @count_in(layer.id))
+}
+
 // The names of the next rows, whether or not they're leftovers.
 pub fn Atlas.names_after(self, last: Str, limit: Size) -> List<Text> {
   @shapes.all().after(last).limit(limit).keys()

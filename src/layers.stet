@@ -73,6 +73,9 @@ pub fn Layers.id_of(self, name: Str) -> LayerId? {
 
 pub fn Layers.has_id(self, id: LayerId) -> Bool { @all.any(layer => layer.id == id) }
 
+// Each drop retires one id.
+pub fn Layers.drop_count(self) -> Int { @next_id - @all.size }
+
 // The layers that a request is for.
 pub type Choice = every_layer | only(Set<Text>)
 

@@ -88,6 +88,11 @@ pub fn Reader.next_piece(edit self) -> Piece {
   Piece { bytes: @drawn[start..@sent], is_last: @is_search_over() and @sent == @drawn.size }
 }
 
+// Whether the map has had a drop that wasn't yet swept when the snapshot was taken.
+pub fn Reader.may_keep_dropped_shapes(self, map: Atlas) -> Bool {
+  @atlas.has_leftovers() or @atlas.layers.drop_count() < map.layers.drop_count()
+}
+
 fn Reader.is_search_over(self) -> Bool { @layers_done == @layers.size }
 
 fn Reader.draw_more(edit self) {

@@ -83,6 +83,9 @@ pub fn Schedule.new<Body: Copy>() -> Schedule<Body> { Schedule {} }
 
 pub fn Schedule.is_empty(self) -> Bool { @jobs.is_empty() }
 
+// The body of the unfinished tile that was requested first.
+pub fn Schedule.oldest(self) -> read Body? { @jobs.min_by(job => job.id)?.body }
+
 // Ids have to rise, so that a frame can never be mistaken for one of an earlier tile.
 pub fn Schedule.add(edit self, id: Id, tile: Tile, take body: Body) fails Refusal {
   claim succeeds == (id > old @last_id and old @jobs.size < max_unfinished)

@@ -27,7 +27,9 @@ const max_buffered = 2 * protocol.max_line_size
 const max_unsent = 8 << 10
 const max_batch_edits = 1000
 const max_batch_bytes = 1 << 20
-const max_wait_for_room = 5s
+
+// A PUT stops waiting for dropped shapes' memory once none has been swept for this long.
+const max_stall = 5s
 
 type Session {
   drops: tasks.Notify,  // wakes the sweeper
@@ -44,14 +46,13 @@ pub fn handle_connection(edit connection: listener.Connection, drops: tasks.Noti
     if session.tiles.is_empty() {
       connection.mark_idle()  // A shutdown doesn't wait for a connection with nothing to send.
     } else if not session.has_request(edit connection) {
-      send(edit connection, protocol.encode(session.tiles.take_turn(Reader.next_piece)))
-      if not tasks.yield_now() { fail listener.EndReason.aborted }
+      session.send_turn(edit connection)
       continue
     }
 
     line = connection.read_line(protocol.max_line_size)
     session.searched = 0
-    reply = session.answer(edit connection, protocol.parse(line)) catch reason {
+    reply = session.answer(edit connection, protocol.parse(line)) catch Refusal(reason) {
       send(edit connection, protocol.refusal_line(reason))
 
       // The client may be speaking another protocol, so its later lines mustn't run as commands.
@@ -88,10 +89,17 @@ fn Session.answer(
   edit self,
   edit connection: listener.Connection,
   take request: Request,
-) -> List<u8> fails Refusal {
+) -> List<u8> {
   match take request {
     :change(first) => {
-      outcomes = save(gather_edits(edit connection, first))
+      edits = gather_edits(edit connection, first)
+      has_room = if edits.any(each => each is :put(_, _, _)) {
+        @wait_for_room(edit connection)
+      } else {
+        has_room_for_shapes()
+      }
+
+      outcomes = save(edits, has_room)
       if outcomes.last() is some(:dropped(_)) { @drops.wake_all() }
       outcomes.map(protocol.outcome_line).join("").into_bytes()
     }
@@ -105,6 +113,11 @@ fn Session.answer(
     :view(viewport) => protocol.accepted(@tiles.look_at(viewport))
     :layers => protocol.listing_line(database.state().listing()).into_bytes()
   }
+}
+
+fn Session.send_turn(edit self, edit connection: listener.Connection) {
+  send(edit connection, protocol.encode(@tiles.take_turn(Reader.next_piece)))
+  if not tasks.yield_now() { fail listener.EndReason.aborted }
 }
 
 fn send(edit connection: listener.Connection, bytes: [u8]) {
@@ -128,13 +141,7 @@ fn gather_edits(edit connection: listener.Connection, take first: Edit) -> List<
 }
 
 // Returns once the edits are on disk.
-fn save(edits: [Edit]) -> List<Outcome> {
-  has_room = if edits.any(each => each is :put(_, _, _)) {
-    wait_for_room()
-  } else {
-    has_room_for_shapes()
-  }
-
+fn save(edits: [Edit], has_room: Bool) -> List<Outcome> {
   database.change(rules.no_caller(), (atlas, tx) => {
     // No shape will be added, and the layers are small. So don't let the store refuse a DROP.
     if not has_room { tx.allow_when_full() }
@@ -159,15 +166,28 @@ fn has_room_for_shapes() -> Bool {
   config.has_memory_for_growth(limit / 10)
 }
 
-// Gives the sweeper a while to free dropped shapes. Returns false if there's still no room.
-fn wait_for_room() -> Bool {
-  deadline = Clock.monotonic() + max_wait_for_room
+// Waits for dropped shapes to be freed. Returns false if there's still no room.
+fn Session.wait_for_room(edit self, edit connection: listener.Connection) -> Bool {
+  // This connection's own tiles may be what keeps them, and can't go on unless they're sent here.
+  if not has_room_for_shapes() and @has_dropped_shapes_to_free() {
+    while not has_room_for_shapes() and not @tiles.is_empty() { @send_turn(edit connection) }
+  }
+
+  var deadline = Clock.monotonic(), fewest = Int.max_value()
   while not has_room_for_shapes() {
-    is_worth_waiting = database.state().has_leftovers() and Clock.monotonic() < deadline
+    left = database.state().leftover_count()
+    if left < fewest { (fewest, deadline) = (left, Clock.monotonic() + max_stall) }
+    is_worth_waiting = left > 0 and Clock.monotonic() < deadline
     if not is_worth_waiting or tasks.sleep(10ms) is not :woke { return false }
   }
 
   true
+}
+
+// A tile can keep dropped shapes after they've been swept. If any may, the oldest may.
+fn Session.has_dropped_shapes_to_free(self) -> Bool {
+  map = database.state()
+  map.has_leftovers() or (@tiles.oldest() is some(reader) and reader.may_keep_dropped_shapes(map))
 }
 
 pub fn send_goodbye(socket: net.Conn, reason: listener.EndReason) {
