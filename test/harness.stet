@@ -3,6 +3,7 @@ import error
 import exec
 import net
 import random
+import tasks
 import unix
 import server/listener
 
@@ -36,7 +37,7 @@ pub fn Client.send(edit self, text: Str) { @connection.send_while_reading(text, 
 pub fn Client.line(edit self) -> Text { @connection.read_line(100).utf8_lossy() }
 
 // Reads up to and including the `count`th line that begins with `prefix`.
-pub fn Client.read_until(edit self, prefix: Str, count: Int = 1) -> Received {
+pub fn Client.read_until(edit self, prefix: Str, count: Int = 1, pause_per_frame: Duration = 0s) -> Received {
   var received = Received {}, left = count
   while left > 0 {
     line = @line()
@@ -45,6 +46,7 @@ pub fn Client.read_until(edit self, prefix: Str, count: Int = 1) -> Received {
       received.bodies.get_or_insert(id, "")
         .add(@connection.read_exact(size + 1)[..size].utf8_lossy())
       received.size += size
+      if pause_per_frame > 0s { _ = tasks.sleep(pause_per_frame) }
     } else {
       received.answers.push(line)
     }

@@ -1,0 +1,62 @@
+// Checks on the built server that deleting from a crowded map costs nobody their connection.
+import net
+import random
+import settings
+import tasks
+import ./harness { Client, names_in, with_server }
+
+// Deletes the shapes, `at_once` at a time, and returns the names that were refused.
+fn delete_all(port: net.Port, names: [Text], at_once: Int) -> List<Text> {
+  var editor = Client(port), refused = List<Text>()
+  for batch in names.chunks(at_once) {
+    editor.send(batch.map(name => "DELETE {name}\n").join(""))
+    for i, answer in editor.read_until("", batch.size).answers {
+      if answer is not "OK deleted" | "ERR not_saved" { panic("a DELETE got {answer}") }
+      if answer == "ERR not_saved" { refused.push(batch[i]) }
+    }
+  }
+
+  refused
+}
+
+fn check_small_tile_is_served(port: net.Port) {
+  var viewer = Client(port)
+  viewer.ask("TILE 1 20 0 0", "OK")
+  _ = viewer.read_until("DONE 1")
+}
+
+fn check_tile_has_all(edit viewer: Client, names: [Text], pause_per_frame: Duration = 0s) {
+  tile = viewer.read_until("DONE", 1, pause_per_frame).bodies.get("1") else ""
+  if names_in(tile) != names.sorted() { panic("the tile isn't of the old map") }
+}
+
+// The viewer reads about 1 MB a second.
+pub fn check_deletes_beside_viewer(port: net.Port, size: Int, count: Int) {
+  var editor = Client(port), viewer = Client(port), rng = random.new(1)
+  names = editor.fill(edit rng, size)
+  viewer.ask("TILE 1 0 0 0", "OK")
+  (_, refused) = tasks.all(
+    () => check_tile_has_all(edit viewer, names, 1ms),
+    () => {
+      left = delete_all(port, names[..count], 100)
+      check_small_tile_is_served(port)
+      left
+    },
+  )
+
+  if refused.size == count { panic("a DELETE was refused while there was room") }
+  if not delete_all(port, refused, 100).is_empty() { panic("a DELETE was refused again") }
+  editor.ask("LAYERS", "OK base 0 0 20 {size - count}")
+}
+
+pub fn check_deletes_when_full(port: net.Port, count: Int) {
+  var editor = Client(port), rng = random.new(1)
+  names = editor.fill(edit rng, 1_000_000)
+  if not delete_all(port, names[..count], 1000).is_empty() { panic("a DELETE was refused") }
+}
+
+fn main() {
+  port = settings.port("PORT") else panic("PORT isn't set")
+  with_server(port, "viewed", "64M", () => check_deletes_beside_viewer(port, 140_000, 25_000))
+  with_server(port, "full", "64M", () => check_deletes_when_full(port, 25_000))
+}
