@@ -714,6 +714,53 @@ test "with nothing dropped, a PUT that has no memory is refused ahead of the til
   })
 }
 
+// ## Deleting when memory is short
+
+test "a DELETE that has no memory is refused only while some tile is unfinished" {
+  with_server(() => {
+    put_scribble(2)
+    put("well POINT (1 9000)")
+    put("gate POINT (2 9000)")
+    for viewer in ["left", "right"] { _ = send_and_stall(viewer, row_requests(2)) }
+    expect send("editor", "DELETE gate\n") == "OK deleted\n"
+    runtime.simulate_memory_shortage(true)
+    ending = each("", "CANCEL 1\nCANCEL 2\n", "VIEW 0 0 0 1 1\n", "HELLO\n", "close")
+    for viewer in ["left", "right"] {
+      expect send("editor", "DELETE well\nDELETE gate\nLAYER base 0 0 20\nLAYERS\n")
+        == "ERR not_saved\nERR no_such_shape\nOK replaced\nOK base 0 0 20 2\n"
+      if ending == "close" { scenarios.close(viewer) } else { _ = send(viewer, ending) }
+    }
+
+    expect send("editor", "DELETE well\n") == "OK deleted\n"
+  })
+}
+
+test "a DELETE that has no memory waits for its own connection's tiles" {
+  with_server(() => {
+    put_scribble(2)
+    expected = alone(1)
+    runtime.simulate_memory_shortage(true)
+    text = send("a", row_requests(2) + "DELETE scribble\nLAYERS\n")
+    expect text.ends_with("OK deleted\nOK base 0 0 20 0\n")
+    expect Transcript(text).complete(2) == expected
+  })
+}
+
+test "editors that delete at once, with little memory, get their answers in order" {
+  with_server(() => {
+    put_crowd("base")
+    runtime.simulate_memory_shortage(true)
+    replies = tasks.map_index(2, half => {
+      send(
+        "editor-{half}",
+        List.filled_by(crowd / 2, i => "DELETE p{2 * i + half}\n".repeat(2)).join(""),
+      )
+    })
+
+    expect replies.all(reply => reply == "OK deleted\nERR no_such_shape\n".repeat(crowd / 2))
+  })
+}
+
 // ## Margins
 
 fn put(shape: Str) { expect send("editor", "PUT {shape}\n") == "OK added\n" }

@@ -3,7 +3,7 @@ import net
 import random
 import settings
 import tasks
-import ./harness { Client, names_in, with_server }
+import ./harness { Client, names_in, puts_for, random_names, scribble, with_server }
 
 // Deletes the shapes, `at_once` at a time, and returns the names that were refused.
 fn delete_all(port: net.Port, names: [Text], at_once: Int) -> List<Text> {
@@ -55,8 +55,56 @@ pub fn check_deletes_when_full(port: net.Port, count: Int) {
   if not delete_all(port, names[..count], 1000).is_empty() { panic("a DELETE was refused") }
 }
 
+// ## Other ways to remove shapes
+
+type Removal = by_many_editors | of_lines | by_small_drops
+
+// Each layer is small enough to be swept in one go.
+fn put_small_layers(edit editor: Client, edit rng: random.Rng) -> List<Text> {
+  var all = List<Text>()
+  for layer in 0..100 {
+    editor.ask("LAYER n{layer} 1 0 20", "OK added")
+    names = random_names(edit rng, 250)
+    editor.send(puts_for(edit rng, names, 1).join("").replace(" POINT", " IN n{layer} POINT"))
+    if editor.read_until("", names.size).answers.any(line => line != "OK added") {
+      panic("refused")
+    }
+
+    all += names
+  }
+
+  all
+}
+
+// The viewer reads nothing until the end, so it keeps all that is removed. Each tile has to draw
+// one large shape, which takes some of the memory that's left.
+fn check_nobody_is_reset(port: net.Port, removal: Removal) {
+  var editor = Client(port), viewer = Client(port), rng = random.new(1)
+  editor.ask("PUT area POLYGON ({scribble(20_000)})", "OK added")
+  var names = if removal is :by_small_drops { put_small_layers(edit editor, edit rng) } else { [] }
+  names += editor.fill(edit rng, 1_000_000, if removal is :by_many_editors { 1 } else { 60 })
+  viewer.ask("TILE 1 0 0 0", "OK")
+  match removal {
+    :by_many_editors =>
+      _ = tasks.map(names[..20_000].chunks(1000).list(), part => delete_all(port, part, 1000))
+    :of_lines => _ = delete_all(port, names, 1000)
+    :by_small_drops => {
+      for layer in 0..100 {
+        editor.ask("DROP n{layer}", "OK dropped 250")
+        _ = tasks.sleep(50ms)
+      }
+    }
+  }
+
+  check_small_tile_is_served(port)
+  check_tile_has_all(edit viewer, names + ["area"])
+}
+
 fn main() {
   port = settings.port("PORT") else panic("PORT isn't set")
   with_server(port, "viewed", "64M", () => check_deletes_beside_viewer(port, 140_000, 25_000))
   with_server(port, "full", "64M", () => check_deletes_when_full(port, 25_000))
+  for removal in Removal.all {
+    with_server(port, removal.name, "64M", () => check_nobody_is_reset(port, removal))
+  }
 }

@@ -37,7 +37,12 @@ pub fn Client.send(edit self, text: Str) { @connection.send_while_reading(text, 
 pub fn Client.line(edit self) -> Text { @connection.read_line(100).utf8_lossy() }
 
 // Reads up to and including the `count`th line that begins with `prefix`.
-pub fn Client.read_until(edit self, prefix: Str, count: Int = 1, pause_per_frame: Duration = 0s) -> Received {
+pub fn Client.read_until(
+  edit self,
+  prefix: Str,
+  count: Int = 1,
+  pause_per_frame: Duration = 0s,
+) -> Received {
   var received = Received {}, left = count
   while left > 0 {
     line = @line()
