@@ -20,6 +20,7 @@ None.
 8. A `DROP` is all or nothing. No tile, listing or restart after a crash shows part of one, and no
    shape is ever in a layer that doesn't exist.
 9. A line or polygon is never painted before a larger one of its layer whose box holds its own.
+10. Deleting shapes never costs anyone their connection.
 
 ## Other rules
 - There is one map, and whoever can connect may edit it.
@@ -65,8 +66,10 @@ None.
   one is waiting for memory. So a `VIEW` or a `CANCEL` behind such an edit may come too late.
 - A refused request changes nothing, and doesn't use up its id. The exception is `ERR maybe_saved`.
 - Edits that arrive together are saved together, up to and including a `DROP`, so a fault of the
-  disk fails them all. Whether there's memory for a `PUT` is judged before any of them, so a
-  `DELETE` beside it doesn't help it.
+  disk fails them all. They're saved in parts if there's too little memory to delete so many shapes
+  at once. Whether there's memory for a `PUT` is judged before any of them, so a `DELETE` beside it
+  doesn't help it.
+- A `DELETE` of an unknown shape gets `ERR no_such_shape` even if there's no memory to delete one.
 - Dropped shapes stop counting toward the map's limit at once, and their memory is freed afterward.
   A `PUT` that is short of memory waits for that, even if it arrived together with the `DROP`. Once
   its connection's tiles are finished, it gives up if five seconds pass with none being freed.

@@ -152,7 +152,12 @@ Once shapes, old ones included, fill 60% of the server's memory, every `PUT` get
 That leaves room to draw tiles and to delete shapes, though connections are still reset if together
 they need more than is left. The server's memory is the machine's, unless `STET_MEMORY` sets it.
 
-`LAYER` and `DROP` still work then. A `DROP` is answered at once, however large the layer. Its shapes'
+While any tile is unfinished, a `DELETE` takes a few kilobytes and frees none, since the old map is
+kept for that tile. Once 70% of the memory is used, a `DELETE` waits for its own connection's tiles,
+which carry on meanwhile. It doesn't wait for another connection's: it gets `ERR not_saved` and changes
+nothing, so send it again later. With no tile unfinished, it works however full the memory is.
+
+`LAYER` and `DROP` work when the memory is full. A `DROP` is answered at once, however large the layer. Its shapes'
 memory is freed in the background, which takes about 20 seconds for a million. A `PUT` waits for
 that memory if it needs it, and its connection's tiles carry on meanwhile. So a client that keeps
 reading never has such a `PUT` refused because of its own tiles, though it may because of another
@@ -236,6 +241,8 @@ a queue. At each turn, one of them is sent its next piece.
 - Older servers' data opens and is painted in order, and a `DROP` works and makes room when the
   memory is full (test/layers.stet).
 - A client's own tiles don't get its `PUT`s refused after a `DROP` (test/reloads.stet).
+- Deleting or dropping shapes beside a slow viewer gets nobody reset (test/deletes.stet). That and
+  reloading are tried on 600,000 points in slow/large_map.stet, which is run by hand.
 - A hidden layer of a million points doesn't slow a tile, and can be dropped (slow/largest_layer.stet,
   which is run by hand).
 

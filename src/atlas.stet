@@ -156,7 +156,7 @@ pub fn Atlas.apply(edit self, change: Edit) -> Outcome {
   }
 }
 
-fn Atlas.has_shape(self, name: Str) -> Bool {
+pub fn Atlas.has_shape(self, name: Str) -> Bool {
   @shapes.read(name, entry => entry.layer) is some(layer) and @layers.has_id(layer)
 }
 

@@ -1,8 +1,8 @@
 // Frees the memory of dropped shapes. No tile or listing depends on how far it has got.
-import runtime
 import tasks
 import server/rules
 import ./atlas { database }
+import ./memory
 
 // Frames and other edits wait for a batch.
 const batch_size = 250
@@ -19,7 +19,8 @@ pub fn run(drops: tasks.Notify) {
 }
 
 fn sweep_all() {
-  ceiling = memory_ceiling()
+  // PUTs may fill 60% of the memory, and sweeping may borrow 5% more.
+  ceiling = max(memory.in_use(), memory.percent(60)) + memory.percent(5)
 
   // This is all that a small layer needs.
   sweep(database.state().leftovers(batch_size), ceiling)
@@ -35,17 +36,17 @@ fn sweep_all() {
 }
 
 fn sweep(names: [Text], ceiling: Int) {
-  // While a waiting tile or a rewrite of the log keeps the old map, removing rows frees nothing and
-  // copies their pages. That mustn't take the memory that tiles are drawn in.
-  while memory_in_use() > ceiling and tasks.sleep(100ms) is :woke {}
-  database.change(rules.no_caller(), (atlas, _) => atlas.sweep(names))
-}
+  var rest = names
+  while not rest.is_empty() and not tasks.is_canceled() {
+    // While a tile keeps the old map, sweeping frees nothing. So leave some room for DELETEs.
+    should_wait = memory.in_use() > ceiling and memory.is_any_tile_unfinished()
+    permit = (if should_wait { none } else { memory.permit_removal(rest.size) }) else {
+      memory.wait_for_tiles(100ms)
+      continue
+    }
 
-// PUTs may fill 60% of the memory, and sweeping may borrow 5% more. A map that's already over that
-// can still be swept.
-fn memory_ceiling() -> Int {
-  limit = runtime.read(:memory_limit) else return Int.max_value()
-  max(memory_in_use(), limit / 10 * 6) + limit / 20
+    part = rest[..permit.rows]
+    database.change(rules.no_caller(), (atlas, _) => atlas.sweep(part))
+    rest = rest[permit.rows..]
+  }
 }
-
-fn memory_in_use() -> Int { runtime.read(:memory_long_lived) else 0 }

@@ -1,12 +1,11 @@
 // Handles one connection: it answers each request in order, and sends frames in between.
 import net
-import runtime
 import sockets { Sockets }
 import tasks
-import server/config
 import server/listener
 import server/rules
 import ./atlas { database, Edit, Outcome }
+import ./memory { has_room_for_shapes, Keeper, Permit }
 import ./protocol { Request }
 import ./reader { Reader }
 import ./refusal { Refusal }
@@ -34,6 +33,7 @@ const max_stall = 5s
 type Session {
   drops: tasks.Notify,  // wakes the sweeper
   tiles: Schedule<Reader> = Schedule(),
+  keeper: Keeper? = none,
   has_input_ended: Bool = false,
   searched: Size = 0,  // how much of the next request is known to have no newline
 }
@@ -53,14 +53,14 @@ pub fn handle_connection(edit connection: listener.Connection, drops: tasks.Noti
     line = connection.read_line(protocol.max_line_size)
     session.searched = 0
     reply = session.answer(edit connection, protocol.parse(line)) catch Refusal(reason) {
-      send(edit connection, protocol.refusal_line(reason))
+      session.send(edit connection, protocol.refusal_line(reason))
 
       // The client may be speaking another protocol, so its later lines mustn't run as commands.
       if reason is :unknown_command { return }
       continue
     }
 
-    send(edit connection, reply)
+    session.send(edit connection, reply)
   }
 }
 
@@ -93,13 +93,7 @@ fn Session.answer(
   match take request {
     :change(first) => {
       edits = gather_edits(edit connection, first)
-      has_room = if edits.any(each => each is :put(_, _, _)) {
-        @wait_for_room(edit connection)
-      } else {
-        has_room_for_shapes()
-      }
-
-      outcomes = save(edits, has_room)
+      outcomes = @save(edit connection, edits)
       if outcomes.last() is some(:dropped(_)) { @drops.wake_all() }
       outcomes.map(protocol.outcome_line).join("").into_bytes()
     }
@@ -116,11 +110,13 @@ fn Session.answer(
 }
 
 fn Session.send_turn(edit self, edit connection: listener.Connection) {
-  send(edit connection, protocol.encode(@tiles.take_turn(Reader.next_piece)))
+  @send(edit connection, protocol.encode(@tiles.take_turn(Reader.next_piece)))
   if not tasks.yield_now() { fail listener.EndReason.aborted }
 }
 
-fn send(edit connection: listener.Connection, bytes: [u8]) {
+// Every change to the tiles is followed by a send, so editors know of it before the client does.
+fn Session.send(edit self, edit connection: listener.Connection, bytes: [u8]) {
+  if @tiles.is_empty() { @keeper = none } else if @keeper is none { @keeper = Keeper() }
   if not bytes.is_empty() { connection.send_while_reading(bytes, max_buffered) }
 }
 
@@ -140,8 +136,32 @@ fn gather_edits(edit connection: listener.Connection, take first: Edit) -> List<
   edits
 }
 
-// Returns once the edits are on disk.
-fn save(edits: [Edit], has_room: Bool) -> List<Outcome> {
+// Returns once the edits are on disk. They're one change, unless there's too little memory to
+// delete so many shapes at once.
+fn Session.save(edit self, edit connection: listener.Connection, edits: [Edit]) -> List<Outcome> {
+  has_room = if edits.any(each => each is :put(_, _, _)) {
+    @wait_for_room(edit connection)
+  } else {
+    has_room_for_shapes()
+  }
+
+  var outcomes = List<Outcome>()
+  while outcomes.size < edits.size {
+    rest = edits[outcomes.size..]
+    permit = if rest.any(each => each is :delete(_)) {
+      @wait_for_permit(edit connection, rest.size)
+    } else {
+      none
+    }
+
+    outcomes += save_together(rest[..permit?.rows else rest.size], has_room, permit)
+  }
+
+  outcomes
+}
+
+fn save_together(edits: [Edit], has_room: Bool, permit: Permit?) -> List<Outcome> {
+  may_delete = permit is not none
   database.change(rules.no_caller(), (atlas, tx) => {
     // No shape will be added, and the layers are small. So don't let the store refuse a DROP.
     if not has_room { tx.allow_when_full() }
@@ -149,6 +169,7 @@ fn save(edits: [Edit], has_room: Bool) -> List<Outcome> {
       // Even a replacement needs room, since a waiting tile may keep the old shape.
       :put(_, layer, _) if not has_room and atlas.layers.id_of(layer) is not none =>
         Outcome.refused(:not_saved)
+      :delete(name) if not may_delete and atlas.has_shape(name) => Outcome.refused(:not_saved)
       else => atlas.apply(each)
     })
   }) catch e {
@@ -156,14 +177,6 @@ fn save(edits: [Edit], has_room: Bool) -> List<Outcome> {
     reason: Refusal = if e.had_no_effect() { :not_saved } else { :maybe_saved }
     List.filled(edits.size, Outcome.refused(reason))
   }
-}
-
-// The store would take shapes until 75% of the memory is used, but by then the runtime stops any
-// task that draws a large one. So this stops at 60%, which allows for their taking more memory
-// after a restart. The library's own test is for 70%.
-fn has_room_for_shapes() -> Bool {
-  limit = runtime.read(:memory_limit) else return true
-  config.has_memory_for_growth(limit / 10)
 }
 
 // Waits for dropped shapes to be freed. Returns false if there's still no room.
@@ -188,6 +201,15 @@ fn Session.wait_for_room(edit self, edit connection: listener.Connection) -> Boo
 fn Session.has_dropped_shapes_to_free(self) -> Bool {
   map = database.state()
   map.has_leftovers() or (@tiles.oldest() is some(reader) and reader.may_keep_dropped_shapes(map))
+}
+
+// Finishes this connection's own tiles if it has to, but doesn't wait for anyone else's.
+fn Session.wait_for_permit(edit self, edit connection: listener.Connection, rows: Size) -> Permit? {
+  loop {
+    permit = memory.permit_removal(rows)
+    if permit is not none or @tiles.is_empty() { return permit }
+    @send_turn(edit connection)
+  }
 }
 
 pub fn send_goodbye(socket: net.Conn, reason: listener.EndReason) {
