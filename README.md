@@ -157,11 +157,11 @@ kept for that tile. Once 70% of the memory is used, a `DELETE` waits for its own
 which carry on meanwhile. It doesn't wait for another connection's: it gets `ERR not_saved` and changes
 nothing, so send it again later. With no tile unfinished, it works however full the memory is.
 
-`LAYER` and `DROP` work when the memory is full. A `DROP` is answered at once, however large the layer. Its shapes'
-memory is freed in the background, which takes about 20 seconds for a million. A `PUT` waits for
-that memory if it needs it, and its connection's tiles carry on meanwhile. So a client that keeps
-reading never has such a `PUT` refused because of its own tiles, though it may because of another
-connection's slow viewer.
+`LAYER` and `DROP` work when the memory is full. A `DROP` is answered at once, however large the layer.
+Its shapes' memory is freed in the background, which takes about 20 seconds for a million. A `PUT`
+waits for that memory if it needs it, and its connection's tiles carry on meanwhile. So a client that
+keeps reading never has such a `PUT` refused because of its own tiles. Another connection's slow viewer
+can still get it refused.
 
 ## What's proved
 The proofs are about calls that return, and take the store's library on trust. They leave out the code
