@@ -185,6 +185,42 @@ test "a line or a point that is rounded onto an edge is served in the tiles on b
   })
 }
 
+test "a line through a corner is in all four tiles, and keeps that corner in a margin" {
+  with_server(() => {
+    put("d LINESTRING (4000 4000, 4200 4200)")
+    expect tiles(["20 0 0", "20 1 0", "20 0 1", "20 1 1", "20 1 0 MARGIN 64"]) == [
+      "d MULTILINESTRING ((4000 4000,4096 4096))\n",
+      "d MULTILINESTRING ((0 4096,0 4096))\n",
+      "d MULTILINESTRING ((4096 0,4096 0))\n",
+      "d MULTILINESTRING ((0 0,104 104))\n",
+      "d MULTILINESTRING ((-64 4032,0 4096,64 4160))\n",
+    ]
+  })
+}
+
+test "a polygon that is too thin to see is left out, but a line along it isn't" {
+  with_server(() => {
+    put("river POLYGON ((0 100, 4000 100, 4000 103, 0 103, 0 100))")
+    put("bank LINESTRING (0 100, 4000 100)")
+    expect tiles(["20 0 0"]) == ["bank MULTILINESTRING ((0 100,4000 100))\n"]
+  })
+}
+
+test "a stale id is reported only if nothing else is wrong, and a refusal uses up no id" {
+  with_server(() => {
+    for (request, answer) in [
+      ("TILE 5 0 0 0", "OK\nDONE 5"),
+      ("TILE 5 0 0 0 IN rail", "ERR no_such_layer"),
+      ("TILE 5 0 0 0 IN base", "ERR stale_id"),
+      ("TILE 5 0 0 0 MARGIN 513", "ERR out_of_range"),
+      ("TILE 6 0 0 0 MARGIN 513 IN", "ERR bad_syntax"),
+      ("TILE 6 0 0 0", "OK\nDONE 6"),
+    ] {
+      expect send("a", "{request}\n") == "{answer}\n"
+    }
+  })
+}
+
 test "a bad request for a tile is refused, and starts nothing" {
   with_server(() => {
     for request in [
@@ -354,6 +390,13 @@ test "a large central tile isn't kept waiting by the small tiles around it" {
     seen = Transcript(send("viewer", row_requests(41) + "VIEW 20 0 0 {41 * 4096} 4096\n"))
     expect seen.senders == [21, 21, 21]
     expect seen.done[..7] == [20, 22, 19, 23, 18, 24, 21]
+  })
+}
+
+test "tiles that are requested off the screen after a notice wait behind the others" {
+  with_server(() => {
+    expect send("a", "VIEW 20 4096 0 8192 4096\nTILE 1 20 0 0\nTILE 2 19 0 0\nTILE 3 20 1 0\n")
+      == "OK\n".repeat(4) + "DONE 3\nDONE 2\nDONE 1\n"
   })
 }
 
@@ -810,6 +853,19 @@ test "a polygon that is only in the margin is served" {
     put("pond POLYGON ((4120 1000, 4400 1000, 4400 1200, 4120 1200, 4120 1000))")
     expect tiles(["20 0 0 MARGIN 64"])
       == ["pond POLYGON ((4160 1000,4160 1200,4120 1200,4120 1000,4160 1000))\n"]
+  })
+}
+
+test "with a margin, a line keeps a point on the square's edge, and a polygon doesn't" {
+  with_server(() => {
+    put("field POLYGON ((4000 100, 4300 200, 4000 200, 4000 100))")
+    put("fence LINESTRING (4000 100, 4300 200)")
+
+    // Their boxes are equal, so they come by name.
+    expect tiles(["20 0 0 MARGIN 64"]) == [
+      "fence MULTILINESTRING ((4000 100,4096 132,4160 153))\n"
+        + "field POLYGON ((4160 153,4160 200,4000 200,4000 100,4160 153))\n",
+    ]
   })
 }
 

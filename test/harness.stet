@@ -36,6 +36,12 @@ pub fn Client.send(edit self, text: Str) { @connection.send_while_reading(text, 
 
 pub fn Client.line(edit self) -> Text { @connection.read_line(100).utf8_lossy() }
 
+// Waits for the server to close the connection. Returns false if it sends anything first.
+pub fn Client.is_closed_in_silence(edit self) -> Bool {
+  _ = @connection.read_exact(1) catch :closed { return true }
+  false
+}
+
 // Reads up to and including the `count`th line that begins with `prefix`.
 pub fn Client.read_until(
   edit self,

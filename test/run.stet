@@ -7,6 +7,17 @@ import sockets { Sockets }
 import tasks
 import ./harness { Client, scribble, with_server }
 
+// A simulated client can't close only its sending side.
+fn check_cut_off_request_is_not_run(port: net.Port) {
+  var editor = Client(port)
+  editor.ask("PUT pin POINT (1 2)", "OK added")
+  var other = Client(port)
+  other.send("DROP base")
+  Net.shutdown(other.socket)
+  if not other.is_closed_in_silence() { panic("a request with no newline was answered") }
+  editor.ask("LAYERS", "OK base 0 0 20 1")
+}
+
 fn put_largest_shapes(port: net.Port) {
   var editor = Client(port)
   editor.ask("PUT line LINESTRING {scribble(100_000)}", "OK added")
@@ -170,6 +181,7 @@ fn check_slow_viewer_spares_others(port: net.Port) {
 
 fn main() {
   port = settings.port("PORT") else panic("PORT isn't set")
+  with_server(port, "cut-off", "256M", () => check_cut_off_request_is_not_run(port))
   with_server(port, "data", "2G", () => {
     put_largest_shapes(port)
     check_notice_is_prompt(port)
