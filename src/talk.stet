@@ -5,11 +5,11 @@ import tasks
 import server/listener
 import server/rules
 import ./atlas { database, Edit, Outcome }
-import ./memory { has_room_for_shapes, Keeper, Permit }
+import ./memory { has_room_for_shapes, Permit }
 import ./protocol { Request }
 import ./reader { Reader }
 import ./refusal { Refusal }
-import ./schedule { Schedule }
+import ./sender { send, Sender }
 
 pub const options: listener.Options = listener.Options {
   idle_timeout: 10m,  // People stop to read a map.
@@ -20,9 +20,6 @@ pub const options: listener.Options = listener.Options {
   limits: tasks.Limits { cpu: :per_slice(10s), memory: 256 << 20 },
 }
 
-// A client may send this much while it isn't reading, before the server stops reading too.
-const max_buffered = 2 * protocol.max_line_size
-
 const max_unsent = 8 << 10
 const max_batch_edits = 1000
 const max_batch_bytes = 1 << 20
@@ -32,8 +29,7 @@ const max_stall = 5s
 
 type Session {
   drops: tasks.Notify,  // wakes the sweeper
-  tiles: Schedule<Reader> = Schedule(),
-  keeper: Keeper? = none,
+  sender: Sender = Sender(),
   has_input_ended: Bool = false,
   searched: Size = 0,  // how much of the next request is known to have no newline
 }
@@ -43,24 +39,24 @@ pub fn handle_connection(edit connection: listener.Connection, drops: tasks.Noti
   var session = Session { drops }
   loop {
     // Requests come before frames, since the next one may cancel the tile whose turn it is.
-    if session.tiles.is_empty() {
+    if not session.sender.has_tiles() {
       connection.mark_idle()  // A shutdown doesn't wait for a connection with nothing to send.
     } else if not session.has_request(edit connection) {
-      session.send_turn(edit connection)
+      session.sender.send_turn(edit connection)
       continue
     }
 
     line = connection.read_line(protocol.max_line_size)
     session.searched = 0
     reply = session.answer(edit connection, protocol.parse(line)) catch Refusal(reason) {
-      session.send(edit connection, protocol.refusal_line(reason))
+      send(edit connection, protocol.refusal_line(reason))
 
       // The client may be speaking another protocol, so its later lines mustn't run as commands.
       if reason is :unknown_command { return }
       continue
     }
 
-    session.send(edit connection, reply)
+    send(edit connection, reply)
   }
 }
 
@@ -100,24 +96,13 @@ fn Session.answer(
     :tile(id, tile, choice) => {
       // The snapshot is taken before the OK is sent. If it were taken at the tile's first turn, its
       // place in line would decide which edits it shows.
-      @tiles.add(id, tile, Reader(database.state(), tile, choice))
+      @sender.add(id, tile, Reader(database.state(), tile, choice))
       protocol.accepted([])
     }
-    :cancel(id) => protocol.accepted(@tiles.cancel(id))
-    :view(viewport) => protocol.accepted(@tiles.look_at(viewport))
+    :cancel(id) => protocol.accepted(@sender.cancel(id))
+    :view(viewport) => protocol.accepted(@sender.look_at(viewport))
     :layers => protocol.listing_line(database.state().listing()).into_bytes()
   }
-}
-
-fn Session.send_turn(edit self, edit connection: listener.Connection) {
-  @send(edit connection, protocol.encode(@tiles.take_turn(Reader.next_piece)))
-  if not tasks.yield_now() { fail listener.EndReason.aborted }
-}
-
-// Every change to the tiles is followed by a send, so editors know of it before the client does.
-fn Session.send(edit self, edit connection: listener.Connection, bytes: [u8]) {
-  if @tiles.is_empty() { @keeper = none } else if @keeper is none { @keeper = Keeper() }
-  if not bytes.is_empty() { connection.send_while_reading(bytes, max_buffered) }
 }
 
 // Takes the edits that have already arrived after `first`, so that an upload doesn't wait for the
@@ -183,7 +168,7 @@ fn save_together(edits: [Edit], has_room: Bool, permit: Permit?) -> List<Outcome
 fn Session.wait_for_room(edit self, edit connection: listener.Connection) -> Bool {
   // This connection's own tiles may be what keeps them, and can't go on unless they're sent here.
   if not has_room_for_shapes() and @has_dropped_shapes_to_free() {
-    while not has_room_for_shapes() and not @tiles.is_empty() { @send_turn(edit connection) }
+    while not has_room_for_shapes() and @sender.has_tiles() { @sender.send_turn(edit connection) }
   }
 
   var deadline = Clock.monotonic(), fewest = Int.max_value()
@@ -197,18 +182,17 @@ fn Session.wait_for_room(edit self, edit connection: listener.Connection) -> Boo
   true
 }
 
-// A tile can keep dropped shapes after they've been swept. If any may, the oldest may.
 fn Session.has_dropped_shapes_to_free(self) -> Bool {
   map = database.state()
-  map.has_leftovers() or (@tiles.oldest() is some(reader) and reader.may_keep_dropped_shapes(map))
+  map.has_leftovers() or @sender.may_keep_dropped_shapes(map)
 }
 
 // Finishes this connection's own tiles if it has to, but doesn't wait for anyone else's.
 fn Session.wait_for_permit(edit self, edit connection: listener.Connection, rows: Size) -> Permit? {
   loop {
     permit = memory.permit_removal(rows)
-    if permit is not none or @tiles.is_empty() { return permit }
-    @send_turn(edit connection)
+    if permit is not none or not @sender.has_tiles() { return permit }
+    @sender.send_turn(edit connection)
   }
 }
 
