@@ -19,8 +19,7 @@ pub fn run(drops: tasks.Notify) {
 }
 
 fn sweep_all() {
-  // PUTs may fill 60% of the memory, and sweeping may borrow 5% more.
-  ceiling = max(memory.in_use(), memory.percent(60)) + memory.percent(5)
+  ceiling = memory.sweep_ceiling()
 
   // This is all that a small layer needs.
   sweep(database.state().leftovers(batch_size), ceiling)
@@ -37,14 +36,8 @@ fn sweep_all() {
 
 fn sweep(names: [Text], ceiling: Int) {
   var rest = names
-  while not rest.is_empty() and not tasks.is_canceled() {
-    // While a tile keeps the old map, sweeping frees nothing. So leave some room for DELETEs.
-    should_wait = memory.in_use() > ceiling and memory.is_any_tile_unfinished()
-    permit = (if should_wait { none } else { memory.permit_removal(rest.size) }) else {
-      memory.wait_for_tiles(100ms)
-      continue
-    }
-
+  while not rest.is_empty() {
+    permit = memory.wait_to_sweep(rest.size, ceiling) else return
     part = rest[..permit.rows]
     database.change(rules.no_caller(), (atlas, _) => atlas.sweep(part))
     rest = rest[permit.rows..]
