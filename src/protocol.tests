@@ -21,3 +21,11 @@ test "a setting that is too large gets the same refusal, however long it is" {
     }
   }
 }
+
+test "a plus sign is allowed once before a margin, and doesn't excuse a long zoom" {
+  for rest in ["20 0 0 MARGIN ++4", "20 0 0 MARGIN +", "+99999999999999999999 0 0"] {
+    expect refusal_of("TILE 1 {rest}") == :bad_syntax
+  }
+
+  expect parse("TILE 1 20 0 0 MARGIN +4") is :tile(1, Tile { margin: 4, .. }, :every_layer)
+}
