@@ -1,6 +1,7 @@
 // Hides and drops a layer of a million points with the longest names. It's too slow for the gate,
 // so run it in an empty folder, with the built program's path in PROGRAM and a free port in PORT.
 import net
+import random
 import settings
 import ../test/harness { Client, with_server }
 
@@ -20,10 +21,10 @@ fn time_for_empty_world(port: net.Port) -> Duration {
 fn main() {
   port = settings.port("PORT") else panic("PORT isn't set")
   with_server(port, "city", "2G", is_killed: true, () => {
-    var editor = Client(port)
+    var editor = Client(port), rng = random.new(1)
     usual = time_for_empty_world(port)
     editor.ask("LAYER shops 1 14 20", "OK added")
-    if editor.put_points("shops", 1_000_000) != 1_000_000 { panic("refused") }
+    if editor.fill(edit rng, 1_000_000, "shops").size != 1_000_000 { panic("refused") }
     editor.ask("LAYERS", "OK base 0 0 20 0 shops 1 14 20 1000000")
     editor.ask("PUT inn POINT (1 2)", "ERR map_full")
     crowded = time_for_empty_world(port)

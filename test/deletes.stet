@@ -3,7 +3,7 @@ import net
 import random
 import settings
 import tasks
-import ./harness { Client, names_in, puts_for, random_names, scribble, with_server }
+import ./harness { Client, names_in, random_puts, scribble, with_server }
 
 // Deletes the shapes, `at_once` at a time, and returns the names that were refused.
 fn delete_all(port: net.Port, names: [Text], at_once: Int) -> List<Text> {
@@ -64,13 +64,9 @@ fn put_small_layers(edit editor: Client, edit rng: random.Rng) -> List<Text> {
   var all = List<Text>()
   for layer in 0..100 {
     editor.ask("LAYER n{layer} 1 0 20", "OK added")
-    names = random_names(edit rng, 250)
-    editor.send(puts_for(edit rng, names, 1).join("").replace(" POINT", " IN n{layer} POINT"))
-    if editor.read_until("", names.size).answers.any(line => line != "OK added") {
-      panic("refused")
-    }
-
-    all += names
+    puts = random_puts(edit rng, 250, "n{layer}")
+    editor.put_all(puts)
+    all += puts.map(put => put.name)
   }
 
   all
@@ -82,7 +78,11 @@ fn check_nobody_is_reset(port: net.Port, removal: Removal) {
   var editor = Client(port), viewer = Client(port), rng = random.new(1)
   editor.ask("PUT area POLYGON ({scribble(20_000)})", "OK added")
   var names = if removal is :by_small_drops { put_small_layers(edit editor, edit rng) } else { [] }
-  names += editor.fill(edit rng, 1_000_000, if removal is :by_many_editors { 1 } else { 60 })
+  names += editor.fill(
+    edit rng,
+    1_000_000,
+    points: if removal is :by_many_editors { 1 } else { 60 },
+  )
   viewer.ask("TILE 1 0 0 0", "OK")
   match removal {
     :by_many_editors =>

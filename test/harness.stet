@@ -101,53 +101,63 @@ pub fn Client.put(edit self, name: Str, shape: Str) -> Bool {
   reply.starts_with("OK")
 }
 
-// Puts points with the longest names until there are `most`, or some are refused for lack of
-// memory. Returns how many were added.
-pub fn Client.put_points(edit self, layer: Str, most: Int) -> Int {
-  var rng = random.new(1), added = 0
-  while added < most {
-    puts = List.filled_by(min(10_000, most - added), i => {
-      name = "{added + i}-{layer}".pad_end(64, 'x')
-      "PUT {name} IN {layer} POINT ({rng.below(1 << 32)} {rng.below(1 << 32)})\n"
-    })
+pub data Put { name: Text, shape: Text, layer: Text = "base" }
 
-    @send(puts.join(""))
-    answers = @read_until("", puts.size).answers
-    if answers.any(line => line is not "OK added" | "ERR not_saved") { panic("a bad answer") }
-    added += answers.count(line => line == "OK added")
-    if answers.has("ERR not_saved") { break }
+pub fn Put.request(self) -> Text {
+  if @layer == "base" { "PUT {@name} {@shape}\n" } else { "PUT {@name} IN {@layer} {@shape}\n" }
+}
+
+pub fn random_point(edit rng: random.Rng) -> Text {
+  "POINT ({rng.below(1 << 32)} {rng.below(1 << 32)})"
+}
+
+// Each is a point at random, or a scribble if a shape has several points. Its name is 64 random hex
+// digits, which is the longest.
+pub fn random_puts(
+  edit rng: random.Rng,
+  count: Int,
+  layer: Str = "base",
+  points: Int = 1,
+) -> List<Put> {
+  line: Text? = if points > 1 { "LINESTRING {scribble(points)}" } else { none }
+  names = List.filled_by(count, _ => List.filled_by(8, _ => rng.below(1 << 32).hex(8)).join(""))
+  names.map(name => Put { name, shape: line else random_point(edit rng), layer })
+}
+
+// Sends new shapes together, and returns the names of those that the server had memory for.
+fn Client.upload(edit self, puts: [Put]) -> List<Text> {
+  @send(puts.map(put => put.request()).join(""))
+  var saved = List<Text>()
+  for i, answer in @read_until("", puts.size).answers {
+    if answer is not "OK added" | "ERR not_saved" { panic("a PUT got {answer}") }
+    if answer == "OK added" { saved.push(puts[i].name) }
   }
 
-  added
+  saved
 }
 
-// Names of 64 random hex digits.
-pub fn random_names(edit rng: random.Rng, count: Int) -> List<Text> {
-  List.filled_by(count, _ => List.filled_by(8, _ => rng.below(1 << 32).hex(8)).join(""))
-}
-
-// A PUT for each name, of a point at random, or of a scribble if a shape has several points.
-pub fn puts_for(edit rng: random.Rng, names: [Text], points: Int) -> List<Text> {
-  if points > 1 {
-    shape = scribble(points)
-    return names.map(name => "PUT {name} LINESTRING {shape}\n")
+// Puts new shapes, which all have to fit.
+pub fn Client.put_all(edit self, puts: [Put]) {
+  for batch in puts.chunks(10_000) {
+    if @upload(batch).size < batch.size { panic("a PUT was refused") }
   }
-
-  names.map(name => "PUT {name} POINT ({rng.below(1 << 32)} {rng.below(1 << 32)})\n")
 }
 
-// Puts shapes until there are `most`, or some are refused. Returns the names that were saved.
-pub fn Client.fill(edit self, edit rng: random.Rng, most: Int, points: Int = 1) -> List<Text> {
+// Puts random shapes until there are `most`, or some are refused for lack of memory. Returns the
+// names that were saved.
+pub fn Client.fill(
+  edit self,
+  edit rng: random.Rng,
+  most: Int,
+  layer: Str = "base",
+  points: Int = 1,
+) -> List<Text> {
   var saved = List<Text>()
   while saved.size < most {
-    names = random_names(edit rng, min(5000.ceil_div(points), most - saved.size))
-    @send(puts_for(edit rng, names, points).join(""))
-    answers = @read_until("", names.size).answers
-    for i, name in names {
-      if answers[i] == "OK added" { saved.push(name) }
-    }
-
-    if answers.any(line => line != "OK added") { break }
+    count = min(5000.ceil_div(points), most - saved.size)
+    added = @upload(random_puts(edit rng, count, layer, points))
+    saved += added
+    if added.size < count { break }
   }
 
   saved

@@ -1,6 +1,7 @@
 // Checks layers on the built server: older data, and a full memory.
 import io
 import net
+import random
 import settings
 import sockets { Sockets }
 import tasks
@@ -37,12 +38,13 @@ fn check_old_data_is_reordered(port: net.Port) {
   })
 }
 
-// The store may keep the dropped shapes while it rewrites its log.
+// The store may keep the dropped shapes while it rewrites its log. The seed gives other names than
+// theirs, so that no new shape just replaces one.
 fn refill(port: net.Port, count: Int) {
-  var editor = Client(port), left = count
+  var editor = Client(port), rng = random.new(2), left = count
   for round in 0..8 {
     editor.ask("LAYER new{round} 1 0 20", "OK added")
-    left -= editor.put_points("new{round}", left)
+    left -= editor.fill(edit rng, left, "new{round}").size
     if left == 0 { return }
     _ = tasks.sleep(1s)
   }
@@ -54,10 +56,10 @@ fn refill(port: net.Port, count: Int) {
 fn check_drop_when_memory_is_full(port: net.Port) {
   var count = 0
   with_server(port, "crowded", "64M", () => {
-    var editor = Client(port), slow = Client(port), viewer = Client(port)
+    var editor = Client(port), slow = Client(port), viewer = Client(port), rng = random.new(1)
     editor.ask("PUT area POLYGON ({scribble(20_000)})", "OK added")
     editor.ask("LAYER shops 1 0 20", "OK added")
-    count = editor.put_points("shops", 1_000_000)
+    count = editor.fill(edit rng, 1_000_000, "shops").size
     if not 100_000 < count < 1_000_000 { panic("{count} shapes fitted") }
     _ = Sockets.set_option(slow.socket, :receive_buffer, :number(64 << 10))
     slow.ask("TILE 1 0 0 0", "OK")
@@ -80,8 +82,8 @@ fn check_drop_when_memory_is_full(port: net.Port) {
 // This server is left running, so the DROP has to wake its sweeper.
 fn check_drop_makes_room(port: net.Port) {
   with_server(port, "emptied", "64M", () => {
-    var editor = Client(port)
-    count = editor.put_points("base", 1_000_000)
+    var editor = Client(port), rng = random.new(1)
+    count = editor.fill(edit rng, 1_000_000).size
     editor.ask("DROP base", "OK dropped {count}")
     refill(port, count * 3 / 4)
   })

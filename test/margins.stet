@@ -2,30 +2,25 @@
 import net
 import random
 import settings
-import ./harness { Client, with_server }
+import ./harness { Client, Put, with_server }
 
 // The city covers four by four tiles of zoom 14, from this column and row.
 const city_corner = 4711
 const tile_size = 1 << 18
 
-fn put_city(edit editor: Client) {
+fn city() -> List<Put> {
   var rng = random.new(1)
-  for batch in 0..10 {
-    puts = List.filled_by(10_000, i => {
-      x = city_corner * tile_size + rng.below(4 * tile_size)
-      y = city_corner * tile_size + rng.below(4 * tile_size)
-      shape = match i % 3 {
-        0 => "POINT ({x} {y})"
-        1 => "LINESTRING ({x} {y},{x + 2000} {y + 500})"
-        else => "POLYGON (({x} {y},{x + 900} {y},{x + 900} {y + 900},{x} {y}))"
-      }
+  List.filled_by(100_000, i => {
+    x = city_corner * tile_size + rng.below(4 * tile_size)
+    y = city_corner * tile_size + rng.below(4 * tile_size)
+    shape = match i % 3 {
+      0 => "POINT ({x} {y})"
+      1 => "LINESTRING ({x} {y},{x + 2000} {y + 500})"
+      else => "POLYGON (({x} {y},{x + 900} {y},{x + 900} {y + 900},{x} {y}))"
+    }
 
-      "PUT s{batch}-{i} {shape}\n"
-    })
-
-    editor.send(puts.join(""))
-    if editor.read_until("", puts.size).answers.any(line => line != "OK added") { panic("refused") }
-  }
+    Put { name: "s{i}", shape }
+  })
 }
 
 fn time_for_screen(port: net.Port, corner: Int, margin: Int) -> Duration {
@@ -53,7 +48,7 @@ fn main() {
   port = settings.port("PORT") else panic("PORT isn't set")
   with_server(port, "city", "2G", () => {
     var editor = Client(port)
-    put_city(edit editor)
+    editor.put_all(city())
     for i in 0..50 { editor.ask("LAYER empty{i} 1 0 20", "OK added") }
     check_margin_is_cheap(port, city_corner)
 

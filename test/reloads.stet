@@ -2,7 +2,7 @@
 import net
 import random
 import settings
-import ./harness { Client, names_in, puts_for, random_names, with_server }
+import ./harness { Client, names_in, random_puts, with_server }
 
 // The tile is requested either just before the DROP, or just after it.
 pub data Reload { tile: Text, is_tile_first: Bool = true, points_per_shape: Int = 1 }
@@ -10,14 +10,14 @@ pub data Reload { tile: Text, is_tile_first: Bool = true, points_per_shape: Int 
 // Puts up to `most` shapes, and then sends the tile's request, a DROP and `count` PUTs together.
 pub fn check_reload(port: net.Port, reload: Reload, most: Int, count: Int) {
   var client = Client(port), rng = random.new(1)
-  dropped = client.fill(edit rng, most, reload.points_per_shape)
+  dropped = client.fill(edit rng, most, points: reload.points_per_shape)
   var steps: List<(Text, Text)> = [
     ("TILE 1 {reload.tile}\n", "OK"),
     ("DROP base\n", "OK dropped {dropped.size}"),
   ]
   if not reload.is_tile_first { steps.reverse() }
-  puts = puts_for(edit rng, random_names(edit rng, count), reload.points_per_shape)
-  steps.append(puts.map(put => (put, "OK added")))
+  puts = random_puts(edit rng, count, points: reload.points_per_shape)
+  steps.append(puts.map(put => (put.request(), "OK added")))
 
   client.send(steps.map(step => step.0).join(""))
   var seen = client.read_answers(steps.size)

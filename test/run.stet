@@ -5,7 +5,7 @@ import random
 import settings
 import sockets { Sockets }
 import tasks
-import ./harness { Client, scribble, with_server }
+import ./harness { Client, Put, random_point, scribble, with_server }
 
 // A simulated client can't close only its sending side.
 fn check_cut_off_request_is_not_run(port: net.Port) {
@@ -95,17 +95,13 @@ fn check_full_map(port: net.Port) {
   var editor = Client(port), rng = random.new(2)
   editor.ask("DELETE line", "OK deleted")
   editor.ask("DELETE area", "OK deleted")
-  for batch in 0..100 {
-    puts = List.filled_by(10_000, i => {
-      "PUT p{batch}-{i} POINT ({rng.below(1 << 32)} {rng.below(1 << 32)})\n"
-    })
-
-    editor.send(puts.join(""))
-    if editor.read_until("", puts.size).answers.any(line => line != "OK added") { panic("refused") }
-  }
+  editor.put_all(List.filled_by(1_000_000, i => Put {
+    name: "p{i}",
+    shape: random_point(edit rng),
+  }))
 
   editor.ask("PUT extra POINT (0 0)", "ERR map_full")
-  editor.ask("PUT p0-0 POINT (0 0)", "OK replaced")
+  editor.ask("PUT p0 POINT (0 0)", "OK replaced")
   editor.send("TILE 1 0 0 0\n")
   world = editor.read_until("DONE").bodies.get("1") else panic("an empty world")
   if world.count("\n") != 1_000_000 { panic("the world's tile doesn't have every point") }
