@@ -10,8 +10,7 @@ fn time_for_empty_world(port: net.Port) -> Duration {
   var viewer = Client(port), best = forever
   for id in 1..=200 {
     began = Clock.monotonic()
-    viewer.send("TILE {id} 0 0 0\n")
-    if viewer.read_until("DONE").size > 0 { panic("the world isn't empty") }
+    if not viewer.tile(id, "0 0 0").is_empty() { panic("the world isn't empty") }
     best = min(best, Clock.monotonic() - began)
   }
 

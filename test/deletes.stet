@@ -21,12 +21,11 @@ fn delete_all(port: net.Port, names: [Text], at_once: Int) -> List<Text> {
 
 fn check_small_tile_is_served(port: net.Port) {
   var viewer = Client(port)
-  viewer.ask("TILE 1 20 0 0", "OK")
-  _ = viewer.read_until("DONE 1")
+  _ = viewer.tile(1, "20 0 0")
 }
 
 fn check_tile_has_all(edit viewer: Client, names: [Text], pause_per_frame: Duration = 0s) {
-  tile = viewer.read_until("DONE", 1, pause_per_frame).bodies.get("1") else ""
+  tile = viewer.finish_tile(1, pause_per_frame)
   if names_in(tile) != names.sorted() { panic("the tile isn't of the old map") }
 }
 

@@ -21,6 +21,9 @@ pub fn Received.add(edit self, later: Received) {
 // How many tiles were finished.
 pub fn Received.done(self) -> Int { @answers.count(line => line.starts_with("DONE")) }
 
+// What has arrived of a tile's text.
+pub fn Received.tile(self, id: Int) -> Text { @bodies.get("{id}") else "" }
+
 // The lines that answer requests.
 pub fn Received.replies(self) -> List<Text> {
   @answers.filter(line => line.starts_with("OK") or line.starts_with("ERR"))
@@ -84,6 +87,17 @@ pub fn Client.ask(edit self, request: Str, expected: Str) {
   @send("{request}\n")
   reply = @line()
   if reply != expected { panic("expected {expected}, but got {reply}") }
+}
+
+// Asks for a tile, such as "20 0 0 MARGIN 64", and returns its text.
+pub fn Client.tile(edit self, id: Int, request: Str) -> Text {
+  @ask("TILE {id} {request}", "OK")
+  @finish_tile(id)
+}
+
+// Returns the text of the connection's only unfinished tile, of which nothing has been read yet.
+pub fn Client.finish_tile(edit self, id: Int, pause_per_frame: Duration = 0s) -> Text {
+  @read_until("DONE {id}", 1, pause_per_frame).tile(id)
 }
 
 // Random points all over the world, which can't be simplified and cross every large tile.

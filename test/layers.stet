@@ -16,8 +16,7 @@ fn check_old_data_opens(port: net.Port) {
   with_server(port, "old", "256M", () => {
     var viewer = Client(port)
     viewer.ask("LAYERS", "OK base 0 0 20 1")
-    viewer.send("TILE 1 20 1 0\n")
-    if viewer.read_until("DONE").bodies.get("1") != "road MULTILINESTRING ((0 132,204 200))\n" {
+    if viewer.tile(1, "20 1 0") != "road MULTILINESTRING ((0 132,204 200))\n" {
       panic("an old shape isn't in base")
     }
   })
@@ -31,9 +30,7 @@ fn check_old_data_is_reordered(port: net.Port) {
   for (name, bytes) in data_before_nesting { io.save("park/{name}", bytes) }
   with_server(port, "park", "256M", () => {
     var viewer = Client(port)
-    viewer.send("TILE 1 19 0 0\n")
-    tile = viewer.read_until("DONE").bodies.get("1") else panic("an empty tile")
-    names = tile.lines().map(line => line.cut(' ').0).join(" ")
+    names = viewer.tile(1, "19 0 0").lines().map(line => line.cut(' ').0).join(" ")
     if names != "park lane hut ant" { panic("an old map is painted as {names}") }
   })
 }
@@ -66,13 +63,10 @@ fn check_drop_when_memory_is_full(port: net.Port) {
     editor.ask("DROP shops", "OK dropped {count}")
     for id in 1..=10 {
       _ = tasks.sleep(300ms)
-      viewer.send("TILE {id} 0 0 0\n")
-      if viewer.read_until("DONE").bodies.get("{id}")?.count("\n") != 1 { panic("a wrong tile") }
+      if viewer.tile(id, "0 0 0").count("\n") != 1 { panic("a wrong tile") }
     }
 
-    if slow.read_until("DONE").bodies.get("1")?.count("\n") != count + 1 {
-      panic("a DROP reached a waiting tile")
-    }
+    if slow.finish_tile(1).count("\n") != count + 1 { panic("a DROP reached a waiting tile") }
   })
 
   // The next server has to finish the sweep.

@@ -8,7 +8,7 @@ import tasks
 import ./harness { Client, Received, scribble, with_server }
 
 fn check_tile_has(seen: Received, id: Int, line: Str) {
-  if seen.bodies.get("{id}")?.lines().has(line) != true { panic("tile {id} lacks {line}") }
+  if not seen.tile(id).lines().has(line) { panic("tile {id} lacks {line}") }
 }
 
 fn check_pin_is_where_it_was(port: net.Port) {
@@ -84,7 +84,7 @@ fn check_any_order_of_steps(port: net.Port, seed: u64) {
 
   seen.add(viewer.read_until("DONE", asked.size - seen.done()))
   for at, request in asked {
-    tile = seen.bodies.get("{at + 1}") else panic("an empty tile")
+    tile = seen.tile(at + 1)
     (first, second) = (moves_of("first", tile), moves_of("second", tile))
     if second < request.earliest { panic("a tile lacks an edit that was confirmed before it") }
     if first > (request.latest else panic("no OK")) {

@@ -27,7 +27,7 @@ pub fn check_reload(port: net.Port, reload: Reload, most: Int, count: Int) {
 
   seen.add(client.read_until("DONE", 1 - seen.done()))
   is_whole_map = reload.is_tile_first and reload.tile == "0 0 0"
-  if is_whole_map and names_in(seen.bodies.get("1") else "") != dropped.sorted() {
+  if is_whole_map and names_in(seen.tile(1)) != dropped.sorted() {
     panic("the tile isn't of the old map")
   }
 

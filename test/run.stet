@@ -74,7 +74,7 @@ fn check_many_viewers(port: net.Port) {
     var viewer = Client(port)
     viewer.send("TILE 1 4 7 7\n")
     Net.shutdown(viewer.socket)
-    viewer.read_until("DONE").bodies.get("1") else panic("an empty tile")
+    viewer.finish_tile(1)
   })
 
   if tiles[0].lines().size != 2 or tiles.any(tile => tile != tiles[0]) { panic("wrong tiles") }
@@ -82,8 +82,7 @@ fn check_many_viewers(port: net.Port) {
 
 fn check_widest_margin(port: net.Port) {
   var viewer = Client(port)
-  viewer.send("TILE 1 2 1 1 MARGIN 512\n")
-  tile = viewer.read_until("DONE").bodies.get("1") else panic("an empty tile")
+  tile = viewer.tile(1, "2 1 1 MARGIN 512")
   if tile.lines().size != 2 { panic("a margin lost or repeated a shape") }
   for line in tile.lines() {
     numbers = line.split_in(ascii_set("(), ")).filter_map(word => word.to_int())
@@ -102,11 +101,9 @@ fn check_full_map(port: net.Port) {
 
   editor.ask("PUT extra POINT (0 0)", "ERR map_full")
   editor.ask("PUT p0 POINT (0 0)", "OK replaced")
-  editor.send("TILE 1 0 0 0\n")
-  world = editor.read_until("DONE").bodies.get("1") else panic("an empty world")
+  world = editor.tile(1, "0 0 0")
   if world.count("\n") != 1_000_000 { panic("the world's tile doesn't have every point") }
-  editor.send("TILE 2 0 0 0 MARGIN 512\n")
-  if editor.read_until("DONE").bodies.get("2") != world { panic("a margin changed the world") }
+  if editor.tile(2, "0 0 0 MARGIN 512") != world { panic("a margin changed the world") }
 }
 
 // Puts a shape of the largest size and then copies of `shape`, and returns how many fitted.
@@ -119,8 +116,7 @@ fn fill_memory(port: net.Port, shape: Str) -> Int {
 
 fn check_scribbles_are_served(port: net.Port, count: Int) {
   var viewer = Client(port)
-  viewer.send("TILE 1 6 30 30\n")
-  tile = viewer.read_until("DONE").bodies.get("1") else panic("an empty tile")
+  tile = viewer.tile(1, "6 30 30")
   if tile.count("\n") != count { panic("a tile has {tile.count("\n")} of {count} shapes") }
 }
 
