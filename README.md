@@ -235,11 +235,11 @@ a queue. At each turn, one of them is sent its next piece.
 - A shape is drawn the same in any layer. The code that cuts and simplifies it isn't given its layer.
 - The timeouts, and shutting down.
 - The largest shapes, a full map and fifty viewers at once work on the built server, and an
-  unfinished request doesn't slow a connection's tiles (test/run.stet).
+  unfinished request doesn't slow a connection's tiles (test/largest_sizes.stet).
 - A margin of 64 takes at most 2.5 times as long as none, on a city at zoom 14 (test/margins.stet).
-- A map that fills the memory is still served, after a restart too (test/run.stet).
-- Older servers' data opens and is painted in order, and a `DROP` works and makes room when the
-  memory is full (test/layers.stet).
+- A map that fills the memory is still served, after a restart too (test/full_memory.stet).
+- Older servers' data opens and is painted in order (test/old_folders.stet).
+- A `DROP` works and makes room when the memory is full (test/drops.stet).
 - A client's own tiles don't get its `PUT`s refused after a `DROP` (test/reloads.stet).
 - Deleting or dropping shapes beside a slow viewer gets nobody reset (test/deletes.stet). That and
   reloading are tried on 600,000 points in slow/large_map.stet, which is run by hand.

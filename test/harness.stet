@@ -1,4 +1,5 @@
-// Starts the built server and talks to it, for the scripts in this folder.
+// Starts the built server and talks to it, for the scripts in this folder. Each of them runs in an
+// empty folder, with the program's path in PROGRAM and a free port in PORT.
 import error
 import exec
 import net

@@ -1,22 +1,11 @@
-// Checks the built server for what a simulation can't show: real sockets, and the largest sizes.
-// It runs in an empty folder, with the program's path in PROGRAM and a free port in PORT.
+// Checks that the built server copes with the largest shapes, the longest backlogs, many viewers at
+// once and a full map.
 import net
 import random
 import settings
 import sockets { Sockets }
 import tasks
 import ./harness { Client, Put, random_point, scribble, with_server }
-
-// A simulated client can't close only its sending side.
-fn check_cut_off_request_is_not_run(port: net.Port) {
-  var editor = Client(port)
-  editor.ask("PUT pin POINT (1 2)", "OK added")
-  var other = Client(port)
-  other.send("DROP base")
-  Net.shutdown(other.socket)
-  if not other.is_closed_in_silence() { panic("a request with no newline was answered") }
-  editor.ask("LAYERS", "OK base 0 0 20 1")
-}
 
 fn put_largest_shapes(port: net.Port) {
   var editor = Client(port)
@@ -106,74 +95,8 @@ fn check_full_map(port: net.Port) {
   if editor.tile(2, "0 0 0 MARGIN 512") != world { panic("a margin changed the world") }
 }
 
-// Puts a shape of the largest size and then copies of `shape`, and returns how many fitted.
-fn fill_memory(port: net.Port, shape: Str) -> Int {
-  var editor = Client(port), count = 1
-  editor.ask("PUT s0 POLYGON ({scribble(100_000)})", "OK added")
-  while editor.put("s{count}", shape) { count += 1 }
-  count
-}
-
-fn check_scribbles_are_served(port: net.Port, count: Int) {
-  var viewer = Client(port)
-  tile = viewer.tile(1, "6 30 30")
-  if tile.count("\n") != count { panic("a tile has {tile.count("\n")} of {count} shapes") }
-}
-
-fn check_deleting_makes_room(port: net.Port, count: Int) {
-  var editor = Client(port), added = 0
-  shape = "LINESTRING {scribble(100_000)}"
-
-  // A restart may have freed a little memory.
-  while editor.put("extra{added}", shape) { added += 1 }
-  editor.send("PUT last {shape}\n" + List.filled_by(count / 2, i => "DELETE s{i}\n").join(""))
-  if editor.read_until("", 1 + count / 2).answers[1..].any(line => line != "OK deleted") {
-    panic("a DELETE was refused beside a PUT")
-  }
-
-  // The store may keep the deleted shapes while it rewrites its log.
-  for _ in 0..300 {
-    if editor.put("last", shape) { return }
-    _ = tasks.sleep(100ms)
-  }
-
-  panic("deleting shapes made no room")
-}
-
-// Whatever the server confirms, it can serve, after a restart too.
-fn check_full_memory(port: net.Port) {
-  for points in [100_000, 5000] {
-    var count = 0
-    with_server(port, "crowded-{points}", "256M", () => {
-      count = fill_memory(port, "LINESTRING {scribble(points)}")
-      if count * points < 5_000_000 { panic("only {count} shapes of {points} points fitted") }
-      check_scribbles_are_served(port, count)
-    })
-
-    with_server(port, "crowded-{points}", "256M", () => {
-      check_scribbles_are_served(port, count)
-      check_deleting_makes_room(port, count)
-    })
-  }
-}
-
-// Each waiting tile keeps its own version of a shape that is often replaced.
-fn check_slow_viewer_spares_others(port: net.Port) {
-  var editor = Client(port), slow = Client(port), id = 0
-  _ = Sockets.set_option(slow.socket, :receive_buffer, :number(64 << 10))
-  shape = "LINESTRING {scribble(100_000)}"
-  while editor.put("line", shape) {
-    id += 1
-    slow.send("TILE {id} 0 0 0\n")
-    _ = slow.read_until("OK")
-  }
-
-  check_scribbles_are_served(port, 1)
-}
-
 fn main() {
   port = settings.port("PORT") else panic("PORT isn't set")
-  with_server(port, "cut-off", "256M", () => check_cut_off_request_is_not_run(port))
   with_server(port, "data", "2G", () => {
     put_largest_shapes(port)
     check_notice_is_prompt(port)
@@ -182,7 +105,4 @@ fn main() {
     check_widest_margin(port)
     check_full_map(port)
   })
-
-  check_full_memory(port)
-  with_server(port, "replaced", "256M", () => check_slow_viewer_spares_others(port))
 }
