@@ -14,16 +14,21 @@ pub type Name = Text where 1 <= it.size <= 64 and it.bytes.all(byte => byte is '
 
 // Every tile lists a layer's shapes in the order of their places: by cell, then from large to
 // small, and then by name.
-pub type Place = (Cell, Int, Text)
+pub data Place { cell: Cell, smallness: Int, name: Text }
+
+pub Place is Ordered
 
 pub fn place_of(name: Str, shape: Shape) -> Place {
-  (cells.home(shape.bounds), -shape.bounds.half_perimeter(), name)
+  Place { cell: cells.home(shape.bounds), smallness: -shape.bounds.half_perimeter(), name }
 }
+
+// This is before the place of every shape in the cell, and after those in earlier cells.
+fn start_of(cell: Cell) -> Place { Place { cell, smallness: Int.min_value(), name: "" } }
 
 // **The index misses nothing.** A tile searches the place of every shape that it would draw.
 pub proof fn drawn_shape_is_searched(name: Str, shape: Shape, tile: Tile) {
   claim shape.line_in(tile, name).is_empty()
-    or any run in cells.to_search(tile) { run.first <= place_of(name, shape).0 <= run.last }
+    or any run in cells.to_search(tile) { run.first <= place_of(name, shape).cell <= run.last }
 
   if tile.can_show(shape.bounds) { cells.home_is_searched(shape.bounds, tile) }
 }
@@ -46,14 +51,13 @@ pub Entry is store.Row {
 }
 
 // The layer comes first, so that a search of one never meets the shapes of another.
-type IndexKey = (LayerId, Cell, Int, Text)
+type IndexKey = (LayerId, Place)
 
 data Indexes { place: store.Index<IndexKey> }
 
 Indexes is store.Indexes<Text, Entry> {
   fn add_keys(edit self, name: Text, entry: Entry) {
-    (cell, size, _) = place_of(name, entry.shape)
-    @place.add((entry.layer, cell, size, name))
+    @place.add((entry.layer, place_of(name, entry.shape)))
   }
 }
 
@@ -218,12 +222,12 @@ pub fn Atlas.shapes_in(
   run: cells.Run,
   after: Place?,
 ) -> store.Iter<Text, Entry, store.InMemory, store.ByIndex<IndexKey>> {
-  (cell, size, name) = after else (run.first, Int.min_value(), "")
-  @shapes.all_by(it => it.place).after((layer, cell, size, name)).through((layer, run.last))
+  (start, end) = (after else start_of(run.first), start_of(run.last + 1))
+  @shapes.all_by(it => it.place).after((layer, start)).before((layer, end))
 }
 
 // The first cell after this one that is home to a shape of the layer.
 pub fn Atlas.next_home(self, layer: LayerId, after: Cell) -> Cell? {
-  rest = @shapes.all_by(it => it.place).after((layer, after)).through(layer)
-  rest.limit(1).map(row => row.walk_key().1).first()
+  rest = @shapes.all_by(it => it.place).from((layer, start_of(after + 1))).through(layer)
+  rest.limit(1).map(row => row.walk_key().1.cell).first()
 }
