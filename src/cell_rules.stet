@@ -8,9 +8,9 @@ pub proof fn home_is_searched(bounds: Bounds, tile: Tile) {
 
   if bounds.extent() == 0 {
     point = Point { x: bounds.left, y: bounds.top }
-    deep = deepest_tile(point.x, point.y)
+    deep = deepest_node(point.x, point.y)
     up = max_zoom - tile.zoom
-    own = Tile { zoom: tile.zoom, column: deep.column >> up, row: deep.row >> up }
+    own = Node { zoom: tile.zoom, column: deep.column >> up, row: deep.row >> up }
     rounding_stays_near(point.x, tile.column, tile.zoom, tile.margin)
     rounding_stays_near(point.y, tile.row, tile.zoom, tile.margin)
     overlaps_ancestors(own, deep, max_zoom)
@@ -38,15 +38,15 @@ pub proof fn outer_home_is_no_later(outer: Bounds, inner: Bounds) {
   }
 }
 
-spec fn corners(bounds: Bounds) -> (Tile, Tile) {
+spec fn corners(bounds: Bounds) -> (Node, Node) {
   slack = bounds.extent() / 16
   (
-    deepest_tile(bounds.left - slack - 1, bounds.top - slack - 1),
-    deepest_tile(bounds.right + slack, bounds.bottom + slack),
+    deepest_node(bounds.left - slack - 1, bounds.top - slack - 1),
+    deepest_node(bounds.right + slack, bounds.bottom + slack),
   )
 }
 
-proof fn shares_ancestor(deep: Tile, first: Tile, last: Tile, level: Zoom) {
+proof fn shares_ancestor(deep: Node, first: Node, last: Node, level: Zoom) {
   require first.zoom == max_zoom, last.zoom == max_zoom
   require is_between(deep, first, last), ancestor(first, level) == ancestor(last, level)
   claim ancestor(deep, level) == ancestor(first, level)
@@ -59,22 +59,21 @@ proof fn shares_ancestor(deep: Tile, first: Tile, last: Tile, level: Zoom) {
 
 spec fn Run.has(self, cell: Int) -> Bool { @first <= cell <= @last }
 
-spec fn is_near(a: Tile, b: Tile) -> Bool {
-  a.zoom == b.zoom
-    and a.margin == 0
-    and (a.column - b.column).abs() <= 1
-    and (a.row - b.row).abs() <= 1
+spec fn is_near(node: Node, tile: Tile) -> Bool {
+  node.zoom == tile.zoom
+    and (node.column - tile.column).abs() <= 1
+    and (node.row - tile.row).abs() <= 1
 }
 
 spec fn is_searched_for_paths(cell: Int, tile: Tile) -> Bool {
   any level in 0..=min(tile.zoom + pixel_depth, max_zoom) {
-    any deep: Tile { is_reached(deep, tile) and ancestor(deep, level) == cell }
+    any deep: Node { is_reached(deep, tile) and ancestor(deep, level) == cell }
   }
 }
 
 // ## A tile's reach
 //
-// That is the tiles of the deepest zoom that it searches: its own, and those under its margin.
+// That is the nodes of the deepest zoom that it searches: its own, and those under its margin.
 
 spec fn first_reached(column: Int, zoom: Zoom, margin: Margin) -> Int {
   if margin == 0 { return column << (max_zoom - zoom) }
@@ -90,7 +89,7 @@ spec fn is_column_reached(deep: Int, column: Int, zoom: Zoom, margin: Margin) ->
   first_reached(column, zoom, margin) <= deep <= last_reached(column, zoom, margin)
 }
 
-spec fn is_reached(deep: Tile, tile: Tile) -> Bool {
+spec fn is_reached(deep: Node, tile: Tile) -> Bool {
   is_column_reached(deep.column, tile.column, tile.zoom, tile.margin)
     and is_column_reached(deep.row, tile.row, tile.zoom, tile.margin)
 }
@@ -101,7 +100,7 @@ spec fn has_cell(runs: [Run], cell: Int) -> Bool {
 
 // The runs have each cell, at this level of this tree, that holds any of the tile's reach.
 spec fn has_reach(runs: [Run], tile: Tile, level: Zoom, tree: Cell) -> Bool {
-  every deep: Tile {
+  every deep: Node {
     if is_reached(deep, tile) { has_cell(runs, tree + ancestor(deep, level)) }
   }
 }
@@ -121,30 +120,30 @@ spec fn is_cover(runs: [Run], tile: Tile, level: Zoom) -> Bool {
 
 proof fn overlaps_own_reach(tile: Tile, level: Zoom) {
   require tile.margin == 0
-  claim every deep: Tile {
-    if is_reached(deep, tile) { overlapping(tile, level).has(ancestor(deep, level)) }
+  claim every deep: Node {
+    if is_reached(deep, tile) { overlapping(node_of(tile), level).has(ancestor(deep, level)) }
   } by {
-    overlaps_ancestors(tile, deep, level)
+    overlaps_ancestors(node_of(tile), deep, level)
   }
 }
 
-spec fn patch_at(deep: Tile, zoom: Zoom) -> Tile {
-  Tile { zoom, column: deep.column >> (max_zoom - zoom), row: deep.row >> (max_zoom - zoom) }
+spec fn patch_at(deep: Node, zoom: Zoom) -> Node {
+  Node { zoom, column: deep.column >> (max_zoom - zoom), row: deep.row >> (max_zoom - zoom) }
 }
 
-spec fn is_between(tile: Tile, first: Tile, last: Tile) -> Bool {
-  first.column <= tile.column <= last.column and first.row <= tile.row <= last.row
+spec fn is_between(node: Node, first: Node, last: Node) -> Bool {
+  first.column <= node.column <= last.column and first.row <= node.row <= last.row
 }
 
-proof fn patch_stays_between(deep: Tile, first: Tile, last: Tile, zoom: Zoom) {
+proof fn patch_stays_between(deep: Node, first: Node, last: Node, zoom: Zoom) {
   require is_between(deep, first, last)
   claim is_between(patch_at(deep, zoom), patch_at(first, zoom), patch_at(last, zoom))
 }
 
-proof fn overlaps_if_nested(patch: Tile, tile: Tile) {
-  claim overlapping(tile, patch.zoom).has(cell_of(patch)) == are_nested(patch, tile)
+proof fn overlaps_if_nested(patch: Node, node: Node) {
+  claim overlapping(node, patch.zoom).has(cell_of(patch)) == are_nested(patch, node)
 
-  (large, small) = if patch.zoom < tile.zoom { (patch, tile) } else { (tile, patch) }
+  (large, small) = if patch.zoom < node.zoom { (patch, node) } else { (node, patch) }
   up = small.zoom - large.zoom
   number_of_ancestor(small, up)
   descends_from(cell_of(small), cell_of(large), up)
@@ -156,15 +155,15 @@ proof fn descends_from(cell: Size, above: Size, depth: Zoom) {
   claim (cell >> (2 * depth) == above) == (above * count <= cell < (above + 1) * count)
 }
 
-proof fn number_of_ancestor(tile: Tile, up: Zoom) {
-  require up <= tile.zoom
-  claim number(tile.zoom, tile.column, tile.row) >> (2 * up)
-    == number(tile.zoom - up, tile.column >> up, tile.row >> up)
+proof fn number_of_ancestor(node: Node, up: Zoom) {
+  require up <= node.zoom
+  claim number(node.zoom, node.column, node.row) >> (2 * up)
+    == number(node.zoom - up, node.column >> up, node.row >> up)
 
   if up > 0 {
-    number_of_ancestor(tile, up - 1)
-    halves(tile.column, up - 1)
-    halves(tile.row, up - 1)
+    number_of_ancestor(node, up - 1)
+    halves(node.column, up - 1)
+    halves(node.row, up - 1)
   }
 }
 
@@ -172,7 +171,7 @@ proof fn descendants_cover(runs: List<Run>, tile: Tile, level: Zoom, below: Zoom
   require is_cover(runs, tile, level), level <= below
   claim is_cover(descendants(runs, below - level), tile, below)
 
-  prove every deep: Tile {
+  prove every deep: Node {
     ancestor(deep, below) >> (2 * (below - level)) == ancestor(deep, level)
   } by {
     has_ancestor(deep, below, below - level)
@@ -189,8 +188,8 @@ spec fn number(zoom: Int, column: Int, row: Int) -> Int {
   4 * number(zoom - 1, column / 2, row / 2) + 2 * (row % 2) + column % 2
 }
 
-// The cell at this level that holds a tile of the deepest zoom.
-spec fn ancestor(deep: Tile, level: Int) -> Int {
+// The cell at this level that holds a node of the deepest zoom.
+spec fn ancestor(deep: Node, level: Int) -> Int {
   require 0 <= level <= max_zoom
 
   number(level, deep.column >> (max_zoom - level), deep.row >> (max_zoom - level))
@@ -201,14 +200,14 @@ proof fn halves(n: Coordinate, count: Zoom) {
   claim ((n >> count) & 1) == (n >> count) % 2
 }
 
-proof fn has_parent(deep: Tile, level: Int) {
+proof fn has_parent(deep: Node, level: Int) {
   require 0 < level <= max_zoom
   claim ancestor(deep, level) / 4 == ancestor(deep, level - 1)
 
   halves(deep.column, max_zoom - level)
 }
 
-proof fn has_ancestor(deep: Tile, level: Zoom, up: Zoom) {
+proof fn has_ancestor(deep: Node, level: Zoom, up: Zoom) {
   require up <= level
   claim ancestor(deep, level) >> (2 * up) == ancestor(deep, level - up)
 
@@ -227,7 +226,7 @@ proof fn numbers_differ(zoom: Zoom, a: (Int, Int), b: (Int, Int)) {
   }
 }
 
-proof fn tiles_share_no_cell(a: Tile, b: Tile) {
+proof fn nodes_share_no_cell(a: Node, b: Node) {
   require a.zoom == b.zoom, a.column != b.column or a.row != b.row
   claim overlapping(a, max_zoom).last < overlapping(b, max_zoom).first
     or overlapping(b, max_zoom).last < overlapping(a, max_zoom).first
@@ -235,15 +234,15 @@ proof fn tiles_share_no_cell(a: Tile, b: Tile) {
   numbers_differ(a.zoom, (a.column, a.row), (b.column, b.row))
 }
 
-proof fn overlaps_ancestors(tile: Tile, deep: Tile, level: Zoom) {
-  require deep.column >> (max_zoom - tile.zoom) == tile.column
-  require deep.row >> (max_zoom - tile.zoom) == tile.row
-  claim overlapping(tile, level).has(ancestor(deep, level))
+proof fn overlaps_ancestors(node: Node, deep: Node, level: Zoom) {
+  require deep.column >> (max_zoom - node.zoom) == node.column
+  require deep.row >> (max_zoom - node.zoom) == node.row
+  claim overlapping(node, level).has(ancestor(deep, level))
 
-  if level <= tile.zoom {
-    has_ancestor(deep, tile.zoom, tile.zoom - level)
+  if level <= node.zoom {
+    has_ancestor(deep, node.zoom, node.zoom - level)
   } else {
-    has_ancestor(deep, level, level - tile.zoom)
+    has_ancestor(deep, level, level - node.zoom)
   }
 }
 
@@ -291,7 +290,7 @@ proof fn shift_keeps_order(low: Coordinate, middle: Coordinate, high: Coordinate
   claim middle >> count == low >> count and high - low < 1 << count
 }
 
-spec fn are_corners(first: Tile, last: Tile, bounds: Bounds) -> Bool {
+spec fn are_corners(first: Node, last: Node, bounds: Bounds) -> Bool {
   slack = bounds.extent() / 16
   first.column == deepest_column(bounds.left - slack - 1)
     and first.row == deepest_column(bounds.top - slack - 1)
@@ -299,7 +298,7 @@ spec fn are_corners(first: Tile, last: Tile, bounds: Bounds) -> Bool {
     and last.row == deepest_column(bounds.bottom + slack)
 }
 
-proof fn slack_is_enough(bounds: Bounds, first: Tile, last: Tile) {
+proof fn slack_is_enough(bounds: Bounds, first: Node, last: Node) {
   require are_corners(first, last, bounds)
   claim every tile: Tile {
     every level in 0..=max_zoom {
@@ -314,19 +313,19 @@ proof fn slack_is_enough(bounds: Bounds, first: Tile, last: Tile) {
   }
 }
 
-proof fn path_is_found(bounds: Bounds, first: Tile, last: Tile, tile: Tile, level: Zoom) {
+proof fn path_is_found(bounds: Bounds, first: Node, last: Node, tile: Tile, level: Zoom) {
   require are_corners(first, last, bounds), bounds.extent() > 0, tile.can_show(bounds)
   require ancestor(first, level) == ancestor(last, level)
   claim level <= tile.zoom + pixel_depth
-  claim any deep: Tile {
+  claim any deep: Node {
     is_reached(deep, tile) and ancestor(deep, level) == ancestor(first, level)
   }
 
-  // Some tile of the deepest zoom is both in the reach of `tile` and between the corners.
+  // Some node of the deepest zoom is both in the reach of `tile` and between the corners.
   slack = bounds.extent() / 16
   slack_reaches_column(bounds.left, bounds.right, slack, tile.column, tile.zoom, tile.margin)
   slack_reaches_column(bounds.top, bounds.bottom, slack, tile.row, tile.zoom, tile.margin)
-  deep = Tile {
+  deep = Node {
     zoom: max_zoom,
     column: first_shared(first.column, tile.column, tile.zoom, tile.margin),
     row: first_shared(first.row, tile.row, tile.zoom, tile.margin),

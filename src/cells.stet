@@ -1,11 +1,22 @@
 // A quadtree, flattened into numbers so that a sorted index can hold it.
 //
-// A cell is a tile's number. The whole world is 1, and the four quarters of cell n are 4n to
-// 4n + 3. So a cell's descendants at any one zoom have consecutive numbers.
+// A node of the tree is the square of some tile, and a cell is a node's number. The whole world is
+// 1, and the four quarters of cell n are 4n to 4n + 3. So a cell's descendants at any one zoom have
+// consecutive numbers.
 part cell_rules
 
 import ./geometry { Bounds, Coordinate, Point, world_size }
 import ./grid { Margin, max_zoom, Tile, units_per_tile, Zoom }
+
+// Unlike the `Tile` that a viewer asks for, a node has no margin.
+data Node { zoom: Zoom, column: Coordinate, row: Coordinate }
+  where column < 1 << zoom and row < 1 << zoom
+
+fn Node.of(zoom: Zoom, column: Int, row: Int) -> Node? {
+  if 0 <= column < 1 << zoom and 0 <= row < 1 << zoom { Node { zoom, column, row } } else { none }
+}
+
+fn node_of(tile: Tile) -> Node { Node { zoom: tile.zoom, column: tile.column, row: tile.row } }
 
 pub type Cell = Int
 pub data Run { first: Cell, last: Cell }
@@ -21,16 +32,16 @@ const point_tree = 4 << (2 * max_zoom)
 // points.
 const seam_tree = 2 * point_tree
 
-fn cell_of(tile: Tile) -> Cell {
-  claim result == number(tile.zoom, tile.column, tile.row)
+fn cell_of(node: Node) -> Cell {
+  claim result == number(node.zoom, node.column, node.row)
 
   var cell = 1
-  for bit in reverse 0..tile.zoom {
-    invariant cell == number(tile.zoom - bit, tile.column >> bit, tile.row >> bit)
+  for bit in reverse 0..node.zoom {
+    invariant cell == number(node.zoom - bit, node.column >> bit, node.row >> bit)
 
-    proof halves(tile.column, bit)
-    proof halves(tile.row, bit)
-    cell = 4 * cell + 2 * ((tile.row >> bit) & 1) + ((tile.column >> bit) & 1)
+    proof halves(node.column, bit)
+    proof halves(node.row, bit)
+    cell = 4 * cell + 2 * ((node.row >> bit) & 1) + ((node.column >> bit) & 1)
   }
 
   cell
@@ -41,7 +52,7 @@ pub fn home(bounds: Bounds) -> Cell {
   if bounds.extent() > 0 { return path_home(bounds) }
   point = Point { x: bounds.left, y: bounds.top }
   tree = if is_ever_on_seam(point) { seam_tree } else { point_tree }
-  tree + cell_of(deepest_tile(point.x, point.y))
+  tree + cell_of(deepest_node(point.x, point.y))
 }
 
 // The smallest cell that holds the bounds, and all that they can be rounded to.
@@ -54,13 +65,13 @@ fn path_home(bounds: Bounds) -> Cell {
   margin = bounds.extent() / (2 * grid.units_per_pixel)
 
   // What lies on a tile's edge also touches the tile on the other side.
-  first = deepest_tile(bounds.left - margin - 1, bounds.top - margin - 1)
-  last = deepest_tile(bounds.right + margin, bounds.bottom + margin)
+  first = deepest_node(bounds.left - margin - 1, bounds.top - margin - 1)
+  last = deepest_node(bounds.right + margin, bounds.bottom + margin)
   proof slack_is_enough(bounds, first, last)
   common_ancestor(first, last)
 }
 
-fn common_ancestor(a: Tile, b: Tile) -> Cell {
+fn common_ancestor(a: Node, b: Node) -> Cell {
   require a.zoom == max_zoom, b.zoom == max_zoom
   claim any level in 0..=max_zoom { result == ancestor(a, level) == ancestor(b, level) }
 
@@ -85,9 +96,9 @@ fn common_ancestor(a: Tile, b: Tile) -> Cell {
   first
 }
 
-// The deepest zoom's tile at this spot, or the nearest one if it's outside the world.
-fn deepest_tile(x: Int, y: Int) -> Tile {
-  Tile {
+// The deepest zoom's node at this spot, or the nearest one if it's outside the world.
+fn deepest_node(x: Int, y: Int) -> Node {
+  Node {
     zoom: max_zoom,
     column: x.clamp(0, world_size - 1) / units_per_tile,
     row: y.clamp(0, world_size - 1) / units_per_tile,
@@ -117,7 +128,7 @@ pub fn to_search(tile: Tile) -> List<Run> {
   }
 
   claim has_reach(result, tile, max_zoom, point_tree)
-  claim every near: Tile {
+  claim every near: Node {
     if is_near(near, tile) { result.has(seams_in(near)) }
   }
 
@@ -153,12 +164,13 @@ fn patch_depth(margin: Margin) -> Int {
 fn runs_at(tile: Tile, level: Zoom) -> List<Run> {
   claim is_cover(result, tile, level)
 
+  own = node_of(tile)
   if tile.margin == 0 {
     proof overlaps_own_reach(tile, level)
-    return [overlapping(tile, level)]
+    return [overlapping(own, level)]
   }
 
-  parts = patches_around(tile, level) + [tile]
+  parts = patches_around(tile, level) + [own]
   runs = parts.map(part => overlapping(part, level))
   prove every i in 0..runs.size {
     every j in 0..i { runs[j].last < runs[i].first or runs[i].last < runs[j].first }
@@ -166,37 +178,35 @@ fn runs_at(tile: Tile, level: Zoom) -> List<Run> {
     overlaps_if_nested(parts[j], parts[i])
   }
 
-  prove every deep: Tile {
+  prove every deep: Node {
     if is_reached(deep, tile) { has_cell(runs, ancestor(deep, level)) }
   } by {
     patch = patch_at(deep, level)
-    overlaps_if_nested(patch, tile)
-    prove are_nested(patch, tile) or parts.has(patch)
+    overlaps_if_nested(patch, own)
+    prove are_nested(patch, own) or parts.has(patch)
   }
 
   runs.sorted_by(run => run.first)
 }
 
-// The tiles of this zoom that cover the margin and all that can be rounded into it, apart from
+// The nodes of this zoom that cover the margin and all that can be rounded into it, apart from
 // those that overlap the square.
-fn patches_around(tile: Tile, zoom: Zoom) -> List<Tile> {
+fn patches_around(tile: Tile, zoom: Zoom) -> List<Node> {
   require tile.margin > 0
   claim result.all_distinct(patch => patch)
-  claim every patch in result {
-    patch.zoom == zoom and patch.margin == 0 and not are_nested(patch, tile)
-  }
+  claim every patch in result { patch.zoom == zoom and not are_nested(patch, node_of(tile)) }
 
-  claim every deep: Tile {
+  claim every deep: Node {
     if is_reached(deep, tile) {
-      are_nested(patch_at(deep, zoom), tile) or result.has(patch_at(deep, zoom))
+      are_nested(patch_at(deep, zoom), node_of(tile)) or result.has(patch_at(deep, zoom))
     }
   }
 
   reach = tile.square_in_world().grown_by((tile.margin + 1) * grid.unit_size(tile.zoom))
-  (first, last) = (deepest_tile(reach.left, reach.top), deepest_tile(reach.right, reach.bottom))
+  (first, last) = (deepest_node(reach.left, reach.top), deepest_node(reach.right, reach.bottom))
 
   // Without this step, the proof takes a long search.
-  prove every deep: Tile {
+  prove every deep: Node {
     if is_reached(deep, tile) {
       is_between(patch_at(deep, zoom), patch_at(first, zoom), patch_at(last, zoom))
     }
@@ -205,12 +215,12 @@ fn patches_around(tile: Tile, zoom: Zoom) -> List<Tile> {
   }
 
   up = max_zoom - zoom
-  tiles_between(zoom, first.column >> up, first.row >> up, last.column >> up, last.row >> up)
-    .filter(patch => not are_nested(patch, tile))
+  nodes_between(zoom, first.column >> up, first.row >> up, last.column >> up, last.row >> up)
+    .filter(patch => not are_nested(patch, node_of(tile)))
 }
 
-// Whether either tile is inside the other.
-fn are_nested(a: Tile, b: Tile) -> Bool {
+// Whether either node is inside the other.
+fn are_nested(a: Node, b: Node) -> Bool {
   (a_up, b_up) = (max(a.zoom - b.zoom, 0), max(b.zoom - a.zoom, 0))
   a.column >> a_up == b.column >> b_up and a.row >> a_up == b.row >> b_up
 }
@@ -227,7 +237,7 @@ fn descendants(runs: [Run], depth: Zoom) -> List<Run> {
 }
 
 fn seams_around(tile: Tile) -> List<Run> {
-  claim every near: Tile {
+  claim every near: Node {
     if is_near(near, tile) { result.has(seams_in(near)) }
   }
 
@@ -236,59 +246,56 @@ fn seams_around(tile: Tile) -> List<Run> {
     every j in 0..i { result[j].last < result[i].first }
   }
 
-  tiles = tiles_between(tile.zoom, tile.column - 1, tile.row - 1, tile.column + 1, tile.row + 1)
-  runs = tiles.map(near => seams_in(near))
+  nodes = nodes_between(tile.zoom, tile.column - 1, tile.row - 1, tile.column + 1, tile.row + 1)
+  runs = nodes.map(near => seams_in(near))
   prove every i in 0..runs.size {
     every j in 0..i { runs[j].last < runs[i].first or runs[i].last < runs[j].first }
   } by {
-    tiles_share_no_cell(tiles[i], tiles[j])
+    nodes_share_no_cell(nodes[i], nodes[j])
   }
 
   runs.sorted_by(run => run.first)
 }
 
-// The tiles from one corner to the other, both included, where the world has them.
-fn tiles_between(zoom: Zoom, left: Int, top: Int, right: Int, bottom: Int) -> List<Tile> {
-  claim every tile: Tile {
-    result.has(tile)
-      == (tile.zoom == zoom
-        and tile.margin == 0
-        and left <= tile.column <= right
-        and top <= tile.row <= bottom)
+// The nodes from one corner to the other, both included, where the world has them.
+fn nodes_between(zoom: Zoom, left: Int, top: Int, right: Int, bottom: Int) -> List<Node> {
+  claim every node: Node {
+    result.has(node)
+      == (node.zoom == zoom and left <= node.column <= right and top <= node.row <= bottom)
   }
 
-  claim result.all_distinct(tile => tile)
+  claim result.all_distinct(node => node)
 
-  var tiles = List<Tile>()
+  var nodes = List<Node>()
   for row in top..bottom + 1 {
     for column in left..right + 1 {
-      if Tile.of(zoom, column, row) is some(tile) { tiles.push(tile) }
+      if Node.of(zoom, column, row) is some(node) { nodes.push(node) }
     }
   }
 
-  tiles
+  nodes
 }
 
-fn seams_in(tile: Tile) -> Run { overlapping(tile, max_zoom).in_tree(seam_tree) }
+fn seams_in(node: Node) -> Run { overlapping(node, max_zoom).in_tree(seam_tree) }
 
 fn Run.in_tree(self, tree: Cell) -> Run { Run { first: tree + @first, last: tree + @last } }
 
-// The tile's ancestor or its descendants at one level of the tree.
-fn overlapping(tile: Tile, level: Zoom) -> Run {
+// The node's ancestor or its descendants at one level of the tree.
+fn overlapping(node: Node, level: Zoom) -> Run {
   claim 1 << (2 * level) <= result.first <= result.last < 2 << (2 * level)
 
-  cell = cell_of(tile)
-  if level <= tile.zoom {
-    above = cell >> (2 * (tile.zoom - level))
+  cell = cell_of(node)
+  if level <= node.zoom {
+    above = cell >> (2 * (node.zoom - level))
     return Run { first: above, last: above }
   }
 
-  count = 1 << (2 * (level - tile.zoom))
+  count = 1 << (2 * (level - node.zoom))
   Run { first: cell * count, last: (cell + 1) * count - 1 }
 }
 
 expect home(Bounds { left: 1, top: 1, right: 3855, bottom: 3855 }) == 1 << 40
 expect home(Bounds { left: 1, top: 1, right: 3856, bottom: 3855 }) == 1 << 38
 expect home(Bounds { left: 1, top: 1, right: 4096, bottom: 4095 }) == 1 << 38
-expect overlapping(Tile { zoom: 1, column: 1, row: 0 }, 2) == Run { first: 20, last: 23 }
+expect overlapping(Node { zoom: 1, column: 1, row: 0 }, 2) == Run { first: 20, last: 23 }
 expect units_per_tile >> pixel_depth == grid.units_per_pixel
