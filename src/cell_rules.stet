@@ -38,18 +38,26 @@ pub proof fn outer_home_is_no_later(outer: Bounds, inner: Bounds) {
   }
 }
 
+// The deepest nodes at the top left and the bottom right of a path's bounds, with their slack.
 spec fn corners(bounds: Bounds) -> (Node, Node) {
-  slack = bounds.extent() / 16
+  slack = slack_of(bounds)
+  (left, right) = (deepest_column(bounds.left - slack - 1), deepest_column(bounds.right + slack))
+  (top, bottom) = (deepest_column(bounds.top - slack - 1), deepest_column(bounds.bottom + slack))
   (
-    deepest_node(bounds.left - slack - 1, bounds.top - slack - 1),
-    deepest_node(bounds.right + slack, bounds.bottom + slack),
+    Node { zoom: max_zoom, column: left, row: top },
+    Node { zoom: max_zoom, column: right, row: bottom },
   )
 }
 
+// The farthest that rounding can move a path, at a zoom where it's large enough to see.
+spec fn slack_of(bounds: Bounds) -> Int { bounds.extent() / 16 }
+
+// An ancestor of both corners is also that of every node between them, so it spans them.
 proof fn shares_ancestor(deep: Node, first: Node, last: Node, level: Zoom) {
   require first.zoom == max_zoom, last.zoom == max_zoom
   require is_between(deep, first, last), ancestor(first, level) == ancestor(last, level)
   claim ancestor(deep, level) == ancestor(first, level)
+  claim max(last.column - first.column, last.row - first.row) < 1 << (max_zoom - level)
 
   up = max_zoom - level
   numbers_differ(level, (first.column >> up, first.row >> up), (last.column >> up, last.row >> up))
@@ -290,16 +298,9 @@ proof fn shift_keeps_order(low: Coordinate, middle: Coordinate, high: Coordinate
   claim middle >> count == low >> count and high - low < 1 << count
 }
 
-spec fn are_corners(first: Node, last: Node, bounds: Bounds) -> Bool {
-  slack = bounds.extent() / 16
-  first.column == deepest_column(bounds.left - slack - 1)
-    and first.row == deepest_column(bounds.top - slack - 1)
-    and last.column == deepest_column(bounds.right + slack)
-    and last.row == deepest_column(bounds.bottom + slack)
-}
-
-proof fn slack_is_enough(bounds: Bounds, first: Node, last: Node) {
-  require are_corners(first, last, bounds)
+proof fn slack_is_enough(bounds: Bounds) {
+  spec first = corners(bounds).0
+  spec last = corners(bounds).1
   claim every tile: Tile {
     every level in 0..=max_zoom {
       if bounds.extent() > 0
@@ -314,7 +315,7 @@ proof fn slack_is_enough(bounds: Bounds, first: Node, last: Node) {
 }
 
 proof fn path_is_found(bounds: Bounds, first: Node, last: Node, tile: Tile, level: Zoom) {
-  require are_corners(first, last, bounds), bounds.extent() > 0, tile.can_show(bounds)
+  require (first, last) == corners(bounds), bounds.extent() > 0, tile.can_show(bounds)
   require ancestor(first, level) == ancestor(last, level)
   claim level <= tile.zoom + pixel_depth
   claim any deep: Node {
@@ -322,7 +323,7 @@ proof fn path_is_found(bounds: Bounds, first: Node, last: Node, tile: Tile, leve
   }
 
   // Some node of the deepest zoom is both in the reach of `tile` and between the corners.
-  slack = bounds.extent() / 16
+  slack = slack_of(bounds)
   slack_reaches_column(bounds.left, bounds.right, slack, tile.column, tile.zoom, tile.margin)
   slack_reaches_column(bounds.top, bounds.bottom, slack, tile.row, tile.zoom, tile.margin)
   deep = Node {
@@ -331,12 +332,8 @@ proof fn path_is_found(bounds: Bounds, first: Node, last: Node, tile: Tile, leve
     row: first_shared(first.row, tile.row, tile.zoom, tile.margin),
   }
 
-  // So the corners' ancestor is its ancestor too.
-  up = max_zoom - level
-  numbers_differ(level, (first.column >> up, first.row >> up), (last.column >> up, last.row >> up))
-  shift_keeps_order(first.column, deep.column, last.column, up)
-  shift_keeps_order(first.row, deep.row, last.row, up)
+  shares_ancestor(deep, first, last, level)
 
   // That cell holds the bounds, which span a pixel.
-  prove bounds.extent() <= units_per_tile << up
+  prove bounds.extent() <= units_per_tile << (max_zoom - level)
 }

@@ -62,12 +62,12 @@ fn path_home(bounds: Bounds) -> Cell {
   }
 
   // Rounding moves a point by up to half a unit, and a path is only seen while it spans a pixel.
-  margin = bounds.extent() / (2 * grid.units_per_pixel)
+  slack = bounds.extent() / (2 * grid.units_per_pixel)
 
   // What lies on a tile's edge also touches the tile on the other side.
-  first = deepest_node(bounds.left - margin - 1, bounds.top - margin - 1)
-  last = deepest_node(bounds.right + margin, bounds.bottom + margin)
-  proof slack_is_enough(bounds, first, last)
+  first = deepest_node(bounds.left - slack - 1, bounds.top - slack - 1)
+  last = deepest_node(bounds.right + slack, bounds.bottom + slack)
+  proof slack_is_enough(bounds)
   common_ancestor(first, last)
 }
 
@@ -119,9 +119,7 @@ fn is_seam(at: Coordinate, zoom: Zoom) -> Bool {
 // The runs of cells, in order, that can be home to something that the tile shows.
 pub fn to_search(tile: Tile) -> List<Run> {
   // No cell is searched twice, and every tile searches them in the same order.
-  claim every i in 0..result.size {
-    every j in 0..i { result[j].last < result[i].first }
-  }
+  claim are_in_order(result)
 
   claim every level in 0..=min(tile.zoom + pixel_depth, max_zoom) {
     has_reach(result, tile, level, 0)
@@ -242,9 +240,7 @@ fn seams_around(tile: Tile) -> List<Run> {
   }
 
   claim every run in result { run.first >= seam_tree }
-  claim every i in 0..result.size {
-    every j in 0..i { result[j].last < result[i].first }
-  }
+  claim are_in_order(result)
 
   nodes = nodes_between(tile.zoom, tile.column - 1, tile.row - 1, tile.column + 1, tile.row + 1)
   runs = nodes.map(near => seams_in(near))
