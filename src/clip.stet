@@ -101,17 +101,7 @@ pub fn line(points: [Point], square: Bounds, margin: Coordinate = 0) -> List<Lis
     path.size >= 2 and every point in path { square.grown_by(margin).has(point) }
   }
 
-  claim every point in points {
-    if points.size > 1 and square.grown_by(margin).has(point) { has_point(result, point) }
-  }
-
-  claim every i in 1..points.size {
-    every point: Point {
-      if crosses_edge_at(points[i - 1], points[i], point, square) { has_point(result, point) }
-    }
-  }
-
-  // It has just those points, and its crossings of the margin's outer edge.
+  // It has just its own points that are in the area, and its crossings of the edges of both.
   claim every point: Point {
     has_point(result, point) == belongs_in_line(point, points, square, square.grown_by(margin))
   }

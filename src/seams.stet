@@ -1,37 +1,6 @@
-// The rule for seams between squares, and the terms that its proof uses. tile_rules.stet carries it
-// over to what tiles draw.
+// The terms for saying which points a cut line has, and lemmas about them. tile_rules.stet uses
+// them to prove that a line meets the seam between two tiles at one point.
 part of clip
-
-// A line crossing between two squares meets their shared edge at the same whole-number point.
-pub proof fn west_and_east_agree(points: [Point], i: Int, west: Bounds, east: Bounds) {
-  require 1 <= i < points.size
-  require west.right == east.left, west.top == east.top, west.bottom == east.bottom
-  require reaches_edge(points[i - 1], points[i], west.right, west.top, west.bottom)
-
-  spec point = nearest_crossing(points[i - 1], points[i], west.right, west.top, west.bottom)
-  claim has_point(line(points, west), point) and has_point(line(points, east), point)
-}
-
-pub proof fn north_and_south_agree(points: [Point], i: Int, north: Bounds, south: Bounds) {
-  require 1 <= i < points.size
-  require north.bottom == south.top, north.left == south.left, north.right == south.right
-  require reaches_edge(
-    points[i - 1].flipped(),
-    points[i].flipped(),
-    north.bottom,
-    north.left,
-    north.right,
-  )
-
-  spec point = nearest_crossing(
-    points[i - 1].flipped(),
-    points[i].flipped(),
-    north.bottom,
-    north.left,
-    north.right,
-  ).flipped()
-  claim has_point(line(points, north), point) and has_point(line(points, south), point)
-}
 
 // `second` is east or south of `first`. The edge's two ends are left out, since a line that crosses
 // another edge can be rounded to one of them, and never come into the second square.
