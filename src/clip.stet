@@ -1,7 +1,8 @@
-// Cuts lines and rings to a square.
+// Cuts lines and rings to a tile's area, which is its square with its margin. A margin stops at the
+// world's edge, so an area needn't be square. A box is either of the two.
 //
 // Each cut is worked out exactly, from the two ends of the uncut segment, and is rounded once. It
-// never depends on an earlier cut, which is why the squares on both sides of an edge agree.
+// never depends on an earlier cut, which is why the tiles on both sides of an edge agree.
 part seams, fills, flattening
 
 import ./geometry { Bounds, Coordinate, Point }
@@ -30,83 +31,84 @@ fn Fraction.rounded(self) -> Coordinate {
 
 // ## Lines
 
-// Where the way from a to b comes in through the square's left or right side, if it does.
-fn side_entry(a: Point, b: Point, square: Bounds) -> Point? {
-  claim (result is not none) == comes_in_side(a, b, square)
-  claim if result is some(point) { square.has(point) and comes_in_side_at(a, b, point, square) }
+// Where the way from a to b comes in through the box's left or right side, if it does.
+fn side_entry(a: Point, b: Point, box: Bounds) -> Point? {
+  claim (result is not none) == comes_in_side(a, b, box)
+  claim if result is some(point) { box.has(point) and comes_in_side_at(a, b, point, box) }
   claim every point: Point {
-    if comes_in_side_at(a, b, point, square) { result == point }
+    if comes_in_side_at(a, b, point, box) { result == point }
   }
 
-  x = if a.x < square.left <= b.x {
-    square.left
-  } else if a.x > square.right >= b.x {
-    square.right
+  x = if a.x < box.left <= b.x {
+    box.left
+  } else if a.x > box.right >= b.x {
+    box.right
   } else {
     return none
   }
 
   // Test before rounding, or a line that just misses a corner would seem to come in there.
   y = y_at(a, b, x)
-  if y.is_between(square.top, square.bottom) { Point { x, y: y.rounded() } } else { none }
+  if y.is_between(box.top, box.bottom) { Point { x, y: y.rounded() } } else { none }
 }
 
-// The first point on the way from a to b that is in the square.
-fn entry(a: Point, b: Point, square: Bounds) -> Point? {
-  claim if result is some(point) { square.has(point) }
-  claim (result is not none) == meets(a, b, square)
-  claim if square.has(a) { result == a }
-  claim if result is some(point) { point == a or crosses_edge_at(a, b, point, square) }
+// The first point on the way from a to b that is in the box.
+fn entry(a: Point, b: Point, box: Bounds) -> Point? {
+  claim if result is some(point) { box.has(point) }
+  claim (result is not none) == meets(a, b, box)
+  claim if box.has(a) { result == a }
+  claim if result is some(point) { point == a or crosses_edge_at(a, b, point, box) }
   claim every point: Point {
-    if comes_in_at(a, b, point, square) { result == point }
+    if comes_in_at(a, b, point, box) { result == point }
   }
 
-  proof ways_to_meet(a, b, square)
-  if square.has(a) { return a }
-  side_entry(a, b, square)
-    else side_entry(a.flipped(), b.flipped(), square.flipped()).map(point => point.flipped())
+  proof ways_to_meet(a, b, box)
+  if box.has(a) { return a }
+  side_entry(a, b, box)
+    else side_entry(a.flipped(), b.flipped(), box.flipped()).map(point => point.flipped())
 }
 
-// The ends of the segment's part of the square.
-fn segment(a: Point, b: Point, square: Bounds) -> (Point, Point)? {
+// The ends of the segment's part of the box.
+fn segment(a: Point, b: Point, box: Bounds) -> (Point, Point)? {
   claim never panics
-  claim (result is not none) == meets(a, b, square)
-  claim if result is some((start, end)) { square.has(start) and square.has(end) }
-  claim if square.has(a) { result is some((start, _)) and start == a }
-  claim if square.has(b) { result is some((_, end)) and end == b }
+  claim (result is not none) == meets(a, b, box)
+  claim if result is some((start, end)) { box.has(start) and box.has(end) }
+  claim if box.has(a) { result is some((start, _)) and start == a }
+  claim if box.has(b) { result is some((_, end)) and end == b }
   claim every point: Point {
-    if crosses_edge_at(a, b, point, square) {
+    if crosses_edge_at(a, b, point, box) {
       result is some((start, end)) and (point == start or point == end)
     }
   }
 
   claim if result is some((start, end)) {
-    (start == a or crosses_edge_at(a, b, start, square))
-      and (end == b or crosses_edge_at(a, b, end, square))
+    (start == a or crosses_edge_at(a, b, start, box))
+      and (end == b or crosses_edge_at(a, b, end, box))
   }
 
-  proof every_crossing_is_an_end(a, b, square)
-  match (entry(a, b, square), entry(b, a, square)) {
+  proof every_crossing_is_an_end(a, b, box)
+  match (entry(a, b, box), entry(b, a, box)) {
     (some(start), some(end)) => (start, end)
     (none, none) => none
-    else => panic("a segment meets a square from both ends or from neither")
+    else => panic("a segment meets a box from both ends or from neither")
   }
 }
 
-// Returns a path for each visit that the line makes to the square with its margin. If the line only
-// touches that area, the path is one point, twice.
-pub fn line(points: [Point], square: Bounds, margin: Coordinate = 0) -> List<List<Point>> {
+// Returns a path for each visit that the line makes to the area, with a point wherever it crosses
+// the square's edge. If the line only touches the area, the path is one point, twice.
+pub fn line(points: [Point], square: Bounds, area: Bounds) -> List<List<Point>> {
+  proved require area.holds(square)
   claim never panics
   claim every path in result {
-    path.size >= 2 and every point in path { square.grown_by(margin).has(point) }
+    path.size >= 2 and every point in path { area.has(point) }
   }
 
-  // It has just its own points that are in the area, and its crossings of the edges of both.
+  // It has just its own points that are in the area, and its crossings of both boxes' edges.
   claim every point: Point {
-    has_point(result, point) == belongs_in_line(point, points, square, square.grown_by(margin))
+    has_point(result, point) == belongs_in_line(point, points, square, area)
   }
 
-  area = square.grown_by(margin)
+  has_margin = area != square
   var paths = List<List<Point>>()
   for i in 1..points.size {
     invariant every path in paths {
@@ -131,9 +133,9 @@ pub fn line(points: [Point], square: Bounds, margin: Coordinate = 0) -> List<Lis
     (start, end) = segment(a, b, area) else continue
     if i > 1 and area.has(a) { paths[paths.size - 1].push(end) } else { paths.push([start, end]) }
 
-    // The rounded cuts tilt the segment a little, and differently in each square. So it's pinned
+    // The rounded cuts tilt the segment a little, and differently in each tile. So it's pinned
     // where it crosses the square's own edge, or it wouldn't meet its neighbor there.
-    if margin > 0 and segment(a, b, square) is some((first, last)) {
+    if has_margin and segment(a, b, square) is some((first, last)) {
       pin(edit paths, first)
       pin(edit paths, last)
     }
@@ -157,13 +159,13 @@ fn pin(edit paths: List<List<Point>>, point: Point) {
 
 // ## Polygons
 
-// Returns the rings that enclose the polygon's part of the square, or no rings if it has no part.
-// Where the square cuts a ring in two, the halves stay joined along the square's edge.
-pub fn polygon(rings: [List<Point>], square: Bounds) -> List<List<Point>> {
-  claim every part in result { is_ring_in(part, square) }
+// Returns the rings that enclose the polygon's part of the area, or no rings if it has no part.
+// Where the area cuts a ring in two, the halves stay joined along the area's edge.
+pub fn polygon(rings: [List<Point>], area: Bounds) -> List<List<Point>> {
+  claim every part in result { is_ring_in(part, area) }
 
   claim every spot: Point {
-    if is_interior(spot, square) and is_clear_cut(rings, spot) {
+    if is_interior(spot, area) and is_clear_cut(rings, spot) {
       fills(result, spot) == fills(rings, spot)
     }
   }
@@ -171,16 +173,16 @@ pub fn polygon(rings: [List<Point>], square: Bounds) -> List<List<Point>> {
   var kept = List<List<Point>>()
   for i, points in rings {
     invariant every spot: Point {
-      if is_interior(spot, square) and is_clear_cut(rings, spot) {
+      if is_interior(spot, area) and is_clear_cut(rings, spot) {
         depth_at(spot, kept) == depth_at(spot, rings[..i])
       }
     }
 
     is_hole = i > 0
-    match take ring(points, square) {
+    match take ring(points, area) {
       some(part) => {
-        if is_hole and is_whole_square(part, square) {
-          proof whole_square_encloses(part, square)
+        if is_hole and is_whole_area(part, area) {
+          proof whole_area_encloses(part, area)
           return []
         }
 
@@ -193,66 +195,66 @@ pub fn polygon(rings: [List<Point>], square: Bounds) -> List<List<Point>> {
   kept
 }
 
-spec fn is_ring_in(points: [Point], square: Bounds) -> Bool {
-  points.size >= 4 and points.first() == points.last() and points.all(point => square.has(point))
+spec fn is_ring_in(points: [Point], area: Bounds) -> Bool {
+  points.size >= 4 and points.first() == points.last() and points.all(point => area.has(point))
 }
 
-// Moves each point of the ring to the nearest point of the square. That flattens what's outside
-// onto the edges, and doesn't change which points inside the square the ring encloses.
-fn ring(points: [Point], square: Bounds) -> List<Point>? {
-  claim if result is some(part) { is_ring_in(part, square) }
+// Moves each point of the ring to the nearest point of the area. That flattens what's outside
+// onto the edges, and doesn't change which points inside the area the ring encloses.
+fn ring(points: [Point], area: Bounds) -> List<Point>? {
+  claim if result is some(part) { is_ring_in(part, area) }
   claim every spot: Point {
-    if is_interior(spot, square) and keeps_clear(points, spot) {
+    if is_interior(spot, area) and keeps_clear(points, spot) {
       turns_around(spot, result else []) == turns_around(spot, points)
     }
   }
 
   var outline = List<Point>()
   for i in 1..points.size {
-    invariant follows(outline, points.first_items(i), square)
+    invariant follows(outline, points.first_items(i), area)
 
-    add_segment(edit outline, points[i - 1], points[i], square)
+    add_segment(edit outline, points[i - 1], points[i], area)
   }
 
-  close(outline, square)
+  close(outline, area)
 }
 
-fn add_segment(edit outline: List<Point>, a: Point, b: Point, square: Bounds) {
-  claim every point in outline { square.has(point) or (old outline).has(point) }
-  claim is_extended(outline, old outline, a, b, square)
+fn add_segment(edit outline: List<Point>, a: Point, b: Point, area: Bounds) {
+  claim every point in outline { area.has(point) or (old outline).has(point) }
+  claim is_extended(outline, old outline, a, b, area)
 
-  found = bends(a, b, square)
+  found = bends(a, b, area)
   spec before = outline
   for i, bend in found {
-    invariant every point in outline { square.has(point) or before.has(point) }
-    invariant walks_on(outline, before, found[..i], square)
+    invariant every point in outline { area.has(point) or before.has(point) }
+    invariant walks_on(outline, before, found[..i], area)
 
-    add_corner(edit outline, bend, square)
+    add_corner(edit outline, bend, area)
   }
 
-  add_corner(edit outline, square.nearest_to(b), square)
+  add_corner(edit outline, area.nearest_to(b), area)
   prove every spot: Point {
-    if is_interior(spot, square) and not is_near(spot, a, b) {
-      passes_along(spot, square.nearest_to(a), found + [square.nearest_to(b)]) == passes(spot, a, b)
+    if is_interior(spot, area) and not is_near(spot, a, b) {
+      passes_along(spot, area.nearest_to(a), found + [area.nearest_to(b)]) == passes(spot, a, b)
     }
   } by {
-    flattening_keeps_passes(spot, a, b, found, square)
+    flattening_keeps_passes(spot, a, b, found, area)
   }
 }
 
-// A flattened segment bends wherever it crosses the line through one of the square's sides.
-fn bends(a: Point, b: Point, square: Bounds) -> List<Point> {
-  claim every point in result { square.has(point) }
-  claim are_bends(result, a, b, square)
+// A flattened segment bends wherever it crosses the line through one of the area's sides.
+fn bends(a: Point, b: Point, area: Bounds) -> List<Point> {
+  claim every point in result { area.has(point) }
+  claim are_bends(result, a, b, area)
 
   var found = List<Point>()
-  for x in [square.left, square.right] {
-    if crossing(a, b, x) is some(point) { found.push(square.nearest_to(point)) }
+  for x in [area.left, area.right] {
+    if crossing(a, b, x) is some(point) { found.push(area.nearest_to(point)) }
   }
 
-  for y in [square.top, square.bottom] {
+  for y in [area.top, area.bottom] {
     if crossing(a.flipped(), b.flipped(), y) is some(point) {
-      found.push(square.nearest_to(point.flipped()))
+      found.push(area.nearest_to(point.flipped()))
     }
   }
 
@@ -270,52 +272,50 @@ fn crossing(a: Point, b: Point, x: Coordinate) -> Point? {
 }
 
 // A run along one side needs only its ends, however often it goes back and forth.
-fn are_on_one_side(a: Point, b: Point, c: Point, square: Bounds) -> Bool {
-  (a.x == b.x == c.x and (a.x == square.left or a.x == square.right))
-    or (a.y == b.y == c.y and (a.y == square.top or a.y == square.bottom))
+fn are_on_one_side(a: Point, b: Point, c: Point, area: Bounds) -> Bool {
+  (a.x == b.x == c.x and (a.x == area.left or a.x == area.right))
+    or (a.y == b.y == c.y and (a.y == area.top or a.y == area.bottom))
 }
 
-fn add_corner(edit outline: List<Point>, point: Point, square: Bounds) {
+fn add_corner(edit outline: List<Point>, point: Point, area: Bounds) {
   claim outline.last() == point
   claim every corner in outline { corner == point or (old outline).has(corner) }
   claim every spot: Point {
     every start: Point {
-      if is_interior(spot, square) {
+      if is_interior(spot, area) {
         passes_along(spot, start, outline)
           == passes_along(spot, start, old outline)
             + passes(spot, (old outline).last() else start, point)
       }
     }
   } by {
-    if old outline is [.., a, b] { shortcut_along_side(spot, a, b, point, square) }
+    if old outline is [.., a, b] { shortcut_along_side(spot, a, b, point, area) }
   }
 
-  if outline is [.., a, b] and are_on_one_side(a, b, point, square) { _ = outline.pop() }
+  if outline is [.., a, b] and are_on_one_side(a, b, point, area) { _ = outline.pop() }
   if outline.last() != point { outline.push(point) }
 }
 
 // Tidies the place where the outline's ends meet, and repeats its first point at the end.
-fn close(outline: [Point], square: Bounds) -> List<Point>? {
-  claim if result is some(part) and outline.all(point => square.has(point)) {
-    is_ring_in(part, square)
-  }
+fn close(outline: [Point], area: Bounds) -> List<Point>? {
+  claim if result is some(part) and outline.all(point => area.has(point)) { is_ring_in(part, area) }
 
-  claim enclose_alike(result else [], outline, square)
+  claim enclose_alike(result else [], outline, area)
 
   var rest = outline
   while rest.size >= 3 {
     // Each corner that's dropped encloses nothing.
-    invariant enclose_alike(rest, outline, square)
+    invariant enclose_alike(rest, outline, area)
 
     (first, last) = (rest[0], rest[rest.size - 1])
-    if last == first or are_on_one_side(rest[rest.size - 2], last, first, square) {
-      proof last_is_spare(rest, square)
+    if last == first or are_on_one_side(rest[rest.size - 2], last, first, area) {
+      proof last_is_spare(rest, area)
       rest = rest[..rest.size - 1]
-    } else if are_on_one_side(last, first, rest[1], square) {
-      proof first_is_spare(rest, square)
+    } else if are_on_one_side(last, first, rest[1], area) {
+      proof first_is_spare(rest, area)
       rest = rest[1..]
     } else {
-      proof last_is_spare(rest + [first], square)
+      proof last_is_spare(rest + [first], area)
       return rest + [first]
     }
   }
@@ -324,12 +324,12 @@ fn close(outline: [Point], square: Bounds) -> List<Point>? {
   none
 }
 
-// The ring follows the square's sides to the opposite corner, and comes back the other way.
-fn is_whole_square(points: [Point], square: Bounds) -> Bool {
+// The ring follows the area's sides to the opposite corner, and comes back the other way.
+fn is_whole_area(points: [Point], area: Bounds) -> Bool {
   points.size == 5
     and points[0].x != points[2].x
     and points[0].y != points[2].y
     and points[1].x != points[3].x
     and points[1].y != points[3].y
-    and every i in 1..5 { are_on_one_side(points[i - 1], points[i], points[i], square) }
+    and every i in 1..5 { are_on_one_side(points[i - 1], points[i], points[i], area) }
 }

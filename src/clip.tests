@@ -3,26 +3,30 @@ import ./drawing { distance_to_path, is_filled, outline_of, path, square_at, win
 
 fn middle() -> Bounds { square_at(10, 10, 10) }
 
+fn cut_line(points: [Point], square: Bounds, margin: Int = 0) -> List<List<Point>> {
+  line(points, square, square.grown_by(margin))
+}
+
 test "a line has a path for each visit to the square" {
   zigzag = path([(0, 12), (15, 12), (15, 30), (18, 30), (18, 15), (12, 15)])
-  expect line(zigzag, middle())
+  expect cut_line(zigzag, middle())
     == [path([(10, 12), (15, 12), (15, 20)]), path([(18, 20), (18, 15), (12, 15)])]
 }
 
 test "a cut is rounded to the nearest point, with a half rounded up in either direction" {
-  expect line(path([(0, 12), (20, 13)]), middle()) == [path([(10, 13), (20, 13)])]
-  expect line(path([(20, 13), (0, 12)]), middle()) == [path([(20, 13), (10, 13)])]
-  expect line(path([(0, 12), (30, 13)]), middle()) == [path([(10, 12), (20, 13)])]
+  expect cut_line(path([(0, 12), (20, 13)]), middle()) == [path([(10, 13), (20, 13)])]
+  expect cut_line(path([(20, 13), (0, 12)]), middle()) == [path([(20, 13), (10, 13)])]
+  expect cut_line(path([(0, 12), (30, 13)]), middle()) == [path([(10, 12), (20, 13)])]
 }
 
 test "a line that only touches a corner is kept, and one that just misses it is not" {
-  expect line(path([(0, 20), (20, 0)]), middle()) == [path([(10, 10), (10, 10)])]
-  expect line(path([(0, 19), (20, 0)]), middle()) == []
+  expect cut_line(path([(0, 20), (20, 0)]), middle()) == [path([(10, 10), (10, 10)])]
+  expect cut_line(path([(0, 19), (20, 0)]), middle()) == []
 }
 
 test "a line across the whole world is cut exactly" {
   far = geometry.world_size
-  expect line(path([(0, far), (far, 1)]), square_at(far / 2, far / 2 - 4, 8))
+  expect cut_line(path([(0, far), (far, 1)]), square_at(far / 2, far / 2 - 4, 8))
     == [path([(far / 2, far / 2 + 1), (far / 2 + 5, far / 2 - 4)])]
 }
 
@@ -44,7 +48,7 @@ test "every small segment is cut where a walk along it enters and leaves" {
   points = List.filled_by(49, i => Point { x: i % 7, y: i / 7 })
   for square in [square_at(2, 2, 2), square_at(1, 2, 3), square_at(0, 0, 1)] {
     for a in points {
-      for b in points { expect line([a, b], square) == walked(a, b, square) }
+      for b in points { expect cut_line([a, b], square) == walked(a, b, square) }
     }
   }
 }
@@ -63,7 +67,7 @@ test "with a margin, every small segment also has the points where the walk meet
           if visit.size == 1 { ends } else { visit }
         })
 
-        expect line([a, b], square, margin: 1) == expected
+        expect cut_line([a, b], square, margin: 1) == expected
       }
     }
   }
@@ -71,7 +75,7 @@ test "with a margin, every small segment also has the points where the walk meet
 
 test "a line that turns back in the margin stays one path" {
   zigzag = path([(0, 12), (15, 12), (15, 22), (18, 22), (18, 20), (18, 15), (30, 15)])
-  expect line(zigzag, middle(), margin: 3) == [
+  expect cut_line(zigzag, middle(), margin: 3) == [
     path([
       (7, 12),
       (10, 12),
@@ -96,11 +100,11 @@ fn points_on_edge(paths: [List<Point>], x: Int) -> Set<Point> {
 
 test "neighbors have the same points on their shared edge" (pairs: List<(Small, Small)>) {
   points = pairs.map(((x, y)) => Point { x, y })
-  (west, east) = (line(points, middle()), line(points, square_at(20, 10, 10)))
+  (west, east) = (cut_line(points, middle()), cut_line(points, square_at(20, 10, 10)))
   expect points_on_edge(west, 20) == points_on_edge(east, 20)
 
   // The same goes for north and south, since swapping x and y only swaps them in the result.
-  flipped = line(points.map(point => point.flipped()), middle())
+  flipped = cut_line(points.map(point => point.flipped()), middle())
   expect flipped == west.map(visit => visit.map(point => point.flipped()))
 }
 
@@ -188,7 +192,7 @@ test "a ring is cut at the same points as a line that follows it" (seed: u64) {
   whole = random_ring(edit rng)
   corners = polygon([whole], middle()).flatten()
   for i in 1..whole.size {
-    [[start, end]] = line(whole[i - 1..i + 1], middle()) else continue
+    [[start, end]] = cut_line(whole[i - 1..i + 1], middle()) else continue
 
     // What only runs along a side encloses nothing, and nor does a ring that's only this segment.
     if start == end or are_on_one_side(start, end, end, middle()) or corners.is_empty() { continue }

@@ -36,8 +36,8 @@ spec fn passes_along(spot: Point, start: Point, points: [Point]) -> Int {
   passes_along(spot, start, earlier) + passes(spot, earlier.last() else start, last)
 }
 
-pub spec fn is_interior(spot: Point, square: Bounds) -> Bool {
-  square.left < spot.x < square.right and square.top < spot.y < square.bottom
+pub spec fn is_interior(spot: Point, area: Bounds) -> Bool {
+  area.left < spot.x < area.right and area.top < spot.y < area.bottom
 }
 
 spec fn is_between(point: Point, a: Point, b: Point) -> Bool {
@@ -73,8 +73,8 @@ proof fn passes_beside(spot: Point, a: Point, b: Point) {
   }
 }
 
-proof fn shortcut_along_side(spot: Point, a: Point, b: Point, c: Point, square: Bounds) {
-  claim if is_interior(spot, square) and (b == c or are_on_one_side(a, b, c, square)) {
+proof fn shortcut_along_side(spot: Point, a: Point, b: Point, c: Point, area: Bounds) {
+  claim if is_interior(spot, area) and (b == c or are_on_one_side(a, b, c, area)) {
     passes(spot, a, b) + passes(spot, b, c) == passes(spot, a, c)
   }
 
@@ -90,38 +90,38 @@ proof fn first_step(spot: Point, start: Point, points: [Point]) {
   if points.size > 1 { first_step(spot, start, points[..points.size - 1]) }
 }
 
-// The two rings go around each spot inside the square equally often.
-spec fn enclose_alike(a: [Point], b: [Point], square: Bounds) -> Bool {
+// The two rings go around each spot inside the area equally often.
+spec fn enclose_alike(a: [Point], b: [Point], area: Bounds) -> Bool {
   every spot: Point {
-    if is_interior(spot, square) { turns_around(spot, a) == turns_around(spot, b) }
+    if is_interior(spot, area) { turns_around(spot, a) == turns_around(spot, b) }
   }
 }
 
-proof fn last_is_spare(points: [Point], square: Bounds) {
+proof fn last_is_spare(points: [Point], area: Bounds) {
   require points.size >= 3
   require points[points.size - 1] == points[0]
-    or are_on_one_side(points[points.size - 2], points[points.size - 1], points[0], square)
-  claim enclose_alike(points[..points.size - 1], points, square)
+    or are_on_one_side(points[points.size - 2], points[points.size - 1], points[0], area)
+  claim enclose_alike(points[..points.size - 1], points, area)
 
   (rest, last) = (points[..points.size - 1], points[points.size - 1])
   prove every spot: Point {
-    if is_interior(spot, square) { turns_around(spot, rest) == turns_around(spot, points) }
+    if is_interior(spot, area) { turns_around(spot, rest) == turns_around(spot, points) }
   } by {
     first_step(spot, last, rest)
-    shortcut_along_side(spot, rest[rest.size - 1], last, rest[0], square)
+    shortcut_along_side(spot, rest[rest.size - 1], last, rest[0], area)
   }
 }
 
-proof fn first_is_spare(points: [Point], square: Bounds) {
-  require points.size >= 3, are_on_one_side(points[points.size - 1], points[0], points[1], square)
-  claim enclose_alike(points[1..], points, square)
+proof fn first_is_spare(points: [Point], area: Bounds) {
+  require points.size >= 3, are_on_one_side(points[points.size - 1], points[0], points[1], area)
+  claim enclose_alike(points[1..], points, area)
 
   (rest, last) = (points[1..], points[points.size - 1])
   prove every spot: Point {
-    if is_interior(spot, square) { turns_around(spot, rest) == turns_around(spot, points) }
+    if is_interior(spot, area) { turns_around(spot, rest) == turns_around(spot, points) }
   } by {
     first_step(spot, points[0], rest)
-    shortcut_along_side(spot, last, points[0], points[1], square)
+    shortcut_along_side(spot, last, points[0], points[1], area)
   }
 }
 
@@ -132,10 +132,10 @@ proof fn two_points_enclose_nothing(points: [Point]) {
 
 // ## Rings that enclose all or nothing
 
-proof fn whole_square_encloses(points: [Point], square: Bounds) {
-  require is_ring_in(points, square), points.size == 5, is_whole_square(points, square)
+proof fn whole_area_encloses(points: [Point], area: Bounds) {
+  require is_ring_in(points, area), points.size == 5, is_whole_area(points, area)
   claim every spot: Point {
-    if is_interior(spot, square) { encloses(points, spot) }
+    if is_interior(spot, area) { encloses(points, spot) }
   } by {
     passes_beside(spot, points[0], points[1])
     passes_beside(spot, points[1], points[2])

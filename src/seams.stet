@@ -20,10 +20,10 @@ pub spec fn has_point(paths: [List<Point>], point: Point) -> Bool {
   any path in paths { path.has(point) }
 }
 
-// The point is one of the line's own in the square, or is where the line crosses one of its edges.
-pub spec fn belongs_in_cut(point: Point, points: [Point], square: Bounds) -> Bool {
-  (points.size > 1 and points.has(point) and square.has(point))
-    or any i in 1..points.size { crosses_edge_at(points[i - 1], points[i], point, square) }
+// The point is one of the line's own in the box, or is where the line crosses one of its edges.
+pub spec fn belongs_in_cut(point: Point, points: [Point], box: Bounds) -> Bool {
+  (points.size > 1 and points.has(point) and box.has(point))
+    or any i in 1..points.size { crosses_edge_at(points[i - 1], points[i], point, box) }
 }
 
 // `area` is the square with its margin.
@@ -36,26 +36,26 @@ pub proof fn cuts_agree_along_edge(points: [Point], point: Point, first: Bounds,
   claim belongs_in_cut(point, points, first) == belongs_in_cut(point, points, second)
 }
 
-// A square has none of a line whose bounds it doesn't touch.
-pub proof fn distant_line_is_absent(points: [Point], bounds: Bounds, square: Bounds) {
+// A box has none of a line whose bounds it doesn't touch.
+pub proof fn distant_line_is_absent(points: [Point], bounds: Bounds, box: Bounds) {
   require every point in points { bounds.has(point) }
   claim every point: Point {
-    square.touches(bounds) or not belongs_in_cut(point, points, square)
+    box.touches(bounds) or not belongs_in_cut(point, points, box)
   }
 
   prove every i in 1..points.size {
     every point: Point {
-      square.touches(bounds) or not crosses_edge_at(points[i - 1], points[i], point, square)
+      box.touches(bounds) or not crosses_edge_at(points[i - 1], points[i], point, box)
     }
   } by {
-    crossing_is_between_ends(points[i - 1].flipped(), points[i].flipped(), square.flipped())
+    crossing_is_between_ends(points[i - 1].flipped(), points[i].flipped(), box.flipped())
   }
 }
 
-proof fn crossing_is_between_ends(a: Point, b: Point, square: Bounds) {
+proof fn crossing_is_between_ends(a: Point, b: Point, box: Bounds) {
   claim every x: Coordinate {
-    if reaches_edge(a, b, x, square.top, square.bottom) {
-      min(a.y, b.y) <= square.bottom and square.top <= max(a.y, b.y)
+    if reaches_edge(a, b, x, box.top, box.bottom) {
+      min(a.y, b.y) <= box.bottom and box.top <= max(a.y, b.y)
     }
   }
 }
@@ -99,28 +99,26 @@ pub spec fn nearest_crossing(
   Point { x, y: (2 * scaled_y(a, b, x) + width(a, b)) / (2 * width(a, b)) }
 }
 
-// ## Entering a square
+// ## Entering a box
 //
 // A side is the left or the right one, and an edge is any of the four.
 
-spec fn crosses_side_at(a: Point, b: Point, point: Point, square: Bounds) -> Bool {
-  (point.x == square.left or point.x == square.right)
-    and crosses_at(a, b, point, square.top, square.bottom)
+spec fn crosses_side_at(a: Point, b: Point, point: Point, box: Bounds) -> Bool {
+  (point.x == box.left or point.x == box.right) and crosses_at(a, b, point, box.top, box.bottom)
 }
 
-spec fn crosses_edge_at(a: Point, b: Point, point: Point, square: Bounds) -> Bool {
-  crosses_side_at(a, b, point, square)
-    or crosses_side_at(a.flipped(), b.flipped(), point.flipped(), square.flipped())
+spec fn crosses_edge_at(a: Point, b: Point, point: Point, box: Bounds) -> Bool {
+  crosses_side_at(a, b, point, box)
+    or crosses_side_at(a.flipped(), b.flipped(), point.flipped(), box.flipped())
 }
 
-spec fn comes_in_side_at(a: Point, b: Point, point: Point, square: Bounds) -> Bool {
-  crosses_side_at(a, b, point, square)
-    and (a.x < square.left == point.x or a.x > square.right == point.x)
+spec fn comes_in_side_at(a: Point, b: Point, point: Point, box: Bounds) -> Bool {
+  crosses_side_at(a, b, point, box) and (a.x < box.left == point.x or a.x > box.right == point.x)
 }
 
-spec fn comes_in_at(a: Point, b: Point, point: Point, square: Bounds) -> Bool {
-  comes_in_side_at(a, b, point, square)
-    or comes_in_side_at(a.flipped(), b.flipped(), point.flipped(), square.flipped())
+spec fn comes_in_at(a: Point, b: Point, point: Point, box: Bounds) -> Bool {
+  comes_in_side_at(a, b, point, box)
+    or comes_in_side_at(a.flipped(), b.flipped(), point.flipped(), box.flipped())
 }
 
 // Its sign says which side of the line through a and b the spot (x, y) is on.
@@ -128,32 +126,32 @@ spec fn side_of(a: Point, b: Point, x: Int, y: Int) -> Int {
   (b.x - a.x) * (y - a.y) - (b.y - a.y) * (x - a.x)
 }
 
-// A segment misses a square just if it's wholly past one edge, or has all four corners on one side.
-spec fn meets(a: Point, b: Point, square: Bounds) -> Bool {
-  p = side_of(a, b, square.left, square.top)
-  q = side_of(a, b, square.right, square.top)
-  r = side_of(a, b, square.left, square.bottom)
-  s = side_of(a, b, square.right, square.bottom)
-  min(a.x, b.x) <= square.right
-    and square.left <= max(a.x, b.x)
-    and min(a.y, b.y) <= square.bottom
-    and square.top <= max(a.y, b.y)
+// A segment misses a box just if it's wholly past one edge, or has all four corners on one side.
+spec fn meets(a: Point, b: Point, box: Bounds) -> Bool {
+  p = side_of(a, b, box.left, box.top)
+  q = side_of(a, b, box.right, box.top)
+  r = side_of(a, b, box.left, box.bottom)
+  s = side_of(a, b, box.right, box.bottom)
+  min(a.x, b.x) <= box.right
+    and box.left <= max(a.x, b.x)
+    and min(a.y, b.y) <= box.bottom
+    and box.top <= max(a.y, b.y)
     and min(min(p, q), min(r, s)) <= 0 <= max(max(p, q), max(r, s))
 }
 
-spec fn comes_in_side(a: Point, b: Point, square: Bounds) -> Bool {
-  (a.x < square.left and reaches_edge(a, b, square.left, square.top, square.bottom))
-    or (a.x > square.right and reaches_edge(a, b, square.right, square.top, square.bottom))
+spec fn comes_in_side(a: Point, b: Point, box: Bounds) -> Bool {
+  (a.x < box.left and reaches_edge(a, b, box.left, box.top, box.bottom))
+    or (a.x > box.right and reaches_edge(a, b, box.right, box.top, box.bottom))
 }
 
-proof fn ways_to_meet(a: Point, b: Point, square: Bounds) {
-  claim meets(a, b, square)
-    == (square.has(a)
-      or comes_in_side(a, b, square)
-      or comes_in_side(a.flipped(), b.flipped(), square.flipped()))
+proof fn ways_to_meet(a: Point, b: Point, box: Bounds) {
+  claim meets(a, b, box)
+    == (box.has(a)
+      or comes_in_side(a, b, box)
+      or comes_in_side(a.flipped(), b.flipped(), box.flipped()))
 
   // Once the order of these products is known, the rest is linear.
-  Bounds { left, top, right, bottom } = square
+  Bounds { left, top, right, bottom } = box
   (dx, dy) = (b.x - a.x, b.y - a.y)
   scaling_orders(dy, left - a.x, right - a.x, dx)
   scaling_orders(dx, top - a.y, bottom - a.y, dy)
@@ -161,8 +159,7 @@ proof fn ways_to_meet(a: Point, b: Point, square: Bounds) {
 
 // A segment that crosses a square's edge meets any area around that square.
 proof fn crossing_meets_area(a: Point, b: Point, square: Bounds, area: Bounds) {
-  require area.left <= square.left, square.right <= area.right
-  require area.top <= square.top, square.bottom <= area.bottom
+  require area.holds(square)
   claim every point: Point {
     if crosses_edge_at(a, b, point, square) { meets(a, b, area) }
   }
@@ -190,29 +187,29 @@ proof fn scaling_orders(factor: Int, low: Int, high: Int, end: Int) {
   claim keeps_order(factor, low, end), keeps_order(factor, high, end)
 }
 
-proof fn every_crossing_is_an_end(a: Point, b: Point, square: Bounds) {
+proof fn every_crossing_is_an_end(a: Point, b: Point, box: Bounds) {
   claim every point: Point {
-    if crosses_edge_at(a, b, point, square) {
-      square.has(point)
+    if crosses_edge_at(a, b, point, box) {
+      box.has(point)
         and (point == a
           or point == b
-          or comes_in_at(a, b, point, square)
-          or comes_in_at(b, a, point, square))
+          or comes_in_at(a, b, point, box)
+          or comes_in_at(b, a, point, box))
     }
   } by {
-    side_crossing_is_an_end(a, b, point, square)
+    side_crossing_is_an_end(a, b, point, box)
 
-    // The top and bottom are the sides of the flipped square.
-    side_crossing_is_an_end(a.flipped(), b.flipped(), point.flipped(), square.flipped())
+    // The top and bottom are the sides of the flipped box.
+    side_crossing_is_an_end(a.flipped(), b.flipped(), point.flipped(), box.flipped())
   }
 }
 
-proof fn side_crossing_is_an_end(a: Point, b: Point, point: Point, square: Bounds) {
-  claim if crosses_side_at(a, b, point, square) {
-    square.has(point)
+proof fn side_crossing_is_an_end(a: Point, b: Point, point: Point, box: Bounds) {
+  claim if crosses_side_at(a, b, point, box) {
+    box.has(point)
       and (point == a
         or point == b
-        or comes_in_side_at(a, b, point, square)
-        or comes_in_side_at(b, a, point, square))
+        or comes_in_side_at(a, b, point, box)
+        or comes_in_side_at(b, a, point, box))
   }
 }

@@ -70,7 +70,7 @@ fn Shape.drawing_in(self, tile: Tile) -> Drawing? {
   match @form {
     :point(point) => :point(grid.snap(point, tile.zoom))
     :line(path) => {
-      paths = clip.line(path.at_zoom(tile.zoom), tile.square(), tile.margin)
+      paths = clip.line(path.at_zoom(tile.zoom), tile.square(), tile.area())
       if paths.is_empty() { none } else { :lines(paths) }
     }
     :polygon(paths) => {
