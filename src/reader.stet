@@ -95,49 +95,64 @@ pub fn Reader.may_keep_dropped_shapes(self, map: Atlas) -> Bool {
 
 fn Reader.is_search_over(self) -> Bool { @layers_done == @layers.size }
 
+// Goes through each layer's runs, until there's enough for a piece.
 fn Reader.draw_more(edit self) {
   if @runs.is_empty() { @runs = cells.to_search(@tile) }
   var work = 0
-  while work < work_per_piece and @layers.get(@layers_done) is some(layer) {
-    invariant @sent <= @drawn.size
-
-    run = @runs.get(@runs_done) else {
-      @layers_done += 1
-      @runs_done = 0
+  while work < work_per_piece and not @is_search_over() {
+    if @runs_done == @runs.size {
+      (@layers_done, @runs_done) = (@layers_done + 1, 0)
       continue
     }
 
-    work_before = work
-    for row in @atlas.value.shapes_in(layer.id, run, after: @place) {
-      // The reader's claims hold between one shape and the next.
-      invariant @returned + @drawn[@sent..] == text_of_shapes(@atlas.value, @tile, @looked_at)
-      invariant every found in @looked_at { @layers.has(found.0) }
-
-      (name, entry) = (row.key(), row.value())
-      prove identical(@atlas.value.entry_named(name), some(entry))
-      if entry.layer != layer.id { panic("the index gave a shape of another layer") }
-      line = entry.shape.line_in(@tile, layer.label(name))
-      @drawn.extend(line)
-      prove line_of(@atlas.value, @tile, layer, name) == line.bytes
-      @looked_at = proof_only(@looked_at + [(layer, name)])
-      work += 1 + entry.shape.point_count()
-      if work >= work_per_piece or @drawn.size >= max_piece_size {
-        @place = atlas.place_of(name, entry.shape)
-        return
-      }
-    }
-
-    @runs_done += 1
-    @place = none
-
-    // A margin has hundreds of runs, and in most layers nearly all of them are empty.
-    if @tile.margin > 0 and work == work_before {
-      @runs_done = match @atlas.value.next_home(layer.id, after: run.last) {
-        some(home) => @runs.partition_point(each => each.last < home)
-        none => @runs.size
-      }
-
-      work += 1
+    match @draw_run(edit work) {
+      :paused => return
+      :empty if @tile.margin > 0 => @skip_empty_runs(edit work)
+      :empty | :finished => @runs_done += 1
     }
   }
+}
+
+// A run is empty if it had no shapes left to look at.
+type RunEnd = paused | finished | empty
+
+// Draws the rest of the next run, or pauses in it once there's enough for a piece.
+fn Reader.draw_run(edit self, edit work: Int) -> RunEnd {
+  layer = @layers[@layers_done]
+  var end = RunEnd.empty
+  for row in @atlas.value.shapes_in(layer.id, @runs[@runs_done], after: @place) {
+    // The reader's claims hold between one shape and the next.
+    invariant @returned + @drawn[@sent..] == text_of_shapes(@atlas.value, @tile, @looked_at)
+    invariant every found in @looked_at { @layers.has(found.0) }
+
+    (name, entry) = (row.key(), row.value())
+    prove identical(@atlas.value.entry_named(name), some(entry))
+    if entry.layer != layer.id { panic("the index gave a shape of another layer") }
+    line = entry.shape.line_in(@tile, layer.label(name))
+    @drawn.extend(line)
+    prove line_of(@atlas.value, @tile, layer, name) == line.bytes
+    @looked_at = proof_only(@looked_at + [(layer, name)])
+    work += 1 + entry.shape.point_count()
+    if work >= work_per_piece or @drawn.size >= max_piece_size {
+      @place = atlas.place_of(name, entry.shape)
+      return :paused
+    }
+
+    end = :finished
+  }
+
+  @place = none
+  end
+}
+
+// Moves on to the next run that can have one of the layer's shapes. A margin has hundreds of runs,
+// and in most layers nearly all of them are empty.
+fn Reader.skip_empty_runs(edit self, edit work: Int) {
+  next = @atlas.value.next_home(@layers[@layers_done].id, after: @runs[@runs_done].last)
+  @runs_done = match next {
+    some(home) => @runs.partition_point(run => run.last < home)
+    none => @runs.size
+  }
+
+  work += 1
 }
