@@ -56,18 +56,15 @@ fn parse_put(name: Name, text: Str) -> Edit {
 // Bad syntax is reported before a bad name, and that before a number that is out of range.
 fn parse_tile(text: Str) -> Request {
   (before_names, names) = text.cut_text(" IN ")
-  (numbers, margin_text) = before_names.cut_text(" MARGIN ")
+  (numbers, after_margin) = before_names.cut_text(" MARGIN ")
   [id, zoom, column, row] = parse_numbers(numbers) else fail Refusal.bad_syntax
-  margin: Margin? = if margin_text is some(given) { parse_margin(given) } else { 0 }
+  margin_text = (after_margin else "0").trim()
+  if not is_whole_number(margin_text) { fail Refusal.bad_syntax }
   choice: Choice = if names is some(given) { :only(parse_names(given)) } else { :every_layer }
-  tile = Tile.of(zoom, column, row) else fail Refusal.out_of_range
-  :tile(to_id(id), Tile { ..tile, margin: margin else fail Refusal.out_of_range }, choice)
-}
 
-// Returns none for a whole number that is out of range, however long it is.
-fn parse_margin(text: Str) -> Margin? {
-  [word] = text.words().list() else fail Refusal.bad_syntax
-  Margin.of(parse_setting(word)) catch :out_of_range { none }
+  tile = Tile.of(zoom, column, row) else fail Refusal.out_of_range
+  margin = Margin.of(parse_whole_number(margin_text)) else fail Refusal.out_of_range
+  :tile(to_id(id), Tile { ..tile, margin }, choice)
 }
 
 // The first word, and the text after it. Only a space ends a word, as it does a shape's name.
@@ -94,16 +91,20 @@ fn parse_numbers(text: Str) -> List<Int> {
 }
 
 fn parse_settings(text: Str) -> Settings {
-  [order, first, last] = text.words().map(parse_setting) else fail Refusal.bad_syntax
+  [order, first, last] = text.words().map(parse_whole_number) else fail Refusal.bad_syntax
   Settings.of(order, first, last) else fail Refusal.out_of_range
 }
 
 // A whole number that is too long for an Int is out of range, like any other that is too large.
-fn parse_setting(word: Str) -> Int {
-  if word.to_int() is some(number) { return number }
+fn parse_whole_number(word: Str) -> Int {
+  if not is_whole_number(word) { fail Refusal.bad_syntax }
+  word.to_int() else fail Refusal.out_of_range
+}
+
+// Any number of digits, after at most one sign.
+fn is_whole_number(word: Str) -> Bool {
   digits = word.strip_prefix("+") else word.trim_prefix("-")
-  is_number = not digits.is_empty() and digits.bytes.all(byte => byte.is_digit())
-  fail if is_number { Refusal.out_of_range } else { Refusal.bad_syntax }
+  not digits.is_empty() and digits.bytes.all(byte => byte.is_digit())
 }
 
 fn to_id(number: Int) -> Id { Id.of(number) else fail Refusal.out_of_range }

@@ -29,3 +29,20 @@ test "a plus sign is allowed once before a margin, and doesn't excuse a long zoo
 
   expect parse("TILE 1 20 0 0 MARGIN +4") is :tile(1, Tile { margin: 4, .. }, :every_layer)
 }
+
+test "a tile's bad syntax comes before a bad name, and that before a number out of range" {
+  long = "9".repeat(30)
+  margin = each("4", "513", long, "x", "4 4", "{long} 4", "")
+  (zoom, layer) = (each(20, 21), each("base", "é"))
+  expected: Refusal? = if not ["4", "513", long].has(margin) {
+    :bad_syntax
+  } else if layer == "é" {
+    :bad_name
+  } else if zoom == 21 or margin != "4" {
+    :out_of_range
+  } else {
+    none
+  }
+
+  expect refusal_of("TILE 1 {zoom} 0 0 MARGIN {margin} IN {layer}") == expected
+}
