@@ -1,17 +1,22 @@
 # Map Squares by Priority
 
-A TCP server that holds points, lines and polygons, and serves them as square tiles, cut to each
-square and without the detail that is too small to see. Many tiles share one connection in small
-frames. When the viewer says where its screen is, the central tiles move to the front, and those
-that have left the screen are canceled. Shapes are sorted into layers, each with its own zooms.
+This is a TCP server for maps that people drag and zoom. It holds points, lines and polygons, sorted
+into layers, and serves them as square tiles. Each tile is cut to its square, and leaves out the
+detail that is too small to see. A viewer asks for dozens of tiles and soon stops caring about half
+of them, so many tiles share one connection in small frames. When the viewer says where its screen
+is, the central tiles move to the front, and those that have left the screen are canceled.
+
+## Running it
+These commands build the server and start it:
 
     stet build
     tmp/main --listen 127.0.0.1:7400 --data data
 
-Shapes and layers are saved in the `--data` folder. There is no sign-in, and anyone who can connect can edit
-the map, so listen only where you trust the callers.
+Shapes and layers are saved in the `--data` folder. There is one map and no sign-in. Anyone who can
+connect can edit it, so listen only where you trust the callers.
 
-In another terminal, with bash, this draws a road, asks for three tiles and pans away from the third:
+Run this with bash in another terminal. It draws a road, asks for three tiles and pans away from the
+third:
 
     exec 3<>/dev/tcp/127.0.0.1/7400
     cat >&3 <<END
@@ -39,6 +44,9 @@ Tile 2 is the more central, so it comes first. The road meets the shared edge at
     road MULTILINESTRING ((4000 100,4096 132))
 
     DONE 1
+
+The next sections describe the protocol, and the last says what is proved and what is only tested.
+NOTES.md has the finer rules, and AGENTS.md is a guide to the code.
 
 ## Coordinates
 The world is a square of whole numbers from 0 to 2³², with x running east and y south. The client
@@ -121,10 +129,6 @@ square alone. A whole number outside 0 to 512 gets `ERR out_of_range`, and a mis
 fraction or a second `MARGIN` gets `ERR bad_syntax`. Every word after `IN` is a layer's name, even
 `MARGIN`.
 
-On a city's map of 300,000 shapes, a screen of tiles with `MARGIN 64` took 1.1 to 1.9 times as long as
-one without, depending on the zoom. The index has nothing finer than a tile of zoom 20, so where each
-of those holds a thousand shapes, it took about three times as long at zoom 19, and six at zoom 20.
-
 ## Frames
 These come between the answers. The first four tiles in line take turns, and each round starts again
 from the front after at most four.
@@ -144,9 +148,10 @@ stroke the parts of their rings that run along the tile's edge, or with a margin
 
 ## Limits
 A map has up to 1,000,000 shapes and 256 layers, counting `base`. A shape has up to 100,000 points,
-and a request 4 MiB. A connection may have 1,024 unfinished tiles, and is reset if it needs over
-256 MiB. That takes more than a hundred part-sent tiles of the very largest shapes. It doesn't count
-the replaced, deleted or dropped shapes that are kept for a waiting tile.
+and a request 4 MiB. A connection may have 1,024 unfinished tiles, and is reset if it needs over 256
+MiB. With the very largest shapes, that took 137 part-sent tiles with no margin, and 66 with `MARGIN
+512`. The 256 MiB leaves out the replaced, deleted or dropped shapes that are kept for a waiting
+tile.
 
 Once shapes, old ones included, fill 60% of the server's memory, every `PUT` gets `ERR not_saved`.
 That leaves room to draw tiles and to delete shapes, though connections are still reset if together
@@ -154,98 +159,98 @@ they need more than is left. The server's memory is the machine's, unless `STET_
 
 While any tile is unfinished, a `DELETE` takes a few kilobytes and frees none, since the old map is
 kept for that tile. Once 70% of the memory is used, a `DELETE` waits for its own connection's tiles,
-which carry on meanwhile. It doesn't wait for another connection's: it gets `ERR not_saved` and changes
-nothing, so send it again later. With no tile unfinished, it works however full the memory is.
+which carry on meanwhile. It doesn't wait for another connection's: it gets `ERR not_saved` and
+changes nothing, so send it again later. With no tile unfinished, it works however full the memory
+is.
 
-`LAYER` and `DROP` work when the memory is full. A `DROP` is answered at once, however large the layer.
-Its shapes' memory is freed in the background, which takes about 20 seconds for a million. A `PUT`
-waits for that memory if it needs it, and its connection's tiles carry on meanwhile. So a client that
-keeps reading never has such a `PUT` refused because of its own tiles. Another connection's slow viewer
-can still get it refused.
+Deleting scattered shapes may make no room at first. With 256 MB full of points, `PUT`s were still
+refused after 100,000 had been deleted at random, and worked after another 100,000.
 
-## What's proved
-The proofs are about calls that return, and take the store's library on trust. They leave out the code
-that runs a connection: reading its requests, acting on each, and writing the answers as text.
+`LAYER` and `DROP` work when the memory is full. A `DROP` is answered at once, however large the
+layer. Its shapes' memory is freed in the background. A `PUT` waits for that memory if it needs it,
+and its connection's tiles carry on meanwhile. So a client that keeps reading never has such a `PUT`
+refused because of its own tiles. Another connection's slow viewer can still get it refused.
 
-**What a tile draws of a shape** (src/shape.stet and src/tile_rules.stet). These start from the shape
-as it's simplified and rounded for the zoom, which is the same for every tile. They hold for any
-margins.
-- Where a line crosses or touches the edge between two tiles, both have the same whole-number point,
-  and it's the nearest one to the crossing. Between that edge's two corners, neither tile has a
-  point of the line that the other lacks. This isn't proved of a polygon's rings, which get no such
-  point in a tile with a margin.
-- A tile has just the line's points that are in its square or its margin, and its crossings of the
-  edges of both. Once a line is a pixel wide or high, its ends are among its points. Which points are
-  joined, and in what order, is only tested.
-- A margin takes no point from a line, and adds none inside the square's edges.
-- A point is in just the tiles whose square or margin it's rounded into, which include every tile that
-  it lies in.
-- In its square and its margin, a tile fills the same whole-number spots as the polygon does, holes
-  included. That leaves out spots on the outer edge, those within half a unit of a ring, and those
-  where holes overlap or stray outside the outline.
-- Nothing is drawn beyond the tile's margin, or outside its square if it has none.
+## Speed
+On a city's map of 300,000 shapes, a screen of tiles with `MARGIN 64` took 1.1 to 1.9 times as long
+as one without, depending on the zoom. The index has nothing finer than a tile of zoom 20, so where
+each of those holds a thousand shapes, it took about three times as long at zoom 19, and six at zoom
+20.
 
-**Finding the shapes** (src/atlas.stet and src/cells.stet).
-- Every shape that a tile would draw, in its square or its margin, is filed in a part of the index
-  that's on the tile's list to search, and no part is on that list twice. Going through the list is
-  only tested, so it isn't proved that a tile gets each of its shapes, or gets it only once.
-- A shape's place in the index is after that of any larger one whose box holds its own. That a tile
-  lists its shapes in the order of their places, with points last, is only tested.
+Freeing the memory of a million dropped shapes takes about 20 seconds.
 
-**Layers** (src/layers.stet, src/atlas.stet and src/reader.stet). These are about the map in memory.
-- There is always a `base`, and there are at most 256 layers, each with its own name. They're kept in
-  painting order. Making, changing or dropping one leaves the others as they were.
-- A tile's list of layers is just those that were asked for and are shown at its zoom, each once and
-  in painting order. Going through that list in order, and skipping none, is only tested.
-- A tile has no shape of a layer that isn't on its list, whatever its margin. That is checked on
-  every shape as it's drawn, and a failed check would end the connection.
-- A `DROP` takes all of its layer's shapes off the map, and no others. The map refuses one only for an
-  unknown layer. A layer that is made later never gets a dropped shape, and freeing dropped shapes
-  removes nothing else.
-- A `PUT` or a `DELETE` changes only the shape that it names, a `LAYER` changes none, and an edit that
-  the map refuses changes no shape or layer. Deciding whether to refuse a `PUT` or a `DELETE` is only
-  tested, as are the numbers of shapes in `LAYERS` and `OK dropped`.
+## What's proved and what's only tested
+SPEC.md makes three promises, and the heart of each is proved.
 
-**Sending the tiles** (src/reader.stet and src/schedule.stet). A connection's unfinished tiles wait in
-a queue. At each turn, one of them is sent its next piece.
-- A tile's pieces, joined, are exactly the text of the shapes that were found, all from one snapshot
-  of the map. It gets `DONE` just when the search is over and no byte is left.
-- Changing priorities never changes a tile's contents. Once a tile is in the queue, no `VIEW` changes
-  what it holds, and nor does another tile's request, turn or cancel. When its snapshot is taken is
-  only tested.
-- A canceled tile is never marked complete. No tile gets a frame after its `DONE` or `CANCELED`, and
-  none leaves the queue without one while its connection lasts.
-- The queue is always in the order of the latest `VIEW`, even for tiles that are requested after it:
-  those on the screen first, then the more central, and then by id.
-- Turns go round the first four, and at least one in every four goes to the tile at the front. How
-  long the other three can wait is only tested.
-- A `VIEW` cancels just the tiles that are judged off the screen, and gives the next turn to the tile
-  at the front. Judging what's on the screen, and how central it is, are only tested.
+1. **A line that crosses between two tiles meets their edge at the same whole-number point.** That
+   is the nearest point to the crossing, whatever the tiles' margins. It isn't proved of a polygon's
+   rings.
+2. **A canceled tile is never marked complete.** No tile gets a frame after its `DONE` or
+   `CANCELED`, and none leaves the queue of unfinished tiles without one while its connection lasts.
+3. **Changing priorities never changes a tile's contents.** Once a tile is in that queue, no `VIEW`
+   changes what it holds, and nor does another tile's request, turn or cancel.
 
-## What's only tested
-- Reading requests, and writing drawings and frames as text.
-- The moment that a tile shows is between its request and its `OK`, even for a viewer that is behind
-  with its reading (test/moments.stet).
-- Simplified paths stay within about half a pixel of the given ones, and drop the points along a
-  straight stretch. The proofs would allow all of a path's inner points to be kept, or none.
-- A polygon's ring is cut at the same points as a line that follows it. With a margin, that is only
-  at the margin's outer edge.
-- A confirmed edit survives crashes, power failures and disk faults, and none of those leaves part of
-  a `DROP`.
-- A shape is drawn the same in any layer. The code that cuts and simplifies it isn't given its layer.
-- The timeouts, and shutting down.
-- The largest shapes, a full map and fifty viewers at once work on the built server, and an
-  unfinished request doesn't slow a connection's tiles (test/largest_sizes.stet).
-- A margin of 64 takes at most 2.5 times as long as none, on a city at zoom 14 (test/margins.stet).
-- A map that fills the memory is still served, after a restart too (test/full_memory.stet).
-- Older servers' data opens and is painted in order (test/old_folders.stet).
-- A `DROP` works and makes room when the memory is full (test/drops.stet).
-- A client's own tiles don't get its `PUT`s refused after a `DROP` (test/reloads.stet).
-- Deleting or dropping shapes beside a slow viewer gets nobody reset (test/deletes.stet). That and
-  reloading are tried on 600,000 points in slow/large_map.stet, which is run by hand.
-- A hidden layer of a million points doesn't slow a tile, and can be dropped (slow/largest_layer.stet,
-  which is run by hand).
+All the proofs are about calls that return, and take the store's library on trust. They leave out
+the code that runs a connection, which reads its requests, acts on each and writes the answers as
+text. Cutting a line is proved never to panic. Elsewhere, the server checks indexes, sums and
+coordinates as it runs, wherever the compiler hasn't proved them.
 
-## What's checked at run time
-Cutting a line is proved never to panic. Elsewhere, indexes, sums and the ranges of coordinates are
-checked as the server runs, wherever the compiler hasn't proved them.
+In each part below, the first paragraph is proved, and the second says where the proofs stop.
+
+### Drawing a shape
+A tile draws nothing beyond its area, which is its square with its margin. A point is in just the
+tiles whose area it's rounded into, which include every tile that it lies in. A tile has just those
+of a line's points that are in its area, and the line's crossings of the square's and the area's
+edges. Once a line is a pixel wide or high, its ends are among its points. Between the corners of a
+shared edge, neither neighbor has a point of a line that the other lacks. A margin takes no point
+from a line, and adds none inside the square. In its area, a tile fills the same whole-number spots
+as a polygon does, holes included.
+
+These proofs start from the shape as it's simplified and rounded for the zoom. They would allow all
+of a path's inner points to be kept, or none, so it's only tested that simplifying stays within
+about half a pixel and drops the points along a straight stretch. Which of a line's points are
+joined, and in what order, is only tested. It's also only tested that a ring is cut at the same
+points as a line that follows it, and with a margin that holds only at the outer edge. The proof
+about filling leaves out spots on the outer edge, within half a unit of a ring, or where holes
+overlap or stray outside the outline.
+
+### Finding the shapes
+A tile's list of layers is just those that were asked for and are shown at its zoom, each once and
+in painting order. Its list of the index's parts has no repeats, and covers every shape that it
+would draw. A shape's place in the index is after that of any larger one whose box holds its own.
+
+Going through those lists is only tested. So it isn't proved that a tile gets each of its shapes,
+gets it only once, or lists them in order with points last. Each shape's layer is checked against
+the list as it's drawn, so a tile has none of another layer, and a failed check would end the
+connection.
+
+### Editing the map
+There is always a `base` among at most 256 layers, which have their own names and are kept in
+painting order. Making, changing or dropping one leaves the others as they were. A `PUT` or a
+`DELETE` changes only the shape that it names, a `LAYER` changes no shape, and an edit that the map
+refuses changes no shape or layer. A `DROP` takes off all of its layer's shapes and no others, and
+the map refuses one only for an unknown layer. No later layer gets a dropped shape, and freeing
+dropped shapes removes nothing else.
+
+These proofs are about the map in memory. It's only tested that a confirmed edit survives crashes,
+power failures and disk faults, and that none of those leaves part of a `DROP`. Deciding whether to
+refuse a `PUT` or a `DELETE` is only tested too, as are the numbers of shapes in `LAYERS` and `OK
+dropped`.
+
+### Sending the tiles
+A tile's pieces, joined, are exactly the text of the shapes that were found in one snapshot of the
+map, and it gets `DONE` just when the search is over and no byte is left. The queue is always in the
+order of the latest `VIEW`: those on the screen first, then the more central, and then by id. Turns
+go round the first four, and at least one in four goes to the front. A `VIEW` cancels just the tiles
+that are judged off the screen, and gives the next turn to the front.
+
+Judging what's on the screen and how central it is are only tested, as is how long the second to
+fourth tiles can wait. It's also only tested that a tile's snapshot is taken between its request and
+its `OK`.
+
+### Everything else
+The rest is only tested. That includes the timeouts, shutting down, all the rules for memory, and
+that a shape is drawn the same in any layer. `stet test --scripts` runs the tests, and the scripts
+in test/ try the built server on the largest sizes, a full memory, slow viewers, the cost of a
+margin and older servers' folders. The two in slow/ use 600,000 and a million points, and are run by
+hand.
