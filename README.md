@@ -234,8 +234,8 @@ dropped shapes removes nothing else.
 
 These proofs are about the map in memory. It's only tested that a confirmed edit survives crashes,
 power failures and disk faults, and that none of those leaves part of a `DROP`. Deciding whether to
-refuse a `PUT` or a `DELETE` is only tested too, as are the numbers of shapes in `LAYERS` and `OK
-dropped`.
+refuse a `PUT` or a `DELETE` is only tested too, as are the numbers of shapes in `LAYERS` and
+`OK dropped`.
 
 ### Sending the tiles
 A tile's pieces, joined, are exactly the text of the shapes that were found in one snapshot of the
